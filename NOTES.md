@@ -1,0 +1,19 @@
+# Notes
+
+## Open questions about the spec
+- **How can inheritance be circular, if declarations come as they load?** A load takes several
+  declarations, which may name each other in any order. A name that's neither in that load nor in
+  an earlier one is refused, and isn't kept waiting for a later load.
+- **What is "the position of that interface's methods"?** Each interface says how many methods it
+  adds. Its position is the index of the first of them in the class's method table, which the
+  runtime keeps.
+- **May a class have several parents?** Yes, since some scripting languages allow it.
+
+## Rules that must always hold
+1. A test succeeds exactly when the class declares or inherits the interface.
+2. The position that a test yields leads to that interface's methods, and never to another's.
+3. An interface keeps its number for good, and no other interface has it.
+4. A class that's already loaded gives the same answers, whatever is loaded later.
+5. Circular inheritance is refused, and a refused load changes nothing.
+6. A test is one mask and one comparison, however large the hierarchy is.
+7. Tables stay small.

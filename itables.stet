@@ -1,0 +1,3 @@
+// Constant-time interface tests for a language runtime.
+
+pub module
