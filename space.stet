@@ -1,0 +1,92 @@
+// Finds room for each table in the flat array.
+//
+// A table that starts at `start` only ever reads the slots at `start + (number & mask)`. If its
+// mask skips a bit, there are gaps between those, and other tables go in the gaps. Room is never
+// given back.
+
+// The search looks at a word of 64 slots at a time.
+const word_bits = 6
+const within_word: u32 = (1 << word_bits) - 1
+
+pub type Space {
+  // A bit for each slot, which is set if a table has that slot.
+  taken: List<u64> = [],
+  // For each mask, the word where its last table went. There's no room for it before that.
+  resume_at: Map<u32, Size> = Map(),
+  // The most words that one table has stretched over.
+  widest: Size = 0,
+}
+
+pub fn Space.new() -> Space { Space {} }
+
+// Counts through the subsets of a mask's bits, in rising order. After the last, it returns 0.
+pub inline fn next_subset(subset: u32, mask: u32) -> u32 { (subset -% mask) & mask }
+
+// Takes the slots for a table with this mask, and returns where the table starts.
+pub fn Space.reserve(edit self, mask: u32) -> Size {
+  words = mask >> word_bits
+  shape = Shape.of(mask & within_word)
+  @widest = max(@widest, Int(words) + 1)
+
+  // Tables can only have left wide gaps near the end, so a long array isn't searched from its
+  // start.
+  var first = max(@resume_at.get(mask) else 0, @taken.size - 2 * @widest - 64)
+  loop {
+    if @taken.size <= first + words { @taken.grow_to(first + words + 1, 0) }
+    starts = free_starts(@taken[first..], words, shape)
+    if starts != 0 {
+      offset = starts.trailing_zeros()
+      mark(edit @taken[first..], words, shape.slots << offset)
+      @resume_at[mask] = first
+      return (first << word_bits) + offset
+    }
+
+    first += 1
+  }
+}
+
+// How a table lies in each word that it touches.
+type Shape {
+  mask: u32,
+  // The slots that it has, if it starts at the word's first.
+  slots: u64,
+  // Where it may start. These line up, so that tables of one shape fill a word with none to spare.
+  starts: u64,
+}
+
+fn Shape.of(mask: u32) -> Shape {
+  var slots: u64 = 1, starts: u64 = 1
+  for place in 0..word_bits {
+    step = 1 << place
+    if (mask & u32(step)) != 0 { slots |= slots << step } else { starts |= starts << step }
+  }
+
+  Shape { mask, slots, starts }
+}
+
+// Returns a bit for each place in the first word where a table could start. The table has that
+// shape in each word whose index is a subset of `words`.
+fn free_starts(taken: [u64], words: u32, shape: Shape) -> u64 {
+  var starts = shape.starts, word: u32 = 0
+  loop {
+    starts &= ~blocked_starts(taken[word], shape.mask)
+    word = next_subset(word, words)
+    if starts == 0 or word == 0 { return starts }
+  }
+}
+
+// Returns a bit for each start from which a table would reach one of a word's taken slots.
+fn blocked_starts(taken: u64, mask: u32) -> u64 {
+  var blocked = taken
+  for place in 0..word_bits { blocked |= blocked >> (mask & (u32(1) << place)) }
+  blocked
+}
+
+fn mark(edit taken: [u64], words: u32, slots: u64) {
+  var word: u32 = 0
+  loop {
+    taken[word] |= slots
+    word = next_subset(word, words)
+    if word == 0 { return }
+  }
+}
