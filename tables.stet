@@ -1,0 +1,34 @@
+// The flat array that holds every table, and the lookup in it.
+import ./space { Space }
+
+// No interface has this number, so it marks a slot as empty.
+pub const no_interface: u32 = 0xffff_ffff
+
+pub type Number = u32 where it != no_interface
+
+// An interface's number, and where its methods begin in a class's method table.
+pub data Slot { number: u32, position: u32 }
+
+const empty = Slot { number: no_interface, position: 0 }
+
+// The entry for a number is in the slot at `start + (number & mask)`, if the table has one.
+pub type Table { pub readonly start: u32, pub readonly mask: u32 }
+
+pub type Tables { pub readonly slots: List<Slot>, space: Space }
+
+pub fn Tables.new() -> Tables { Tables { slots: [], space: Space.new() } }
+
+// Returns the position that a table has for a number.
+pub inline fn Tables.find(self, table: Table, number: Number) -> u32? {
+  slot = @slots[Int(table.start) + Int(number & table.mask)]
+  if slot.number == number { slot.position } else { none }
+}
+
+// Adds a table with these entries. The mask has to separate their numbers.
+pub fn Tables.add(edit self, mask: u32, entries: [Slot]) -> Table {
+  start = u32.of(@space.reserve(mask)) else panic("the tables have outgrown 2^32 slots")
+  end = Int(start) + Int(mask) + 1
+  if @slots.size < end { @slots.grow_to(end, empty) }
+  for entry in entries { @slots[Int(start) + Int(entry.number & mask)] = entry }
+  Table { start, mask }
+}

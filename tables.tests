@@ -1,0 +1,28 @@
+import ./masks
+
+// Few enough that tables often hold the same numbers, and enough for masks to span several words.
+type SmallNumber = u32 where it < 256
+
+fn Tables.add_all(edit self, positions: Map<SmallNumber, u32>) -> Table {
+  entries = positions.map((number, position) => Slot { number, position })
+  @add(masks.separating_mask(entries.map(entry => entry.number)), entries)
+}
+
+test "each table holds its own entries and no others" (contents: List<Map<SmallNumber, u32>>) {
+  var tables = Tables.new()
+  added = contents.map(positions => tables.add_all(positions))
+  for at, positions in contents {
+    for number in u32(0)..256 {
+      expect tables.find(added[at], number) == positions.get(number)
+    }
+  }
+}
+
+test "a table doesn't find the entries of another that lies in its gap" {
+  var tables = Tables.new()
+  wide = tables.add(8, [Slot { number: 0, position: 10 }, Slot { number: 8, position: 11 }])
+  inner = tables.add(0, [Slot { number: 1, position: 12 }])
+  expect wide.start == 0 and inner.start == 1 and tables.slots.size == 9
+  expect tables.find(wide, 1) is none and tables.find(inner, 1) == 12
+  expect tables.find(wide, 8) == 11 and tables.find(inner, 8) is none
+}
