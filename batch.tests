@@ -1,0 +1,58 @@
+fn interface(name: Str, extends: List<Text> = [], method_count: u32 = 0) -> InterfaceDeclaration {
+  InterfaceDeclaration { name, extends, method_count }
+}
+
+fn class(name: Str, extends: List<Text> = [], implements: List<Text> = []) -> ClassDeclaration {
+  ClassDeclaration { name, extends, implements }
+}
+
+// Checks a load that follows one of the interface Old and the class Base.
+fn verdict(interfaces: [InterfaceDeclaration], classes: [ClassDeclaration]) -> Text {
+  loaded = Loaded { interfaces: Set.of(["Old"]), classes: Set.of(["Base"]), method_total: 5 }
+  _ = check(loaded, interfaces, classes) catch refusal { return "{refusal}" }
+  "accepted"
+}
+
+test "a declaration may name a later one, or one from an earlier load" {
+  var loaded = Loaded {}
+  loaded.add(check(Loaded {}, [interface("Old")], [class("Base")]))
+  interfaces = [interface("I", ["J", "Old"]), interface("J")]
+  classes = [class("A", ["B"], ["J"]), class("B", ["Base"], ["Old"])]
+  batch = check(loaded, interfaces, classes)
+  expect batch.interfaces.map(new => new.parents) == [[2, 0], []]
+  expect batch.classes[0] == NewClass { parents: [2], interfaces: [2] }
+  expect batch.classes[1] == NewClass { parents: [0], interfaces: [0] }
+  expect batch.interface_order == [1, 0] and batch.class_order == [1, 0]
+}
+
+test "a name can't be declared twice, but a class and an interface may share one" {
+  expect verdict([interface("Old")], []) == "interface Old is declared twice"
+  expect verdict([interface("I"), interface("I")], []) == "interface I is declared twice"
+  expect verdict([], [class("Base")]) == "class Base is declared twice"
+  expect verdict([], [class("A"), class("A")]) == "class A is declared twice"
+  expect verdict([interface("Base")], [class("Old", ["Base"], ["Base"])]) == "accepted"
+}
+
+test "a name has to be known, and of the right kind" {
+  expect verdict([], [class("A", ["Old"])]) == "class A extends an unknown class, Old"
+  expect verdict([], [class("A", [], ["Base"])]) == "class A names an unknown interface, Base"
+  expect verdict([interface("I", ["Base"])], []) == "interface I names an unknown interface, Base"
+}
+
+test "a cycle is refused with its path" {
+  expect verdict([interface("I", ["I"])], []) == "interface I inherits from itself: I -> I"
+  ring = [class("Tail", ["A"]), class("A", ["Base", "B"]), class("B", ["C"]), class("C", ["A"])]
+  expect verdict([], ring) == "class A inherits from itself: A -> B -> C -> A"
+}
+
+test "a diamond isn't a cycle" {
+  diamond = [interface("I", ["J", "K"]), interface("J", ["Old"]), interface("K", ["Old", "Old"])]
+  expect verdict(diamond, []) == "accepted"
+}
+
+test "the methods of all interfaces have to fit in a position" {
+  most = interface("I", method_count: u32.max_value() - 5)
+  expect verdict([most], []) == "accepted"
+  expect verdict([most, interface("J", method_count: 1)], [])
+    == "interface J brings the total of methods above 4294967295"
+}
