@@ -1,0 +1,46 @@
+import ./batch { Loaded }
+import ./declarations { ClassDeclaration, InterfaceDeclaration }
+
+// Top has the id 0, and so on.
+const interfaces: List<InterfaceDeclaration> = [
+  InterfaceDeclaration { name: "Top" },
+  InterfaceDeclaration { name: "Left", extends: ["Top"] },
+  InterfaceDeclaration { name: "Right", extends: ["Top"] },
+  InterfaceDeclaration { name: "Bottom", extends: ["Left", "Right"] },
+  InterfaceDeclaration { name: "Apart" },
+]
+
+fn hierarchy_of(classes: [ClassDeclaration]) -> Hierarchy {
+  var hierarchy = Hierarchy.new()
+  hierarchy.add(batch.check(Loaded {}, interfaces, classes))
+  hierarchy
+}
+
+fn Hierarchy.layout(self, class: Int) -> [Id] { @layouts.key_at(@layout_of_class[class]) }
+
+test "an interface that's reached by two routes is listed once" {
+  hierarchy = hierarchy_of([ClassDeclaration { name: "A", implements: ["Bottom", "Bottom"] }])
+  expect hierarchy.layout(0) == [3, 1, 2, 0]
+}
+
+test "a class starts with its first parent's interfaces" {
+  hierarchy = hierarchy_of([
+    ClassDeclaration { name: "Child", extends: ["A", "B"], implements: ["Apart", "Top"] },
+    ClassDeclaration { name: "A", implements: ["Right"] },
+    ClassDeclaration { name: "B", implements: ["Left"] },
+  ])
+
+  expect hierarchy.layout(1) == [2, 0] and hierarchy.layout(0) == [2, 0, 1, 4]
+}
+
+test "classes with the same interfaces share a layout" {
+  hierarchy = hierarchy_of([
+    ClassDeclaration { name: "A", implements: ["Left"] },
+    ClassDeclaration { name: "Child", extends: ["A"] },
+    ClassDeclaration { name: "Repeats", extends: ["A"], implements: ["Top"] },
+    ClassDeclaration { name: "Unrelated", implements: ["Left"] },
+    ClassDeclaration { name: "Bare" },
+  ])
+
+  expect hierarchy.layout_of_class == [0, 0, 0, 0, 1] and hierarchy.layout(4).is_empty()
+}
