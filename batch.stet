@@ -16,13 +16,10 @@ pub data NewClass { parents: List<Id>, interfaces: List<Id> }
 
 // A load that has passed the checks. An order lists positions in the batch, with parents first.
 pub data Batch {
-  interface_names: Set<Str>,
   interfaces: List<NewInterface>,
   interface_order: List<u32>,
-  class_names: Set<Str>,
   classes: List<NewClass>,
   class_order: List<u32>,
-  method_total: u32,
 }
 
 pub fn check(
@@ -53,21 +50,17 @@ pub fn check(
 
   interface_order = interface_scope.parents_first(new_interfaces.map(new => new.parents[..]))
   class_order = class_scope.parents_first(new_classes.map(new => new.parents[..]))
-  Batch {
-    interface_names: take interface_scope.loading,
-    interfaces: new_interfaces,
-    interface_order,
-    class_names: take class_scope.loading,
-    classes: new_classes,
-    class_order,
-    method_total,
-  }
+  Batch { interfaces: new_interfaces, interface_order, classes: new_classes, class_order }
 }
 
-pub fn Loaded.add(edit self, batch: Batch) {
-  for name in batch.interface_names { @interfaces.add(name) }
-  for name in batch.class_names { @classes.add(name) }
-  @method_total = batch.method_total
+// Records declarations that have passed the checks.
+pub fn Loaded.add(edit self, interfaces: [InterfaceDeclaration], classes: [ClassDeclaration]) {
+  for declared in interfaces {
+    @interfaces.add(declared.name)
+    @method_total += declared.method_count
+  }
+
+  for declared in classes { @classes.add(declared.name) }
 }
 
 // The names of one kind that a declaration may use.

@@ -15,7 +15,7 @@ fn verdict(interfaces: [InterfaceDeclaration], classes: [ClassDeclaration]) -> T
 
 test "a declaration may name a later one, or one from an earlier load" {
   var loaded = Loaded {}
-  loaded.add(check(Loaded {}, [interface("Old")], [class("Base")]))
+  loaded.add([interface("Old")], [class("Base")])
   interfaces = [interface("I", ["J", "Old"]), interface("J")]
   classes = [class("A", ["B"], ["J"]), class("B", ["Base"], ["Old"])]
   batch = check(loaded, interfaces, classes)

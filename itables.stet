@@ -1,3 +1,86 @@
 // Constant-time interface tests for a language runtime.
+//
+// Load class and interface declarations into a Registry. Keep each Class in your class object and
+// each Interface at the place that tests for it, and then `find` takes one mask and one comparison.
 
 pub module
+
+import ./batch { Id, Loaded }
+import ./declarations
+import ./hierarchy { Hierarchy }
+import ./masks
+import ./tables { Table, Tables }
+
+pub type Number = tables.Number
+
+pub type InterfaceDeclaration = declarations.InterfaceDeclaration
+pub type ClassDeclaration = declarations.ClassDeclaration
+pub type Refusal = declarations.Refusal
+pub type Reason = declarations.Reason
+pub type Kind = declarations.Kind
+
+// A Class and an Interface are small plain values that stay valid through later loads. Nothing ties
+// them to one Registry, so use them only with the one that they came from.
+pub type Class { id: Id, table: Table }
+pub type Interface { pub readonly number: Number }
+
+Class is Equal
+Interface is Equal
+
+pub type Registry {
+  loaded: Loaded,
+  hierarchy: Hierarchy,
+  table_of_layout: List<Table>,
+  tables: Tables,
+}
+
+pub fn Registry.new() -> Registry {
+  Registry {
+    loaded: Loaded {},
+    hierarchy: Hierarchy.new(),
+    table_of_layout: [],
+    tables: Tables.new(),
+  }
+}
+
+// Loads all of these declarations, or none of them. They may name each other in any order, and
+// anything from an earlier load.
+pub fn Registry.load(
+  edit self,
+  interfaces: [InterfaceDeclaration] = [],
+  classes: [ClassDeclaration] = [],
+) fails Refusal {
+  checked = batch.check(@loaded, interfaces, classes)
+  @loaded.add(interfaces, classes)
+  @hierarchy.add(checked)
+  for id in @table_of_layout.size..@hierarchy.layouts.size {
+    layout = @hierarchy.layouts.key_at(id)
+    var entries = List<tables.Slot>(), position: u32 = 0
+    for interface in layout {
+      entries.push(tables.Slot { number: interface, position })
+      position += @hierarchy.interfaces[interface].method_count
+    }
+
+    @table_of_layout.push(@tables.add(masks.separating_mask(layout), entries))
+  }
+}
+
+pub fn Registry.class(self, name: Str) -> Class? {
+  id = try @loaded.classes.position(name)
+  Class { id: Id(id), table: @table_of_layout[@hierarchy.layout_of_class[id]] }
+}
+
+pub fn Registry.interface(self, name: Str) -> Interface? {
+  id = try @loaded.interfaces.position(name)
+  Interface { number: u32(id) }
+}
+
+// Tests whether a class supports an interface. If it does, this returns the position of the
+// interface's first method in the class's method table.
+pub inline fn Registry.find(self, class: Class, interface: Interface) -> u32? {
+  @tables.find(class.table, interface.number)
+}
+
+pub inline fn Registry.supports(self, class: Class, interface: Interface) -> Bool {
+  @find(class, interface) is not none
+}
