@@ -9,23 +9,27 @@ import ./batch { Id, Loaded }
 import ./declarations
 import ./hierarchy { Hierarchy }
 import ./masks
-import ./tables { Table, Tables }
-
-pub type Number = tables.Number
+import ./tables { Tables }
 
 pub type InterfaceDeclaration = declarations.InterfaceDeclaration
 pub type ClassDeclaration = declarations.ClassDeclaration
 pub type Refusal = declarations.Refusal
 pub type Reason = declarations.Reason
 pub type Kind = declarations.Kind
+pub type Number = tables.Number
+pub type Slot = tables.Slot
+pub type Table = tables.Table
 
 // A Class and an Interface are small plain values that stay valid through later loads. Nothing ties
 // them to one Registry, so use them only with the one that they came from.
-pub type Class { id: Id, table: Table }
+pub type Class { id: Id, pub readonly table: Table }
 pub type Interface { pub readonly number: Number }
 
 Class is Equal
 Interface is Equal
+
+// The part of a class's method table that holds one interface's methods.
+pub data Block { interface_name: Text, position: u32, method_count: u32 }
 
 pub type Registry {
   loaded: Loaded,
@@ -55,9 +59,9 @@ pub fn Registry.load(
   @hierarchy.add(checked)
   for id in @table_of_layout.size..@hierarchy.layouts.size {
     layout = @hierarchy.layouts.key_at(id)
-    var entries = List<tables.Slot>(), position: u32 = 0
+    var entries = List<Slot>(), position: u32 = 0
     for interface in layout {
-      entries.push(tables.Slot { number: interface, position })
+      entries.push(Slot { number: interface, position })
       position += @hierarchy.interfaces[interface].method_count
     }
 
@@ -84,3 +88,16 @@ pub inline fn Registry.find(self, class: Class, interface: Interface) -> u32? {
 pub inline fn Registry.supports(self, class: Class, interface: Interface) -> Bool {
   @find(class, interface) is not none
 }
+
+// Says how to fill a class's method table. The blocks lie end to end from position 0, and the first
+// parent's blocks come first, at the positions that they have in that parent.
+pub fn Registry.blocks(self, class: Class) -> List<Block> {
+  @hierarchy.layouts.key_at(@hierarchy.layout_of_class[class.id]).map(id => Block {
+    interface_name: @loaded.interfaces.key_at(id),
+    position: @tables.find(class.table, id) else panic("a table has all of its layout"),
+    method_count: @hierarchy.interfaces[id].method_count,
+  })
+}
+
+// The flat array, for a runtime that emits the test as machine code. A load may move it.
+pub fn Registry.slots(self) -> [Slot] { @tables.slots }

@@ -55,3 +55,19 @@ test "the last position that fits is found" {
 
   expect registry.position("A", "Marker") == u32.max_value()
 }
+
+test "blocks lists a class's method table in order" {
+  registry = collections()
+  expect registry.blocks(registry.class("List") else panic("no List")) == [
+    Block { interface_name: "Sequence", position: 0, method_count: 3 },
+    Block { interface_name: "Sized", position: 3, method_count: 1 },
+  ]
+}
+
+test "the test can be made on the flat array itself" {
+  registry = collections()
+  list = registry.class("List") else panic("no List")
+  sized = registry.interface("Sized") else panic("no Sized")
+  slot = registry.slots()[list.table.start + (sized.number & list.table.mask)]
+  expect slot == Slot { number: sized.number, position: 3 } and list.table.slot_count() == 2
+}

@@ -1,4 +1,5 @@
 // The flat array that holds every table, and the lookup in it.
+import ./masks
 import ./space { Space }
 
 // No interface has this number, so it marks a slot as empty.
@@ -13,6 +14,8 @@ const empty = Slot { number: no_interface, position: 0 }
 
 // The entry for a number is in the slot at `start + (number & mask)`, if the table has one.
 pub type Table { pub readonly start: u32, pub readonly mask: u32 }
+
+pub fn Table.slot_count(self) -> Int { masks.slot_count(@mask) }
 
 pub type Tables { pub readonly slots: List<Slot>, space: Space }
 
