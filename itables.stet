@@ -8,7 +8,7 @@ pub module
 import ./batch { Id, Loaded }
 import ./declarations
 import ./hierarchy { Hierarchy }
-import ./masks
+import ./numbering { Numbering }
 import ./tables { Tables }
 
 pub type InterfaceDeclaration = declarations.InterfaceDeclaration
@@ -34,6 +34,7 @@ pub data Block { interface_name: Text, position: u32, method_count: u32 }
 pub type Registry {
   loaded: Loaded,
   hierarchy: Hierarchy,
+  numbering: Numbering,
   table_of_layout: List<Table>,
   tables: Tables,
 }
@@ -42,6 +43,7 @@ pub fn Registry.new() -> Registry {
   Registry {
     loaded: Loaded {},
     hierarchy: Hierarchy.new(),
+    numbering: Numbering.new(),
     table_of_layout: [],
     tables: Tables.new(),
   }
@@ -57,15 +59,18 @@ pub fn Registry.load(
   checked = batch.check(@loaded, interfaces, classes)
   @loaded.add(interfaces, classes)
   @hierarchy.add(checked)
-  for id in @table_of_layout.size..@hierarchy.layouts.size {
-    layout = @hierarchy.layouts.key_at(id)
+
+  first = @table_of_layout.size
+  layouts =
+    List.filled_by(@hierarchy.layouts.size - first, at => @hierarchy.layouts.key_at(first + at)[..])
+  for at, mask in @numbering.add(interfaces.size, layouts) {
     var entries = List<Slot>(), position: u32 = 0
-    for interface in layout {
-      entries.push(Slot { number: interface, position })
-      position += @hierarchy.interfaces[interface].method_count
+    for id in layouts[at] {
+      entries.push(Slot { number: @numbering.numbers[id], position })
+      position += @hierarchy.interfaces[id].method_count
     }
 
-    @table_of_layout.push(@tables.add(masks.separating_mask(layout), entries))
+    @table_of_layout.push(@tables.add(mask, entries))
   }
 }
 
@@ -76,7 +81,7 @@ pub fn Registry.class(self, name: Str) -> Class? {
 
 pub fn Registry.interface(self, name: Str) -> Interface? {
   id = try @loaded.interfaces.position(name)
-  Interface { number: u32(id) }
+  Interface { number: @numbering.numbers[id] }
 }
 
 // Tests whether a class supports an interface. If it does, this returns the position of the
@@ -94,7 +99,8 @@ pub inline fn Registry.supports(self, class: Class, interface: Interface) -> Boo
 pub fn Registry.blocks(self, class: Class) -> List<Block> {
   @hierarchy.layouts.key_at(@hierarchy.layout_of_class[class.id]).map(id => Block {
     interface_name: @loaded.interfaces.key_at(id),
-    position: @tables.find(class.table, id) else panic("a table has all of its layout"),
+    position: @tables.find(class.table, @numbering.numbers[id])
+      else panic("a table has all of its layout"),
     method_count: @hierarchy.interfaces[id].method_count,
   })
 }

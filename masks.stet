@@ -12,6 +12,9 @@ pub fn slot_count(mask: u32) -> Int { 1 << mask.count_ones() }
 // The smallest mask whose table has this many slots.
 pub fn low_mask(slots: Size) -> u32 { u32((1 << max(slots - 1, 0).bit_width()) - 1) }
 
+// Counts through the subsets of a mask's bits, in rising order. After the last, it returns 0.
+pub inline fn next_subset(subset: u32, mask: u32) -> u32 { (subset -% mask) & mask }
+
 // Whether each number gets a slot of its own.
 pub fn separates(mask: u32, numbers: [u32]) -> Bool {
   var slots = numbers.map(number => number & mask)

@@ -3,6 +3,7 @@
 // A table that starts at `start` only ever reads the slots at `start + (number & mask)`. If its
 // mask skips a bit, there are gaps between those, and other tables go in the gaps. Room is never
 // given back.
+import ./masks { next_subset }
 
 // The search looks at a word of 64 slots at a time.
 const word_bits = 6
@@ -18,9 +19,6 @@ pub type Space {
 }
 
 pub fn Space.new() -> Space { Space {} }
-
-// Counts through the subsets of a mask's bits, in rising order. After the last, it returns 0.
-pub inline fn next_subset(subset: u32, mask: u32) -> u32 { (subset -% mask) & mask }
 
 // Takes the slots for a table with this mask, and returns where the table starts.
 pub fn Space.reserve(edit self, mask: u32) -> Size {

@@ -1,0 +1,40 @@
+// Hands out interface numbers, each once.
+import bitset { BitSet }
+import ./masks
+
+pub type Pool {
+  used: BitSet = BitSet.new(),
+  pub readonly lowest_free: u32 = 0,
+  latest: u32 = 0,
+  // Every number is a subset of this. A table stretches as far as its mask's highest bit, so even
+  // one huge number could make the array huge.
+  allowed_bits: u32 = 0,
+}
+
+pub fn Pool.new() -> Pool { Pool {} }
+
+// Allows enough numbers that half are still free when there are this many interfaces.
+pub fn Pool.grow_for(edit self, interface_count: Size) {
+  @allowed_bits |= masks.low_mask(2 * interface_count)
+}
+
+pub fn Pool.use(edit self, number: u32) {
+  require not @used.has(number)
+
+  @used.add(number)
+  @latest = number
+  while @used.has(@lowest_free) { @lowest_free += 1 }
+}
+
+// Looks for a free number with `number & mask == slot`. Its other bits start as those of the latest
+// number, and move on in doubling steps, to get out of a crowded stretch quickly.
+pub fn Pool.free_for_slot(self, slot: u32, mask: u32) -> u32? {
+  var others = @latest
+  for doublings in 0..=@allowed_bits.bit_width() - mask.count_ones() {
+    number = ((others & ~mask) | slot) & @allowed_bits
+    if not @used.has(number) { return number }
+    others = (others | mask) +% (u32(1) <<% doublings)
+  }
+
+  none
+}
