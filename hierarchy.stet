@@ -14,6 +14,9 @@ pub type Hierarchy {
 pub fn Hierarchy.new() -> Hierarchy { Hierarchy {} }
 
 pub fn Hierarchy.add(edit self, batch: Batch) {
+  claim @layout_of_class.size >= old @layout_of_class.size
+  claim every class, layout in old @layout_of_class { @layout_of_class[class] == layout }
+
   @interfaces.extend(batch.interfaces)
   @is_listed.grow_to(@interfaces.size, false)
 

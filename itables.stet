@@ -5,6 +5,7 @@
 
 pub module
 
+import cost
 import ./batch { Id, Loaded }
 import ./declarations
 import ./hierarchy { Hierarchy }
@@ -56,14 +57,33 @@ pub fn Registry.load(
   interfaces: [InterfaceDeclaration] = [],
   classes: [ClassDeclaration] = [],
 ) fails Refusal {
+  claim if fails { identical(self, old self) }
+
+  // No interface is renumbered or forgotten.
+  claim every name: Text {
+    if (old self).interface(name) is some(before) { @interface(name) == before }
+  }
+
+  // No class's table moves or gets another mask.
+  claim every name: Text {
+    if (old self).class(name) is some(before) { @class(name) == before }
+  }
+
   checked = batch.check(@loaded, interfaces, classes)
   @loaded.add(interfaces, classes)
   @hierarchy.add(checked)
+  @add_tables(interfaces.size)
+}
+
+// Numbers the new interfaces, and builds a table for each new layout.
+fn Registry.add_tables(edit self, new_interfaces: Size) {
+  claim @table_of_layout.size >= old @table_of_layout.size
+  claim every id, table in old @table_of_layout { @table_of_layout[id] == table }
 
   first = @table_of_layout.size
-  layouts =
-    List.filled_by(@hierarchy.layouts.size - first, at => @hierarchy.layouts.key_at(first + at)[..])
-  for at, mask in @numbering.add(interfaces.size, layouts) {
+  all_layouts = @hierarchy.layouts
+  layouts = List.filled_by(all_layouts.size - first, at => all_layouts.key_at(first + at)[..])
+  for at, mask in @numbering.add(new_interfaces, layouts) {
     var entries = List<Slot>(), position: u32 = 0
     for id in layouts[at] {
       entries.push(Slot { number: @numbering.numbers[id], position })
@@ -87,6 +107,9 @@ pub fn Registry.interface(self, name: Str) -> Interface? {
 // Tests whether a class supports an interface. If it does, this returns the position of the
 // interface's first method in the class's method table.
 pub inline fn Registry.find(self, class: Class, interface: Interface) -> u32? {
+  claim never allocates
+  claim cost.steps() <= 1
+
   @tables.find(class.table, interface.number)
 }
 

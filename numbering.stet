@@ -17,6 +17,9 @@ pub fn Numbering.new() -> Numbering { Numbering {} }
 
 // Numbers the next `count` interfaces, and returns a mask that separates each of these layouts.
 pub fn Numbering.add(edit self, count: Size, layouts: [[Id]]) -> List<u32> {
+  claim @numbers.size == old @numbers.size + count
+  claim every id, number in old @numbers { @numbers[id] == number }
+
   first = @numbers.size
   var plans = layouts.map(layout => Plan.of(layout, @numbers))
 
