@@ -32,6 +32,11 @@ pub fn Tables.add(edit self, mask: u32, entries: [Slot]) -> Table {
   start = u32.of(@space.reserve(mask)) else panic("the tables have outgrown 2^32 slots")
   end = Int(start) + Int(mask) + 1
   if @slots.size < end { @slots.grow_to(end, empty) }
-  for entry in entries { @slots[Int(start) + Int(entry.number & mask)] = entry }
+  for entry in entries {
+    edit slot = @slots[Int(start) + Int(entry.number & mask)]
+    if slot != empty { panic("two entries were given one slot") }
+    slot = entry
+  }
+
   Table { start, mask }
 }
