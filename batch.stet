@@ -58,17 +58,11 @@ pub fn Loaded.add(edit self, interfaces: [InterfaceDeclaration], classes: [Class
   claim keeps_ids(old @interfaces, @interfaces) and keeps_ids(old @classes, @classes)
 
   for declared in interfaces {
-    invariant keeps_ids(old @interfaces, @interfaces)
-
     @interfaces.add(declared.name)
     @method_total += declared.method_count
   }
 
-  for declared in classes {
-    invariant keeps_ids(old @classes, @classes)
-
-    @classes.add(declared.name)
-  }
+  for declared in classes { @classes.add(declared.name) }
 }
 
 pub spec fn keeps_ids(before: Set<Text>, after: Set<Text>) -> Bool {
