@@ -17,3 +17,15 @@
 5. Circular inheritance is refused, and a refused load changes nothing.
 6. A test is one mask and one comparison, however large the hierarchy is.
 7. Tables stay small.
+
+## Other rules
+- Classes and interfaces have separate names, so one of each may share a name. Names are compared
+  byte for byte.
+- Naming a parent or an interface twice in one declaration is the same as naming it once.
+- A position is a u32, so a load is refused if all the interfaces together would have more than
+  2^32 - 1 methods.
+- An interface with no methods takes no room, so its position may be the next one's too, or the end
+  of the method table.
+- A table's start is a u32. Needing more than 2^32 slots (32 GB) is a panic, as running out of
+  memory is.
+- Nothing can be unloaded.
