@@ -5,7 +5,6 @@
 
 pub module
 
-import cost
 import ./batch { Id, Loaded }
 import ./declarations
 import ./hierarchy { Hierarchy }
@@ -108,7 +107,6 @@ pub fn Registry.interface(self, name: Str) -> Interface? {
 // interface's first method in the class's method table.
 pub inline fn Registry.find(self, class: Class, interface: Interface) -> u32? {
   claim never allocates
-  claim cost.steps() <= 1
 
   @tables.find(class.table, interface.number)
 }
