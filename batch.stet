@@ -1,112 +1,136 @@
 // Checks the declarations of one load, and replaces the names in them with ids.
 //
-// Every refusal comes from here, where what's already loaded is only read.
+// Every refusal comes from here. Declarations are recorded as they're checked, so that each name is
+// looked up in just one place, and a refusal takes them out again.
 import graph
 import ./declarations { ClassDeclaration, InterfaceDeclaration, Kind, Reason, Refusal }
+import ./index { Id }
+import ./names { Names }
+import ./rows { Rows }
 
-// Classes and interfaces each count from 0, in the order that they were declared. An interface's id
-// isn't its number, which is chosen later.
-pub type Id = u32
-
-// What the checks need to know about earlier loads. A name's position in its Set is its id.
-pub data Loaded { interfaces: Set<Text> = Set(), classes: Set<Text> = Set(), method_total: u32 = 0 }
-
-pub data NewInterface { method_count: u32, parents: List<Id> }
-pub data NewClass { parents: List<Id>, interfaces: List<Id> }
-
-// A load that has passed the checks. An order lists positions in the batch, with parents first.
-pub data Batch {
-  interfaces: List<NewInterface>,
-  interface_order: List<u32>,
-  classes: List<NewClass>,
-  class_order: List<u32>,
+// What's kept of the declarations. An interface's id isn't its number, which is chosen later.
+pub data Loaded {
+  interfaces: Names = Names.new(),
+  method_counts: List<u32> = [],
+  method_total: u32 = 0,
+  interface_parents: Rows = Rows.new(),
+  classes: Names = Names.new(),
 }
 
-pub fn check(
-  loaded: Loaded,
+// The classes of a load that has passed the checks.
+pub data Batch {
+  parents: Rows = Rows.new(),
+  interfaces: Rows = Rows.new(),
+  // Positions in the batch, with parents first. It's empty if they were declared that way.
+  order: List<u32> = [],
+}
+
+// Empties the batch for the next load. It keeps its memory, unless that's unusually large.
+pub fn Batch.clear(edit self) {
+  if @parents.size() > 1024 { self = Batch {} }
+  @parents.truncate(0)
+  @interfaces.truncate(0)
+  @order.clear()
+}
+
+// Records these declarations and fills an empty batch, or else changes nothing.
+pub fn Loaded.add(
+  edit self,
+  edit batch: Batch,
   interfaces: [InterfaceDeclaration],
   classes: [ClassDeclaration],
-) -> Batch fails Refusal {
-  var interface_scope = Scope { kind: :interface, loaded: loaded.interfaces }
-  var method_total = loaded.method_total
+) fails Refusal {
+  (interface_count, class_count, method_total) =
+    (@interfaces.size(), @classes.size(), @method_total)
+  @record(edit batch, interfaces, classes) catch refusal {
+    @interfaces.truncate(interface_count)
+    @method_counts.truncate(interface_count)
+    @method_total = method_total
+    @interface_parents.truncate(interface_count)
+    @classes.truncate(class_count)
+    batch.clear()
+    fail refusal
+  }
+
+  @interfaces.keep()
+  @classes.keep()
+}
+
+fn Loaded.record(
+  edit self,
+  edit batch: Batch,
+  interfaces: [InterfaceDeclaration],
+  classes: [ClassDeclaration],
+) fails Refusal {
+  (first_interface, first_class) = (@interfaces.size(), @classes.size())
+  @interfaces.make_room(interfaces.size)
   for declared in interfaces {
-    interface_scope.declare(declared.name)
-    method_total = method_total.checked_add(declared.method_count)
-      else fail Refusal { kind: :interface, name: declared.name, reason: :too_many_methods }
+    if not @interfaces.add(declared.name) { fail refusal(:interface, declared.name, :duplicate) }
+    @method_counts.push(declared.method_count)
+    @method_total = @method_total.checked_add(declared.method_count)
+      else fail refusal(:interface, declared.name, :too_many_methods)
   }
 
-  var class_scope = Scope { kind: :class, loaded: loaded.classes }
-  for declared in classes { class_scope.declare(declared.name) }
-
-  new_interfaces = interfaces.map(declared => NewInterface {
-    method_count: declared.method_count,
-    parents: interface_scope.ids(declared.extends, :interface, declared.name),
-  })
-
-  new_classes = classes.map(declared => NewClass {
-    parents: class_scope.ids(declared.extends, :class, declared.name),
-    interfaces: interface_scope.ids(declared.implements, :class, declared.name),
-  })
-
-  interface_order = interface_scope.parents_first(new_interfaces.map(new => new.parents[..]))
-  class_order = class_scope.parents_first(new_classes.map(new => new.parents[..]))
-  Batch { interfaces: new_interfaces, interface_order, classes: new_classes, class_order }
-}
-
-// Records declarations that have passed the checks.
-pub fn Loaded.add(edit self, interfaces: [InterfaceDeclaration], classes: [ClassDeclaration]) {
-  claim keeps_ids(old @interfaces, @interfaces) and keeps_ids(old @classes, @classes)
-
-  for declared in interfaces {
-    @interfaces.add(declared.name)
-    @method_total += declared.method_count
+  @classes.make_room(classes.size)
+  for declared in classes {
+    if not @classes.add(declared.name) { fail refusal(:class, declared.name, :duplicate) }
   }
 
-  for declared in classes { @classes.add(declared.name) }
-}
-
-pub spec fn keeps_ids(before: Set<Text>, after: Set<Text>) -> Bool {
-  every name: Text {
-    if before.position(name) is some(id) { after.position(name) == id }
-  }
-}
-
-// The names of one kind that a declaration may use.
-type Scope { kind: Kind, loaded: read Set<Text>, loading: Set<Str> = Set() }
-
-fn Scope.declare(edit self, name: Str) {
-  from name
-
-  if @loaded.has(name) or not @loading.add(name) {
-    fail Refusal { kind: @kind, name, reason: :duplicate }
-  }
-}
-
-// Looks up the names that a declaration uses.
-fn Scope.ids(self, names: [Text], user_kind: Kind, user: Str) -> List<Id> {
-  names.map(name => {
-    if @loading.position(name) is some(at) { return Id(@loaded.size + at) }
-    if @loaded.position(name) is some(id) { return Id(id) }
-    reason = match @kind {
-      :class => Reason.unknown_class(name)
-      :interface => Reason.unknown_interface(name)
+  // There can only be a cycle if something extends itself, or what's declared after it.
+  var interfaces_look_ahead = false, classes_look_ahead = false
+  for at, declared in interfaces {
+    for name in declared.extends {
+      parent = @interfaces.find(name)
+        else fail refusal(:interface, declared.name, :unknown_interface(name))
+      @interface_parents.push(parent)
+      if parent >= first_interface + at { interfaces_look_ahead = true }
     }
 
-    fail Refusal { kind: user_kind, name: user, reason }
-  })
+    @interface_parents.end_row()
+  }
+
+  for at, declared in classes {
+    for name in declared.extends {
+      parent = @classes.find(name) else fail refusal(:class, declared.name, :unknown_class(name))
+      batch.parents.push(parent)
+      if parent >= first_class + at { classes_look_ahead = true }
+    }
+
+    for name in declared.implements {
+      batch.interfaces.push(
+        @interfaces.find(name) else fail refusal(:class, declared.name, :unknown_interface(name))
+      )
+    }
+
+    batch.parents.end_row()
+    batch.interfaces.end_row()
+  }
+
+  if interfaces_look_ahead {
+    parents = List.filled_by(interfaces.size, at => @interface_parents.at(first_interface + at))
+    _ = parents_first(:interface, @interfaces, parents)
+  }
+
+  if classes_look_ahead {
+    parents = List.filled_by(classes.size, at => batch.parents.at(at))
+    batch.order = parents_first(:class, @classes, parents)
+  }
 }
 
-// Orders this load's declarations, given the parents of each.
-fn Scope.parents_first(self, parent_lists: [[Id]]) -> List<u32> {
+fn refusal(kind: Kind, name: Str, take reason: Reason) -> Refusal { Refusal { kind, name, reason } }
+
+// Orders the last of these names, which are this load's, given the parents of each.
+fn parents_first(kind: Kind, names: Names, parent_lists: [[Id]]) -> List<u32> {
   // What's already loaded can't extend anything new, so it can't be on a cycle.
+  first = names.size() - parent_lists.size
   inherits = graph.Graph.of(parent_lists, (edit edges, parents) => {
     for parent in parents {
-      if parent >= @loaded.size { edges.add(parent - @loaded.size) }
+      if parent >= first { edges.add(parent - first) }
     }
   })
 
   inherits.reverse_toposort() catch cycle {
-    path: List<Text> = cycle.nodes.map(at => copy @loading.key_at(at))
-    fail Refusal { kind: @kind, name: path[0], reason: :circular(path) }
+    path: List<Text> = cycle.nodes.map(at => copy names.at(Id(first + at)))
+    fail Refusal { kind, name: path[0], reason: :circular(path) }
   }
 }

@@ -6,23 +6,33 @@ fn class(name: Str, extends: List<Text> = [], implements: List<Text> = []) -> Cl
   ClassDeclaration { name, extends, implements }
 }
 
+fn earlier_load() -> Loaded {
+  var loaded = Loaded {}, batch = Batch {}
+  loaded.add(edit batch, [interface("Old", method_count: 5)], [class("Base")])
+  loaded
+}
+
+fn lists(rows: Rows) -> List<List<Id>> { List.filled_by(rows.size(), at => copy rows.at(at)) }
+
 // Checks a load that follows one of the interface Old and the class Base.
 fn verdict(interfaces: [InterfaceDeclaration], classes: [ClassDeclaration]) -> Text {
-  loaded = Loaded { interfaces: Set.of(["Old"]), classes: Set.of(["Base"]), method_total: 5 }
-  _ = check(loaded, interfaces, classes) catch refusal { return "{refusal}" }
+  var loaded = earlier_load(), batch = Batch {}
+  loaded.add(edit batch, interfaces, classes) catch refused {
+    expect loaded == earlier_load() and batch == Batch {}
+    return "{refused}"
+  }
+
   "accepted"
 }
 
 test "a declaration may name a later one, or one from an earlier load" {
-  var loaded = Loaded {}
-  loaded.add([interface("Old")], [class("Base")])
+  var loaded = earlier_load(), batch = Batch {}
   interfaces = [interface("I", ["J", "Old"]), interface("J")]
   classes = [class("A", ["B"], ["J"]), class("B", ["Base"], ["Old"])]
-  batch = check(loaded, interfaces, classes)
-  expect batch.interfaces.map(new => new.parents) == [[2, 0], []]
-  expect batch.classes[0] == NewClass { parents: [2], interfaces: [2] }
-  expect batch.classes[1] == NewClass { parents: [0], interfaces: [0] }
-  expect batch.interface_order == [1, 0] and batch.class_order == [1, 0]
+  loaded.add(edit batch, interfaces, classes)
+  expect lists(loaded.interface_parents) == [[], [2, 0], []]
+  expect lists(batch.parents) == [[2], [0]] and lists(batch.interfaces) == [[2], [0]]
+  expect batch.order == [1, 0]
 }
 
 test "a name can't be declared twice, but a class and an interface may share one" {

@@ -1,36 +1,40 @@
 // Works out which interfaces each class has, and in what order.
-import ./batch { Batch, Id, NewClass, NewInterface }
+import ./batch { Batch }
+import ./index { Id }
+import ./rows { Rows }
 
 // A layout lists a class's interfaces in the order that their methods have in its method table.
 // Classes with the same layout share it, and so share a table. A layout's id is its position.
 pub type Hierarchy {
-  pub readonly interfaces: List<NewInterface> = [],
   pub readonly layouts: Set<List<Id>> = Set(),
   pub readonly layout_of_class: List<Id> = [],
   // Scratch space with a flag for each interface. All are false between calls.
   is_listed: List<Bool> = [],
 }
 
+type NewClass { parents: [Id], interfaces: [Id] }
+
 pub fn Hierarchy.new() -> Hierarchy { Hierarchy {} }
 
-pub fn Hierarchy.add(edit self, batch: Batch) {
+pub fn Hierarchy.add(edit self, batch: Batch, interface_parents: Rows) {
   claim @layout_of_class.size >= old @layout_of_class.size
   claim every class, layout in old @layout_of_class { @layout_of_class[class] == layout }
 
-  @interfaces.extend(batch.interfaces)
-  @is_listed.grow_to(@interfaces.size, false)
+  @is_listed.grow_to(interface_parents.size(), false)
 
   first = @layout_of_class.size
-  @layout_of_class.grow_by(batch.classes.size, 0)
-  for at in batch.class_order {
-    @layout_of_class[first + at] = @layout_for(batch.classes[at])
+  @layout_of_class.grow_by(batch.parents.size(), 0)
+  for turn in 0..batch.parents.size() {
+    at = if batch.order.is_empty() { turn } else { Int(batch.order[turn]) }
+    class = NewClass { parents: batch.parents.at(at), interfaces: batch.interfaces.at(at) }
+    @layout_of_class[first + at] = @layout_for(class, interface_parents)
   }
 }
 
-fn Hierarchy.layout_for(edit self, class: NewClass) -> Id {
+fn Hierarchy.layout_for(edit self, class: NewClass, interface_parents: Rows) -> Id {
   if class.parents is [parent] and class.interfaces.is_empty() { return @layout_of_class[parent] }
 
-  layout = @all_interfaces(class)
+  layout = @all_interfaces(class, interface_parents)
   if @layouts.position(layout) is some(shared) { return Id(shared) }
   @layouts.put(layout)
   Id(@layouts.size - 1)
@@ -38,7 +42,7 @@ fn Hierarchy.layout_for(edit self, class: NewClass) -> Id {
 
 // Lists what a class inherits, then what it declares, and then all that those extend, each once.
 // The first parent's interfaces come first, so that they keep their positions.
-fn Hierarchy.all_interfaces(edit self, class: NewClass) -> List<Id> {
+fn Hierarchy.all_interfaces(edit self, class: NewClass, interface_parents: Rows) -> List<Id> {
   var layout = List<Id>()
   for parent in class.parents {
     add_unlisted(edit layout, edit @is_listed, @layouts.key_at(@layout_of_class[parent]))
@@ -48,7 +52,7 @@ fn Hierarchy.all_interfaces(edit self, class: NewClass) -> List<Id> {
   var next = layout.size
   add_unlisted(edit layout, edit @is_listed, class.interfaces)
   while next < layout.size {
-    add_unlisted(edit layout, edit @is_listed, @interfaces[layout[next]].parents)
+    add_unlisted(edit layout, edit @is_listed, interface_parents.at(layout[next]))
     next += 1
   }
 

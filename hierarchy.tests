@@ -12,7 +12,9 @@ const interfaces: List<InterfaceDeclaration> = [
 
 fn hierarchy_of(classes: [ClassDeclaration]) -> Hierarchy {
   var hierarchy = Hierarchy.new()
-  hierarchy.add(batch.check(Loaded {}, interfaces, classes))
+  var loaded = Loaded {}, checked = Batch {}
+  loaded.add(edit checked, interfaces, classes)
+  hierarchy.add(checked, loaded.interface_parents)
   hierarchy
 }
 

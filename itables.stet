@@ -5,9 +5,10 @@
 
 pub module
 
-import ./batch { Id, Loaded }
+import ./batch { Batch, Loaded }
 import ./declarations
 import ./hierarchy { Hierarchy }
+import ./index { Id }
 import ./numbering { Numbering }
 import ./tables { Tables }
 
@@ -33,6 +34,8 @@ pub data Block { interface_name: Text, position: u32, method_count: u32 }
 
 pub type Registry {
   loaded: Loaded,
+  // This is empty between loads.
+  batch: Batch,
   hierarchy: Hierarchy,
   numbering: Numbering,
   table_of_layout: List<Table>,
@@ -42,6 +45,7 @@ pub type Registry {
 pub fn Registry.new() -> Registry {
   Registry {
     loaded: Loaded {},
+    batch: Batch {},
     hierarchy: Hierarchy.new(),
     numbering: Numbering.new(),
     table_of_layout: [],
@@ -56,21 +60,21 @@ pub fn Registry.load(
   interfaces: [InterfaceDeclaration] = [],
   classes: [ClassDeclaration] = [],
 ) fails Refusal {
-  claim if fails { identical(self, old self) }
+  tested claim if fails { identical(self, old self) }
 
   // No interface is renumbered or forgotten.
-  claim every name: Text {
+  tested claim every name: Text {
     if (old self).interface(name) is some(before) { @interface(name) == before }
   }
 
   // No class's table moves or gets another mask.
-  claim every name: Text {
+  tested claim every name: Text {
     if (old self).class(name) is some(before) { @class(name) == before }
   }
 
-  checked = batch.check(@loaded, interfaces, classes)
-  @loaded.add(interfaces, classes)
-  @hierarchy.add(checked)
+  @loaded.add(edit @batch, interfaces, classes)
+  @hierarchy.add(@batch, @loaded.interface_parents)
+  @batch.clear()
   @add_tables(interfaces.size)
 }
 
@@ -86,7 +90,7 @@ fn Registry.add_tables(edit self, new_interfaces: Size) {
     var entries = List<Slot>(), position: u32 = 0
     for id in layouts[at] {
       entries.push(Slot { number: @numbering.numbers[id], position })
-      position += @hierarchy.interfaces[id].method_count
+      position += @loaded.method_counts[id]
     }
 
     @table_of_layout.push(@tables.add(mask, entries))
@@ -94,12 +98,12 @@ fn Registry.add_tables(edit self, new_interfaces: Size) {
 }
 
 pub fn Registry.class(self, name: Str) -> Class? {
-  id = try @loaded.classes.position(name)
-  Class { id: Id(id), table: @table_of_layout[@hierarchy.layout_of_class[id]] }
+  id = try @loaded.classes.find(name)
+  Class { id, table: @table_of_layout[@hierarchy.layout_of_class[id]] }
 }
 
 pub fn Registry.interface(self, name: Str) -> Interface? {
-  id = try @loaded.interfaces.position(name)
+  id = try @loaded.interfaces.find(name)
   Interface { number: @numbering.numbers[id] }
 }
 
@@ -119,10 +123,10 @@ pub inline fn Registry.supports(self, class: Class, interface: Interface) -> Boo
 // parent's blocks come first, at the positions that they have in that parent.
 pub fn Registry.blocks(self, class: Class) -> List<Block> {
   @hierarchy.layouts.key_at(@hierarchy.layout_of_class[class.id]).map(id => Block {
-    interface_name: @loaded.interfaces.key_at(id),
+    interface_name: @loaded.interfaces.at(id),
     position: @tables.find(class.table, @numbering.numbers[id])
       else panic("a table has all of its layout"),
-    method_count: @hierarchy.interfaces[id].method_count,
+    method_count: @loaded.method_counts[id],
   })
 }
 

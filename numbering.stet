@@ -3,7 +3,7 @@
 // Each table that's about to be built gets a plan: the narrowest mask that suits its older numbers
 // and has room for the new ones. A new interface then takes a number that lands on a vacant slot in
 // as many of its tables as possible. A poor choice only costs space.
-import ./batch { Id }
+import ./index { Id }
 import ./masks
 import ./pool { Pool }
 import ./tables { Number }
