@@ -18,7 +18,7 @@ fn hierarchy_of(classes: [ClassDeclaration]) -> Hierarchy {
   hierarchy
 }
 
-fn Hierarchy.layout(self, class: Int) -> [Id] { @layouts.key_at(@layout_of_class[class]) }
+fn Hierarchy.layout(self, class: Int) -> [Id] { @layouts.at(@layout_of_class[class]) }
 
 test "an interface that's reached by two routes is listed once" {
   hierarchy = hierarchy_of([ClassDeclaration { name: "A", implements: ["Bottom", "Bottom"] }])

@@ -85,7 +85,7 @@ fn Registry.add_tables(edit self, new_interfaces: Size) {
 
   first = @table_of_layout.size
   all_layouts = @hierarchy.layouts
-  layouts = List.filled_by(all_layouts.size - first, at => all_layouts.key_at(first + at)[..])
+  layouts = List.filled_by(all_layouts.size() - first, at => all_layouts.at(first + at))
   for at, mask in @numbering.add(new_interfaces, layouts) {
     var entries = List<Slot>(), position: u32 = 0
     for id in layouts[at] {
@@ -122,7 +122,7 @@ pub inline fn Registry.supports(self, class: Class, interface: Interface) -> Boo
 // Says how to fill a class's method table. The blocks lie end to end from position 0, and the first
 // parent's blocks come first, at the positions that they have in that parent.
 pub fn Registry.blocks(self, class: Class) -> List<Block> {
-  @hierarchy.layouts.key_at(@hierarchy.layout_of_class[class.id]).map(id => Block {
+  @hierarchy.layouts.at(@hierarchy.layout_of_class[class.id]).map(id => Block {
     interface_name: @loaded.interfaces.at(id),
     position: @tables.find(class.table, @numbering.numbers[id])
       else panic("a table has all of its layout"),

@@ -15,6 +15,11 @@ pub inline fn Rows.push(edit self, id: Id) { @ids.push(id) }
 // Makes a row of the ids that were pushed since the last one.
 pub inline fn Rows.end_row(edit self) { @bounds.push(@ids.size) }
 
+pub inline fn Rows.add_row(edit self, ids: [Id]) {
+  @ids.extend(ids)
+  @end_row()
+}
+
 pub inline fn Rows.truncate(edit self, count: Size) {
   @ids.truncate(@bounds[count])
   @bounds.truncate(count + 1)
