@@ -57,3 +57,45 @@ test "tables for random numbers are within a quarter of the smallest possible" {
 
   expect found * 100 <= fewest * 125
 }
+
+fn tied_pairs(mask: u32, numbers: [u32]) -> Int {
+  var counts = Map<u32, Int>()
+  for number in numbers { counts.increment(number & mask) }
+  counts.values().sum(count => count * (count - 1) / 2)
+}
+
+// The same search, written plainly.
+fn plain_mask(numbers: [u32]) -> u32 {
+  if tied_pairs(low_mask(numbers.size), numbers) == 0 { return low_mask(numbers.size) }
+
+  bits = List.filled_by(32, place => u32(1) << place)
+  var mask: u32 = 0
+  while tied_pairs(mask, numbers) > 0 {
+    mask |= bits.min_by(bit => tied_pairs(mask | bit, numbers)) else panic("there are bits")
+  }
+
+  for bit in reverse bits {
+    if tied_pairs(mask & ~bit, numbers) == 0 { mask &= ~bit }
+  }
+
+  mask
+}
+
+test "each size of table gets the plain search's mask" (seed: u32) {
+  var rng = random.new(seed)
+  for size in [rng.between(2, 10), 11, 12, rng.between(13, 63), 64, 65] {
+    width = rng.between(7, 32)
+    var numbers = Set<u32>()
+    while numbers.size < size { numbers.add(u32(rng.below(1 << width))) }
+    expect separating_mask(numbers.keys()) == plain_mask(numbers.keys())
+  }
+}
+
+test "a few close numbers get the plain search's mask, which may have had a bit to spare" {
+  var rng = random.new(1)
+  pool = List.filled_by(64, n => u32(n))
+  for _ in 0..500 {
+    numbers = rng.sample(pool, rng.between(2, few_numbers))
+    expect separating_mask(numbers) == plain_mask(numbers)
+  }
+}
