@@ -80,21 +80,20 @@ pub fn Registry.load(
 
 // Numbers the new interfaces, and builds a table for each new layout.
 fn Registry.add_tables(edit self, new_interfaces: Size) {
-  claim @table_of_layout.size >= old @table_of_layout.size
-  claim every id, table in old @table_of_layout { @table_of_layout[id] == table }
+  tested claim @table_of_layout.size >= old @table_of_layout.size
+  tested claim every id, table in old @table_of_layout { @table_of_layout[id] == table }
 
   first = @table_of_layout.size
-  all_layouts = @hierarchy.layouts
-  layouts = List.filled_by(all_layouts.size() - first, at => all_layouts.at(first + at))
-  for at, mask in @numbering.add(new_interfaces, layouts) {
-    var entries = List<Slot>(), position: u32 = 0
-    for id in layouts[at] {
-      entries.push(Slot { number: @numbering.numbers[id], position })
+  @numbering.add(new_interfaces, @hierarchy.layouts, first, (layout, numbers, mask) => {
+    table = @tables.reserve(mask)
+    var position: u32 = 0
+    for at, id in layout {
+      @tables.put(table, Slot { number: numbers[at], position })
       position += @loaded.method_counts[id]
     }
 
-    @table_of_layout.push(@tables.add(mask, entries))
-  }
+    @table_of_layout.push(table)
+  })
 }
 
 pub fn Registry.class(self, name: Str) -> Class? {

@@ -5,100 +5,126 @@
 // as many of its tables as possible. A poor choice only costs space.
 import ./index { Id }
 import ./masks
+import ./plans { Plans }
 import ./pool { Pool }
+import ./rows { Rows }
 import ./tables { Number }
 
 // How many of a table's vacant slots are tried for one interface.
 const slots_to_try = 16
 
-pub type Numbering { pub readonly numbers: List<Number> = [], pool: Pool = Pool.new() }
+pub type Numbering {
+  pub readonly numbers: List<Number> = [],
+  pool: Pool = Pool.new(),
+  scratch: Scratch = Scratch {},
+}
+
+// What one load needs. The next load uses the memory again.
+type Scratch {
+  plans: Plans = Plans.new(),
+  numbers: List<u32> = [],
+  // For each new interface, the plans that it's part of. Spare lists at the end are empty.
+  users: List<List<u32>> = [],
+  order: List<u32> = [],
+}
 
 pub fn Numbering.new() -> Numbering { Numbering {} }
 
-// Numbers the next `count` interfaces, and returns a mask that separates each of these layouts.
-pub fn Numbering.add(edit self, count: Size, layouts: [[Id]]) -> List<u32> {
-  claim @numbers.size == old @numbers.size + count
-  claim every id, number in old @numbers { @numbers[id] == number }
+// Numbers the next `count` interfaces to suit the layouts from `first_layout` on. Then it passes on
+// each of those layouts in turn, with its numbers and a mask that separates them.
+pub inline fn Numbering.add(
+  edit self,
+  count: Size,
+  layouts: Rows,
+  first_layout: Size,
+  build: fn([Id], [u32], u32),
+) {
+  tested claim @numbers.size == old @numbers.size + count
+  tested claim every id, number in old @numbers { @numbers[id] == number }
 
-  first = @numbers.size
-  var plans = layouts.map(layout => Plan.of(layout, @numbers))
+  if count > 0 {
+    @plan(count, layouts, first_layout)
+    @choose(count)
+  }
 
-  // For each new interface, the plans that it's part of.
-  var users = List.filled(count, List<Size>())
-  for at, layout in layouts {
+  for at in 0..layouts.size() - first_layout {
+    layout = layouts.at(first_layout + at)
+    @scratch.numbers.clear()
+    for id in layout { @scratch.numbers.push(@numbers[id]) }
+    mask = @scratch.plans.working_mask(at) else masks.separating_mask(@scratch.numbers)
+    build(layout, @scratch.numbers, mask)
+  }
+
+  // An unusually large load doesn't keep its memory.
+  if max(count, @scratch.plans.size()) > 1024 { @scratch = Scratch {} }
+  @scratch.plans.clear()
+}
+
+fn Numbering.plan(edit self, count: Size, layouts: Rows, first_layout: Size) {
+  edit scratch = @scratch
+  while scratch.users.size < count { scratch.users.push([]) }
+  for at in 0..layouts.size() - first_layout {
+    layout = layouts.at(first_layout + at)
+    scratch.numbers.clear()
     for id in layout {
-      if id >= first { users[id - first].push(at) }
+      if id < @numbers.size {
+        scratch.numbers.push(@numbers[id])
+      } else {
+        scratch.users[id - @numbers.size].push(u32(at))
+      }
     }
+
+    scratch.plans.add(scratch.numbers, layout.size)
+  }
+}
+
+fn Numbering.choose(edit self, count: Size) {
+  edit scratch = @scratch
+  first = @numbers.size
+  scratch.order.clear()
+  for at in 0..count {
+    scratch.order.push(u32(at))
+    @numbers.push(0)
   }
 
   // An interface that's in many tables is the hardest to fit, so it chooses first.
-  var order = List.filled_by(count, at => at), chosen = List.filled(count, Number(0))
-  order.sort_by_int(at => -users[at].size)
+  scratch.order.sort_by(at => -scratch.users[at].size)
   @pool.grow_for(first + count)
-  for at in order {
-    number = best_number(@pool, plans, users[at])
+  for at in scratch.order {
+    number = best_number(@pool, scratch.plans, scratch.users[at])
     @pool.use(number)
-    for user in users[at] { plans[user].put(number) }
-    chosen[at] = number
+    for user in scratch.users[at] { scratch.plans.put(user, number) }
+    scratch.users[at].clear()
+    @numbers[first + at] = number
   }
-
-  @numbers.extend(chosen)
-  List.filled_by(layouts.size, at => {
-    if not plans[at].has_collision { return plans[at].mask }
-    masks.separating_mask(layouts[at].map(id => @numbers[id]))
-  })
 }
 
 // Returns the free number that would waste the least space, among the few that it tries. Those are
 // the lowest, and ones that land on vacant slots of the largest table.
-fn best_number(pool: Pool, plans: [Plan], users: [Size]) -> u32 {
-  var best = pool.lowest_free
-  largest = plans[users.max_by(user => plans[user].mask.count_ones()) else return best]
-  var least = waste(best, plans, users), slot = largest.last_slot, tried = 0
+fn best_number(pool: Pool, plans: Plans, users: [u32]) -> u32 {
+  var best = pool.lowest_free, least = waste(best, plans, users)
+  if least == 0 { return best }
+
+  largest = users.max_by(user => plans.mask(user).count_ones()) else return best
+  (mask, last_slot) = (plans.mask(largest), plans.last_slot(largest))
+  var slot = last_slot, tried = 0
   while least > 0 and tried < slots_to_try {
-    slot = masks.next_subset(slot, largest.mask)
-    if not largest.taken.has(slot) {
+    slot = masks.next_subset(slot, mask)
+    if not plans.collides(largest, slot) {
       tried += 1
-      if pool.free_for_slot(slot, largest.mask) is some(number) {
+      if pool.free_for_slot(slot, mask) is some(number) {
         wasted = waste(number, plans, users)
         if wasted < least { (best, least) = (number, wasted) }
       }
     }
 
-    if slot == largest.last_slot { break }
+    if slot == last_slot { break }
   }
 
   best
 }
 
 // A table where a number collides will probably need another bit, which doubles its slots.
-fn waste(number: u32, plans: [Plan], users: [Size]) -> Int {
-  users.sum(user => {
-    plan = plans[user]
-    if plan.taken.has(number & plan.mask) { masks.slot_count(plan.mask) } else { 0 }
-  })
-}
-
-type Plan {
-  mask: u32,
-  // The slots that are spoken for. It's left empty if no new number will go in the table.
-  taken: Set<u32>,
-  // The search for a vacant slot carries on after this one.
-  last_slot: u32,
-  has_collision: Bool = false,
-}
-
-fn Plan.of(layout: [Id], numbers: [Number]) -> Plan {
-  older: List<u32> = layout.filter_map(id => numbers.get(id))
-  var mask = masks.separating_mask(older)
-
-  // This sets its lowest clear bit.
-  while masks.slot_count(mask) < layout.size { mask |= mask + 1 }
-  taken = if older.size < layout.size { Set.of(older.map(number => number & mask)) } else { Set() }
-  Plan { mask, taken, last_slot: mask }
-}
-
-fn Plan.put(edit self, number: u32) {
-  @last_slot = number & @mask
-  if not @taken.add(@last_slot) { @has_collision = true }
+inline fn waste(number: u32, plans: Plans, users: [u32]) -> Int {
+  users.sum(user => Int(plans.collides(user, number)) * masks.slot_count(plans.mask(user)))
 }

@@ -1,37 +1,44 @@
 fn ids(from: Int, to: Int) -> List<Id> { List.filled_by(to - from, at => Id(from + at)) }
 
+fn Numbering.masks_for(edit self, count: Size, layouts: [List<Id>]) -> List<u32> {
+  var rows = Rows.new(), found = List<u32>()
+  for layout in layouts { rows.add_row(layout) }
+  @add(count, rows, 0, (_, _, mask) => found.push(mask))
+  found
+}
+
 fn Numbering.slots_for(edit self, count: Size, layouts: [List<Id>]) -> List<Int> {
-  @add(count, layouts.map(layout => layout[..])).map(masks.slot_count)
+  @masks_for(count, layouts).map(masks.slot_count)
 }
 
 test "a class whose interfaces are all new gets the smallest possible table" (earlier: u8, n: u8) {
   var numbering = Numbering.new()
-  _ = numbering.add(earlier, [])
+  _ = numbering.masks_for(earlier, [])
   [slots] = numbering.slots_for(n, [ids(earlier, Int(earlier) + n)]) else panic("one layout")
   expect slots == 1 or slots / 2 < n
 }
 
 test "a new interface takes the vacant slot, though that isn't the next number" {
   var numbering = Numbering.new()
-  _ = numbering.add(8, [])
+  _ = numbering.masks_for(8, [])
   expect numbering.slots_for(1, [[0, 1, 2, 8]]) == [4] and numbering.numbers[8] == 11
 }
 
 test "a new interface suits all the classes of its load at once" {
   var numbering = Numbering.new()
-  _ = numbering.add(8, [])
+  _ = numbering.masks_for(8, [])
   expect numbering.slots_for(1, [[0, 1, 8], [1, 2, 8]]) == [4, 4] and numbering.numbers[8] == 11
 }
 
 test "a table widens if no number suits every class" {
   var numbering = Numbering.new()
-  _ = numbering.add(8, [])
+  _ = numbering.masks_for(8, [])
   expect numbering.slots_for(1, [[0, 1, 2, 8], [1, 2, 3, 8]]).sorted() == [4, 8]
 }
 
 test "numbers stay low when every class wants the same slot" {
   var numbering = Numbering.new()
-  _ = numbering.add(63, [])
+  _ = numbering.masks_for(63, [])
   for id in 63..500 {
     expect numbering.slots_for(1, [ids(0, 63) + [Id(id)]])[0] <= 128
   }
@@ -44,12 +51,12 @@ data Round { count: u8, layouts: List<List<u16>> } where count <= 20
 
 test "numbers are distinct and stable, and every mask separates its layout" (rounds: List<Round>) {
   var numbering = Numbering.new()
-  _ = numbering.add(1, [])
+  _ = numbering.masks_for(1, [])
   for round in rounds {
     before = copy numbering.numbers
     total = before.size + round.count
     layouts = round.layouts.map(picks => Set.of(picks.map(pick => Id(Int(pick) % total))).keys())
-    for at, mask in numbering.add(round.count, layouts.map(layout => layout[..])) {
+    for at, mask in numbering.masks_for(round.count, layouts) {
       expect Set.of(layouts[at].map(id => numbering.numbers[id] & mask)).size == layouts[at].size
     }
 

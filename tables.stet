@@ -27,16 +27,17 @@ pub inline fn Tables.find(self, table: Table, number: Number) -> u32? {
   if slot.number == number { slot.position } else { none }
 }
 
-// Adds a table with these entries. The mask has to separate their numbers.
-pub fn Tables.add(edit self, mask: u32, entries: [Slot]) -> Table {
+// Adds an empty table.
+pub inline fn Tables.reserve(edit self, mask: u32) -> Table {
   start = u32.of(@space.reserve(mask)) else panic("the tables have outgrown 2^32 slots")
   end = Int(start) + Int(mask) + 1
   if @slots.size < end { @slots.grow_to(end, empty) }
-  for entry in entries {
-    edit slot = @slots[Int(start) + Int(entry.number & mask)]
-    if slot != empty { panic("two entries were given one slot") }
-    slot = entry
-  }
-
   Table { start, mask }
+}
+
+// The table's mask has to separate this entry's number from those of its other entries.
+pub inline fn Tables.put(edit self, table: Table, entry: Slot) {
+  edit slot = @slots[Int(table.start) + Int(entry.number & table.mask)]
+  if slot.number != no_interface { panic("two entries were given one slot") }
+  slot = entry
 }

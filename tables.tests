@@ -3,6 +3,12 @@ import ./masks
 // Few enough that tables often hold the same numbers, and enough for masks to span several words.
 type SmallNumber = u32 where it < 256
 
+fn Tables.add(edit self, mask: u32, entries: [Slot]) -> Table {
+  table = @reserve(mask)
+  for entry in entries { @put(table, entry) }
+  table
+}
+
 fn Tables.add_all(edit self, positions: Map<SmallNumber, u32>) -> Table {
   entries = positions.map((number, position) => Slot { number, position })
   @add(masks.separating_mask(entries.map(entry => entry.number)), entries)
