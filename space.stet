@@ -12,7 +12,9 @@ const within_word: u32 = (1 << word_bits) - 1
 pub type Space {
   // A bit for each slot, which is set if a table has that slot.
   taken: List<u64> = [],
-  // For each mask, the word where its last table went. There's no room for it before that.
+  // For each shape, the first word that may have room for it.
+  shape_resumes_at: [Size; 1 << word_bits] = [0; 1 << word_bits],
+  // For each mask that spans words, the word where its last table went.
   resume_at: Map<u32, Size> = Map(),
   // The most words that one table has stretched over.
   widest: Size = 0,
@@ -21,22 +23,46 @@ pub type Space {
 pub fn Space.new() -> Space { Space {} }
 
 // Takes the slots for a table with this mask, and returns where the table starts.
-pub fn Space.reserve(edit self, mask: u32) -> Size {
+pub inline fn Space.reserve(edit self, mask: u32) -> Size {
   words = mask >> word_bits
-  shape = Shape.of(mask & within_word)
+  shape = shapes[mask & within_word]
   @widest = max(@widest, Int(words) + 1)
 
   // Tables can only have left wide gaps near the end, so a long array isn't searched from its
   // start.
-  var first = max(@resume_at.get(mask) else 0, @taken.size - 2 * @widest - 64)
+  var first = max(@shape_resumes_at[shape.mask], @taken.size - 2 * @widest - 64)
+  var starts: u64 = 0
+  loop {
+    if first == @taken.size { @taken.push(0) }
+    if @taken[first].count_ones() <= shape.most_taken {
+      starts = shape.starts & ~blocked_starts(@taken[first], shape.mask)
+      if starts != 0 { break }
+    }
+
+    first += 1
+  }
+
+  @shape_resumes_at[shape.mask] = first
+  if words != 0 { return @reserve_wide(mask, first) }
+  @taken[first] |= shape.slots << starts.trailing_zeros()
+  (first << word_bits) + starts.trailing_zeros()
+}
+
+// Places a table that lies in several words. Its first word is at `earliest` or after that.
+fn Space.reserve_wide(edit self, mask: u32, earliest: Size) -> Size {
+  words = mask >> word_bits
+  shape = shapes[mask & within_word]
+  edit first = @resume_at.get_or_insert(mask, 0)
+  first = max(first, earliest)
   loop {
     if @taken.size <= first + words { @taken.grow_to(first + words + 1, 0) }
-    starts = free_starts(@taken[first..], words, shape)
-    if starts != 0 {
-      offset = starts.trailing_zeros()
-      mark(edit @taken[first..], words, shape.slots << offset)
-      @resume_at[mask] = first
-      return (first << word_bits) + offset
+    if @taken[first].count_ones() <= shape.most_taken {
+      starts = free_starts(@taken[first..], words, shape)
+      if starts != 0 {
+        offset = starts.trailing_zeros()
+        mark(edit @taken[first..], words, shape.slots << offset)
+        return (first << word_bits) + offset
+      }
     }
 
     first += 1
@@ -50,7 +76,11 @@ type Shape {
   slots: u64,
   // Where it may start. These line up, so that tables of one shape fill a word with none to spare.
   starts: u64,
+  // It can't fit in a word that has more slots taken than this.
+  most_taken: Int,
 }
+
+const shapes: List<Shape> = List.filled_by(1 << word_bits, mask => Shape.of(u32(mask)))
 
 fn Shape.of(mask: u32) -> Shape {
   var slots: u64 = 1, starts: u64 = 1
@@ -59,7 +89,7 @@ fn Shape.of(mask: u32) -> Shape {
     if (mask & u32(step)) != 0 { slots |= slots << step } else { starts |= starts << step }
   }
 
-  Shape { mask, slots, starts }
+  Shape { mask, slots, starts, most_taken: 64 - slots.count_ones() }
 }
 
 // Returns a bit for each place in the first word where a table could start. The table has that
@@ -74,7 +104,7 @@ fn free_starts(taken: [u64], words: u32, shape: Shape) -> u64 {
 }
 
 // Returns a bit for each start from which a table would reach one of a word's taken slots.
-fn blocked_starts(taken: u64, mask: u32) -> u64 {
+inline fn blocked_starts(taken: u64, mask: u32) -> u64 {
   var blocked = taken
   for place in 0..word_bits { blocked |= blocked >> (mask & (u32(1) << place)) }
   blocked
