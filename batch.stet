@@ -63,6 +63,7 @@ fn Loaded.record(
   classes: [ClassDeclaration],
 ) fails Refusal {
   (first_interface, first_class) = (@interfaces.size(), @classes.size())
+  prefetch_names(interfaces.first_items(prefetch_limit), classes.first_items(prefetch_limit))
   @interfaces.make_room(interfaces.size)
   for declared in interfaces {
     if not @interfaces.add(declared.name) { fail refusal(:interface, declared.name, :duplicate) }
@@ -115,6 +116,33 @@ fn Loaded.record(
     parents = List.filled_by(classes.size, at => batch.parents.at(at))
     batch.order = parents_first(:class, @classes, parents)
   }
+}
+
+// Any more declarations than this would push the first ones out of the cache again.
+const prefetch_limit = 256
+
+// Names are scattered in memory, and waiting for all of them at once is quicker than one by one.
+inline fn prefetch_names(interfaces: [InterfaceDeclaration], classes: [ClassDeclaration]) {
+  for declared in interfaces {
+    prefetch(declared.name)
+    declared.extends.prefetch(0)
+  }
+
+  for declared in classes {
+    prefetch(declared.name)
+    declared.extends.prefetch(0)
+    declared.implements.prefetch(0)
+  }
+
+  for declared in classes {
+    for name in declared.extends { prefetch(name) }
+    for name in declared.implements { prefetch(name) }
+  }
+}
+
+inline fn prefetch(name: [u8]) {
+  name.prefetch(0)
+  name.prefetch(name.size - 1)
 }
 
 fn refusal(kind: Kind, name: Str, take reason: Reason) -> Refusal { Refusal { kind, name, reason } }

@@ -9,7 +9,22 @@ type Spellings { text: Text = "", bounds: List<Size> = [0] }
 inline fn Spellings.at(self, id: Id) -> Str { @text[@bounds[id]..@bounds[Int(id) + 1]] }
 
 inline fn Spellings.is_at(self, id: Id, name: Str) -> Bool {
-  @text.bytes[@bounds[id]..@bounds[Int(id) + 1]] == name.bytes
+  are_equal(@text.bytes[@bounds[id]..@bounds[Int(id) + 1]], name)
+}
+
+// A name of the usual length is compared in four pieces, with no loop.
+inline fn are_equal(a: [u8], b: [u8]) -> Bool {
+  size = a.size
+  if size != b.size { return false }
+  if size < 32 or size > 64 { return a == b }
+
+  var differences: u64 = 0
+  for at in 0..32 by 8 {
+    differences |= a.load_le64(at) ^ b.load_le64(at)
+    differences |= a.load_le64(size - 32 + at) ^ b.load_le64(size - 32 + at)
+  }
+
+  differences == 0
 }
 
 pub fn Names.new() -> Names { Names { spellings: Spellings {}, index: Index.new() } }
