@@ -41,6 +41,7 @@ inline fn places_with(tags: u64, tag: u64) -> u64 {
 pub inline fn Index.find(self, hash: u32, key: fn() -> K, has_key: fn(Id) -> Bool) -> Id? {
   last = @tags.size - 1
   var group = Int(hash) & last
+  @ids.prefetch(group * group_size)
   for step in 1..=groups_to_search {
     tags = @tags[group]
     var places = places_with(tags, tag_of(hash))

@@ -121,11 +121,11 @@ pub inline fn Registry.supports(self, class: Class, interface: Interface) -> Boo
 // Says how to fill a class's method table. The blocks lie end to end from position 0, and the first
 // parent's blocks come first, at the positions that they have in that parent.
 pub fn Registry.blocks(self, class: Class) -> List<Block> {
-  @hierarchy.layouts.at(@hierarchy.layout_of_class[class.id]).map(id => Block {
-    interface_name: @loaded.interfaces.at(id),
-    position: @tables.find(class.table, @numbering.numbers[id])
-      else panic("a table has all of its layout"),
-    method_count: @loaded.method_counts[id],
+  var end: u32 = 0
+  @hierarchy.layouts.at(@hierarchy.layout_of_class[class.id]).map(id => {
+    (position, method_count) = (end, @loaded.method_counts[id])
+    end += method_count
+    Block { interface_name: @loaded.interfaces.at(id), position, method_count }
   })
 }
 
