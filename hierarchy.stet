@@ -23,7 +23,15 @@ pub fn Hierarchy.add(edit self, batch: Batch, interface_parents: Rows) {
 
   while @is_listed.size < interface_parents.size() { @is_listed.push(false) }
   first = @layout_of_class.size
-  for _ in 0..batch.parents.size() { @layout_of_class.push(0) }
+  for at in 0..batch.parents.size() {
+    @layout_of_class.push(0)
+
+    // The layouts of older parents are often out of the cache, so they're all asked for at once.
+    for parent in batch.parents.at(at) {
+      if parent < first { @layouts.at(@layout_of_class[parent]).prefetch(0) }
+    }
+  }
+
   for turn in 0..batch.parents.size() {
     at = if batch.order.is_empty() { turn } else { Int(batch.order[turn]) }
     layout = @layout_for(batch.parents.at(at), batch.interfaces.at(at), interface_parents)
