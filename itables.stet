@@ -115,7 +115,7 @@ pub inline fn Registry.find(self, class: Class, interface: Interface) -> u32? {
 }
 
 pub inline fn Registry.supports(self, class: Class, interface: Interface) -> Bool {
-  @find(class, interface) is not none
+  @tables.has(class.table, interface.number)
 }
 
 // Says how to fill a class's method table. The blocks lie end to end from position 0, and the first

@@ -23,8 +23,20 @@ pub fn Tables.new() -> Tables { Tables { slots: [], space: Space.new() } }
 
 // Returns the position that a table has for a number.
 pub inline fn Tables.find(self, table: Table, number: Number) -> u32? {
-  slot = @slots[Int(table.start) + Int(number & table.mask)]
-  if slot.number == number { slot.position } else { none }
+  slot = @slot_for(table, number)
+
+  // This is just `slot.number == number`, since any difference shifts to more than a position can
+  // be. Written this way, the position is read before the comparison, and so a caller's
+  // `if … is some(position) { total += position }` needs no branch, which is three times as fast.
+  if (u64(slot.number ^ number) << 32) <= slot.position { slot.position } else { none }
+}
+
+pub inline fn Tables.has(self, table: Table, number: Number) -> Bool {
+  @slot_for(table, number).number == number
+}
+
+inline fn Tables.slot_for(self, table: Table, number: Number) -> Slot {
+  @slots[Int(table.start) + Int(number & table.mask)]
 }
 
 // Adds an empty table.

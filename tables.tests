@@ -32,3 +32,12 @@ test "a table doesn't find the entries of another that lies in its gap" {
   expect tables.find(wide, 1) is none and tables.find(inner, 1) == 12
   expect tables.find(wide, 8) == 11 and tables.find(inner, 8) is none
 }
+
+test "a number that differs in one bit isn't found, whatever the position" {
+  position = each(0, 1, u32.max_value())
+  var tables = Tables.new()
+  table = tables.add(0, [Slot { number: 0, position }])
+  other = u32(1) << each(0..32)
+  expect tables.find(table, 0) == position and tables.has(table, 0)
+  expect tables.find(table, other) is none and not tables.has(table, other)
+}
