@@ -1,4 +1,5 @@
 // A set of names, kept end to end in one text. A name's id is its position.
+import ./growth { capacity_for }
 import ./index { Id, Index, mix }
 
 pub type Names { spellings: Spellings, index: Index<Text> }
@@ -7,6 +8,12 @@ pub type Names { spellings: Spellings, index: Index<Text> }
 type Spellings { text: Text = "", bounds: List<Size> = [0] }
 
 inline fn Spellings.at(self, id: Id) -> Str { @text[@bounds[id]..@bounds[Int(id) + 1]] }
+
+inline fn Spellings.add(edit self, name: Str) {
+  @text.reserve(capacity_for(@text.size + name.size) - @text.size)
+  @text.add(name)
+  @bounds.push(@text.size)
+}
 
 inline fn Spellings.is_at(self, id: Id, name: Str) -> Bool {
   are_equal(@text.bytes[@bounds[id]..@bounds[Int(id) + 1]], name)
@@ -42,8 +49,7 @@ pub fn Names.add(edit self, name: Str) -> Bool {
   hash = hash_of(name)
   if @index.find(hash, () => name, id => @spellings.is_at(id, name)) is not none { return false }
   @index.add(hash, () => name)
-  @spellings.text.add(name)
-  @spellings.bounds.push(@spellings.text.size)
+  @spellings.add(name)
   true
 }
 

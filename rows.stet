@@ -1,4 +1,5 @@
 // Lists of ids, kept end to end so that adding one doesn't allocate.
+import ./growth { capacity_for }
 import ./index { Id }
 
 // A row runs from its bound to the next one. Ids after the last bound are in no row yet.
@@ -16,6 +17,7 @@ pub inline fn Rows.push(edit self, id: Id) { @ids.push(id) }
 pub inline fn Rows.end_row(edit self) { @bounds.push(@ids.size) }
 
 pub inline fn Rows.add_row(edit self, ids: [Id]) {
+  @ids.reserve(capacity_for(@ids.size + ids.size) - @ids.size)
   @ids.extend(ids)
   @end_row()
 }

@@ -1,4 +1,5 @@
 // The flat array that holds every table, and the lookup in it.
+import ./growth { capacity_for }
 import ./masks
 import ./space { Space }
 
@@ -43,7 +44,11 @@ inline fn Tables.slot_for(self, table: Table, number: Number) -> Slot {
 pub inline fn Tables.reserve(edit self, mask: u32) -> Table {
   start = u32.of(@space.reserve(mask)) else panic("the tables have outgrown 2^32 slots")
   end = Int(start) + Int(mask) + 1
-  if @slots.size < end { @slots.grow_to(end, empty) }
+  if @slots.size < end {
+    @slots.reserve(capacity_for(end) - @slots.size)
+    @slots.grow_to(end, empty)
+  }
+
   Table { start, mask }
 }
 
