@@ -1,6 +1,6 @@
 // Works out which interfaces each class has, and in what order.
 import ./batch { Batch }
-import ./index { Id, Index }
+import ./index { Id, Index, finish, mix, salts }
 import ./rows { Rows }
 
 // A layout lists a class's interfaces in the order that their methods have in its method table.
@@ -56,13 +56,14 @@ fn Hierarchy.layout_for(edit self, parents: [Id], declared: [Id], interface_pare
     next += 1
   }
 
-  var hash: u64 = 1
-  for id in @listed {
+  // Each id is mixed with its place, and not with the hash so far, which it would have to wait for.
+  var hash: u64 = 0
+  for at, id in @listed {
     @is_listed[id] = false
-    hash = (hash.rotate_left(23) ^ id) *% 0x9e37_79b9_7f4a_7c15
+    hash = hash +% mix(u64(id) ^ salts[0], u64(at) ^ salts[1])
   }
 
-  layout = @share_listed(u32(hash >> 32))
+  layout = @share_listed(finish(hash))
   @listed.clear()
   layout
 }

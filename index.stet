@@ -26,8 +26,18 @@ pub fn Index.new() -> Index<K> {
   Index { hashes: [], tags: [0], ids: List.filled(group_size, Id(0)), crowded_out: Map() }
 }
 
+// Constants for an owner's hash function. They're the first digits of pi's fraction.
+pub const salts: [u64; 4] = [
+  0x243f_6a88_85a3_08d3,
+  0x1319_8a2e_0370_7344,
+  0xa409_3822_299f_31d0,
+  0x082e_fa98_ec4e_6c89,
+]
+
 // Folds two words into one, in which every bit depends on both.
 pub inline fn mix(a: u64, b: u64) -> u64 { (a *% b) ^ a.mul_high(b) }
+
+pub inline fn finish(hash: u64) -> u32 { u32((hash *% salts[0]) >> 32) }
 
 inline fn tag_of(hash: u32) -> u64 { u64(hash >> 25) | 0x80 }
 

@@ -1,6 +1,6 @@
 // A set of names, kept end to end in one text. A name's id is its position.
 import ./growth { capacity_for }
-import ./index { Id, Index, mix }
+import ./index { Id, Index, finish, mix, salts }
 
 pub type Names { spellings: Spellings, index: Index<Text> }
 
@@ -66,14 +66,6 @@ pub fn Names.truncate(edit self, count: Size) {
   @spellings.bounds.truncate(count + 1)
 }
 
-// These are the first digits of pi's fraction.
-const salts: [u64; 4] = [
-  0x243f_6a88_85a3_08d3,
-  0x1319_8a2e_0370_7344,
-  0xa409_3822_299f_31d0,
-  0x082e_fa98_ec4e_6c89,
-]
-
 // Reads pieces that overlap, so that names of about the same length take the same branches.
 inline fn hash_of(name: [u8]) -> u32 {
   size = name.size
@@ -89,7 +81,7 @@ inline fn hash_of(name: [u8]) -> u32 {
     hash = mix(name.load_le64_padded() ^ salts[1], hash)
   }
 
-  u32((hash *% salts[0]) >> 32)
+  finish(hash)
 }
 
 // Mixes in the 16 bytes at each of two places.
