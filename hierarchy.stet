@@ -18,8 +18,8 @@ pub type Hierarchy {
 pub fn Hierarchy.new() -> Hierarchy { Hierarchy {} }
 
 pub fn Hierarchy.add(edit self, batch: Batch, interface_parents: Rows) {
-  tested claim @layout_of_class.size >= old @layout_of_class.size
-  tested claim every class, layout in old @layout_of_class { @layout_of_class[class] == layout }
+  claim @layout_of_class.size >= old @layout_of_class.size
+  claim every class, layout in old @layout_of_class { @layout_of_class[class] == layout }
 
   while @is_listed.size < interface_parents.size() { @is_listed.push(false) }
   first = @layout_of_class.size

@@ -80,8 +80,8 @@ pub fn Registry.load(
 
 // Numbers the new interfaces, and builds a table for each new layout.
 fn Registry.add_tables(edit self, new_interfaces: Size) {
-  tested claim @table_of_layout.size >= old @table_of_layout.size
-  tested claim every id, table in old @table_of_layout { @table_of_layout[id] == table }
+  claim @table_of_layout.size >= old @table_of_layout.size
+  claim every id, table in old @table_of_layout { @table_of_layout[id] == table }
 
   first = @table_of_layout.size
   @numbering.add(new_interfaces, @hierarchy.layouts, first, (layout, numbers, mask) => {

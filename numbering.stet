@@ -39,8 +39,8 @@ pub inline fn Numbering.add(
   first_layout: Size,
   build: fn([Id], [u32], u32),
 ) {
-  tested claim @numbers.size == old @numbers.size + count
-  tested claim every id, number in old @numbers { @numbers[id] == number }
+  claim @numbers.size == old @numbers.size + count
+  claim every id, number in old @numbers { @numbers[id] == number }
 
   if count > 0 {
     @plan(count, layouts, first_layout)
