@@ -19,3 +19,18 @@ test "each byte of a name counts, whatever its length" {
     expect changed.count(name => names.spellings.is_at(0, name)) == 1
   }
 }
+
+test "names that were chosen to collide are still found, and can be taken out again" {
+  rivals = List.filled_by(4000, n => "n{n}").filter(name => hash_of(name) % 32 == 0)[..100].list()
+  var names = Names.new()
+  names.make_room(90)
+  for name in rivals[..90] { expect names.add(name) }
+  names.keep()
+
+  before = copy names
+  names.make_room(10)
+  for at, name in rivals { expect names.add(name) == (at >= 90) }
+  for at, name in rivals { expect names.find(name) == Id(at) }
+  names.truncate(90)
+  expect names == before and names.find(rivals[95]) is none
+}
