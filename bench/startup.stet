@@ -1,5 +1,4 @@
 // Times a runtime that starts a large program and then runs it, ten times over.
-import hint
 import itables { Class, Interface, Registry }
 import random
 import ./large_program
@@ -63,7 +62,6 @@ fn Runtime.draw_tests(self, loads: [Module]) -> List<Test> {
 
 // Gives a failed test a default, so the caller has no branch.
 fn Runtime.add_or_default(self, tests: [Test]) -> Int {
-  hint.no_inline()
   var total = 0
   for _ in 0..test_count / tests.size {
     for each in tests {
@@ -76,7 +74,6 @@ fn Runtime.add_or_default(self, tests: [Test]) -> Int {
 
 // Has a branch, but one that a compiler could remove.
 fn Runtime.add_positions(self, tests: [Test]) -> Int {
-  hint.no_inline()
   var total = 0
   for _ in 0..test_count / tests.size {
     for each in tests {
@@ -91,7 +88,6 @@ fn Runtime.add_positions(self, tests: [Test]) -> Int {
 
 // Fetches a method only if the test succeeds, which is a branch that can't be predicted.
 fn Runtime.fetch_methods(self, tests: [Test]) -> Int {
-  hint.no_inline()
   var total = 0
   for _ in 0..test_count / tests.size {
     for each in tests {
