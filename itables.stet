@@ -10,7 +10,7 @@ import ./declarations
 import ./hierarchy { Hierarchy }
 import ./index { Id }
 import ./numbering { Numbering }
-import ./tables { Tables }
+import ./tables { Tables, answer, foreign_class }
 
 pub type InterfaceDeclaration = declarations.InterfaceDeclaration
 pub type ClassDeclaration = declarations.ClassDeclaration
@@ -109,12 +109,18 @@ pub fn Registry.interface(self, name: Str) -> Interface? {
 // Tests whether a class supports an interface. If it does, this returns the position of the
 // interface's first method in the class's method table.
 pub inline fn Registry.find(self, class: Class, interface: Interface) -> u32? {
+  claim result == answer(@slots(), class.table, interface.number)
   claim never allocates
+  claim never panics except [foreign_class]
 
   @tables.find(class.table, interface.number)
 }
 
 pub inline fn Registry.supports(self, class: Class, interface: Interface) -> Bool {
+  claim result == (@find(class, interface) is not none)
+  claim never allocates
+  claim never panics except [foreign_class]
+
   @tables.has(class.table, interface.number)
 }
 

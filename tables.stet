@@ -22,8 +22,19 @@ pub type Tables { pub readonly slots: List<Slot>, space: Space }
 
 pub fn Tables.new() -> Tables { Tables { slots: [], space: Space.new() } }
 
+// The one slot that a test reads.
+pub spec fn Table.place_of(self, number: u32) -> Int { @start + (number & @mask) }
+
+// README.md's formula for a test.
+pub spec fn answer(slots: [Slot], table: Table, number: u32) -> u32? {
+  slot = slots.get(table.place_of(number)) else return none
+  if slot.number == number { slot.position } else { none }
+}
+
 // Returns the position that a table has for a number.
 pub inline fn Tables.find(self, table: Table, number: Number) -> u32? {
+  claim result == answer(@slots, table, number)
+
   slot = @slot_for(table, number)
 
   // This is just `slot.number == number`, since any difference shifts to more than a position can
@@ -33,12 +44,16 @@ pub inline fn Tables.find(self, table: Table, number: Number) -> u32? {
 }
 
 pub inline fn Tables.has(self, table: Table, number: Number) -> Bool {
+  claim result == (answer(@slots, table, number) is not none)
+
   @slot_for(table, number).number == number
 }
 
 inline fn Tables.slot_for(self, table: Table, number: Number) -> Slot {
-  @slots[Int(table.start) + Int(number & table.mask)]
+  @slots.get(Int(table.start) + Int(number & table.mask)) else foreign_class()
 }
+
+pub fn foreign_class() -> never { panic("this Class came from another Registry") }
 
 // Adds an empty table.
 pub inline fn Tables.reserve(edit self, mask: u32) -> Table {
