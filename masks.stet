@@ -13,7 +13,18 @@ pub fn slot_count(mask: u32) -> Int { 1 << mask.count_ones() }
 pub fn low_mask(slots: Size) -> u32 { u32((1 << max(slots - 1, 0).bit_width()) - 1) }
 
 // Counts through the subsets of a mask's bits, in rising order. After the last, it returns 0.
-pub inline fn next_subset(subset: u32, mask: u32) -> u32 { (subset -% mask) & mask }
+pub inline fn next_subset(subset: u32, mask: u32) -> u32 {
+  claim is_subset(result, mask)
+  claim every later: u32 {
+    if is_subset(subset, mask) and is_subset(later, mask) and later > subset {
+      subset < result <= later
+    }
+  }
+
+  (subset -% mask) & mask
+}
+
+pub spec fn is_subset(bits: u32, mask: u32) -> Bool { (bits & mask) == bits }
 
 // Whether each number gets a slot of its own.
 fn separates(mask: u32, numbers: [u32]) -> Bool {

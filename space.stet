@@ -3,7 +3,9 @@
 // A table that starts at `start` only ever reads the slots at `start + (number & mask)`. If its
 // mask skips a bit, there are gaps between those, and other tables go in the gaps. Room is never
 // given back.
-import ./masks { next_subset }
+part proofs/space
+
+import ./masks { is_subset, next_subset }
 
 // The search looks at a word of 64 slots at a time.
 const word_bits = 6
@@ -22,10 +24,25 @@ pub type Space {
 
 pub fn Space.new() -> Space { Space {} }
 
+pub spec fn Space.is_taken(self, slot: Int) -> Bool { has_slot(@taken, slot) }
+
+spec fn has_slot(taken: [u64], slot: Int) -> Bool {
+  0 <= slot and slot / 64 < taken.size and has_bit(taken[slot / 64], slot % 64)
+}
+
 // Takes the slots for a table with this mask, and returns where the table starts.
 pub inline fn Space.reserve(edit self, mask: u32) -> Size {
+  // No slot is given out twice.
+  claim every number: u32 { not (old self).is_taken(result + (number & mask)) }
+  claim every number: u32 { @is_taken(result + (number & mask)) }
+  claim every slot: Int {
+    if (old self).is_taken(slot) { @is_taken(slot) }
+  }
+
+  spec before = @taken
   words = mask >> word_bits
   shape = shapes[mask & within_word]
+  proof shape_has_its_mask(mask & within_word)
   @widest = max(@widest, Int(words) + 1)
 
   // Tables can only have left wide gaps near the end, so a long array isn't searched from its
@@ -33,6 +50,8 @@ pub inline fn Space.reserve(edit self, mask: u32) -> Size {
   var first = max(@shape_resumes_at[shape.mask], @taken.size - 2 * @widest - 64)
   var starts: u64 = 0
   loop {
+    invariant is_padded(before, @taken)
+
     if first == @taken.size { @taken.push(0) }
     if @taken[first].count_ones() <= shape.most_taken {
       starts = shape.starts & ~blocked_starts(@taken[first], shape.mask)
@@ -44,23 +63,37 @@ pub inline fn Space.reserve(edit self, mask: u32) -> Size {
 
   @shape_resumes_at[shape.mask] = first
   if words != 0 { return @reserve_wide(mask, first) }
+  spec free = @taken
   @taken[first] |= shape.slots << starts.trailing_zeros()
+  proof is_placed(before, free, @taken, mask, shape, first, starts)
   (first << word_bits) + starts.trailing_zeros()
 }
 
 // Places a table that lies in several words. Its first word is at `earliest` or after that.
 fn Space.reserve_wide(edit self, mask: u32, earliest: Size) -> Size {
+  claim every number: u32 { not (old self).is_taken(result + (number & mask)) }
+  claim every number: u32 { @is_taken(result + (number & mask)) }
+  claim every slot: Int {
+    if (old self).is_taken(slot) { @is_taken(slot) }
+  }
+
+  spec before = @taken
   words = mask >> word_bits
   shape = shapes[mask & within_word]
+  proof shape_has_its_mask(mask & within_word)
   edit first = @resume_at.get_or_insert(mask, 0)
   first = max(first, earliest)
   loop {
+    invariant is_padded(before, @taken)
+
     if @taken.size <= first + words { @taken.grow_to(first + words + 1, 0) }
     if @taken[first].count_ones() <= shape.most_taken {
       starts = free_starts(@taken[first..], words, shape)
       if starts != 0 {
         offset = starts.trailing_zeros()
+        spec free = @taken
         mark(edit @taken[first..], words, shape.slots << offset)
+        proof is_placed(before, free, @taken, mask, shape, first, starts)
         return (first << word_bits) + offset
       }
     }
@@ -79,10 +112,20 @@ type Shape {
   // It can't fit in a word that has more slots taken than this.
   most_taken: Int,
 }
+  claim @mask < 64
+  claim every slot in 0..64 {
+    if is_subset(u32(slot), @mask) { has_bit(@slots, slot) }
+  }
+  claim every start in 0..64 {
+    if has_bit(@starts, start) { (u32(start) & @mask) == 0 }
+  }
 
 const shapes: List<Shape> = List.filled_by(1 << word_bits, mask => Shape.of(u32(mask)))
 
 fn Shape.of(mask: u32) -> Shape {
+  require mask < 64
+  claim result.mask == mask
+
   var slots: u64 = 1, starts: u64 = 1
   for place in 0..word_bits {
     step = 1 << place
@@ -95,8 +138,22 @@ fn Shape.of(mask: u32) -> Shape {
 // Returns a bit for each place in the first word where a table could start. The table has that
 // shape in each word whose index is a subset of `words`.
 fn free_starts(taken: [u64], words: u32, shape: Shape) -> u64 {
+  claim (result & ~shape.starts) == 0
+  claim every word: u32 {
+    if is_subset(word, words) and word < taken.size {
+      (result & blocked_starts(taken[word], shape.mask)) == 0
+    }
+  }
+
   var starts = shape.starts, word: u32 = 0
   loop {
+    invariant is_subset(word, words) and (starts & ~shape.starts) == 0
+    invariant every done: u32 {
+      if is_subset(done, words) and done < word and done < taken.size {
+        (starts & blocked_starts(taken[done], shape.mask)) == 0
+      }
+    }
+
     starts &= ~blocked_starts(taken[word], shape.mask)
     word = next_subset(word, words)
     if starts == 0 or word == 0 { return starts }
@@ -111,8 +168,29 @@ inline fn blocked_starts(taken: u64, mask: u32) -> u64 {
 }
 
 fn mark(edit taken: [u64], words: u32, slots: u64) {
+  claim every at in 0..taken.size {
+    taken[at] == (old taken)[at] or taken[at] == (old taken)[at] | slots
+  }
+
+  claim every word: u32 {
+    if is_subset(word, words) {
+      word < taken.size and taken[word] == (old taken)[word] | slots
+    }
+  }
+
   var word: u32 = 0
   loop {
+    invariant is_subset(word, words)
+    invariant every at in 0..taken.size {
+      taken[at] == (old taken)[at] or taken[at] == (old taken)[at] | slots
+    }
+
+    invariant every done: u32 {
+      if is_subset(done, words) and done < word {
+        done < taken.size and taken[done] == (old taken)[done] | slots
+      }
+    }
+
     taken[word] |= slots
     word = next_subset(word, words)
     if word == 0 { return }
