@@ -84,16 +84,20 @@ fn Registry.add_tables(edit self, new_interfaces: Size) {
   claim every id, table in old @table_of_layout { @table_of_layout[id] == table }
 
   first = @table_of_layout.size
-  @numbering.add(new_interfaces, @hierarchy.layouts, first, (layout, numbers, mask) => {
-    table = @tables.reserve(mask)
+  @numbering.add(new_interfaces, @hierarchy.layouts, first)
+  for at in 0..@hierarchy.layouts.size() - first {
+    layout = @hierarchy.layouts.at(first + at)
+    table = @tables.reserve(@numbering.mask_for(at, layout))
     var position: u32 = 0
-    for at, id in layout {
-      @tables.put(table, Slot { number: numbers[at], position })
+    for id in layout {
+      @tables.put(table, Slot { number: @numbering.numbers[id], position })
       position += @loaded.method_counts[id]
     }
 
     @table_of_layout.push(table)
-  })
+  }
+
+  @numbering.end_load()
 }
 
 pub fn Registry.class(self, name: Str) -> Class? {

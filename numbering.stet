@@ -18,6 +18,9 @@ pub type Numbering {
   pool: Pool = Pool.new(),
   scratch: Scratch = Scratch {},
 }
+  // No two interfaces have the same number.
+  claim @numbers.all_distinct(number => number)
+  claim every number in @numbers { @pool.is_used(number) }
 
 // What one load needs. The next load uses the memory again.
 type Scratch {
@@ -30,15 +33,9 @@ type Scratch {
 
 pub fn Numbering.new() -> Numbering { Numbering {} }
 
-// Numbers the next `count` interfaces to suit the layouts from `first_layout` on. Then it passes on
-// each of those layouts in turn, with its numbers and a mask that separates them.
-pub inline fn Numbering.add(
-  edit self,
-  count: Size,
-  layouts: Rows,
-  first_layout: Size,
-  build: fn([Id], [u32], u32),
-) {
+// Numbers the next `count` interfaces to suit the layouts from `first_layout` on. Then call
+// `mask_for` on each of those layouts, and `end_load`.
+pub inline fn Numbering.add(edit self, count: Size, layouts: Rows, first_layout: Size) {
   claim @numbers.size == old @numbers.size + count
   claim every id, number in old @numbers { @numbers[id] == number }
 
@@ -46,17 +43,23 @@ pub inline fn Numbering.add(
     @plan(count, layouts, first_layout)
     @choose(count)
   }
+}
 
-  for at in 0..layouts.size() - first_layout {
-    layout = layouts.at(first_layout + at)
-    @scratch.numbers.clear()
-    for id in layout { @scratch.numbers.push(@numbers[id]) }
-    mask = @scratch.plans.working_mask(at) else masks.separating_mask(@scratch.numbers)
-    build(layout, @scratch.numbers, mask)
-  }
+// Returns a mask that separates a layout's numbers. `at` counts this load's layouts from 0.
+pub inline fn Numbering.mask_for(edit self, at: Size, layout: [Id]) -> u32 {
+  claim @numbers == old @numbers
+
+  if @scratch.plans.working_mask(at) is some(mask) { return mask }
+  @scratch.numbers.clear()
+  for id in layout { @scratch.numbers.push(@numbers[id]) }
+  masks.separating_mask(@scratch.numbers)
+}
+
+pub inline fn Numbering.end_load(edit self) {
+  claim @numbers == old @numbers
 
   // An unusually large load doesn't keep its memory.
-  if max(count, @scratch.plans.size()) > 1024 { @scratch = Scratch {} }
+  if max(@scratch.users.size, @scratch.plans.size()) > 1024 { @scratch = Scratch {} }
   @scratch.plans.clear()
 }
 
@@ -79,10 +82,15 @@ fn Numbering.plan(edit self, count: Size, layouts: Rows, first_layout: Size) {
 }
 
 fn Numbering.choose(edit self, count: Size) {
+  claim @numbers.size == old @numbers.size + count
+  claim every id, number in old @numbers { @numbers[id] == number }
+
   edit scratch = @scratch
   first = @numbers.size
   scratch.order.clear()
   for at in 0..count {
+    invariant scratch.order.size == at and every i in 0..at { scratch.order[i] == i }
+
     scratch.order.push(u32(at))
     @numbers.push(0)
   }
@@ -90,7 +98,10 @@ fn Numbering.choose(edit self, count: Size) {
   // An interface that's in many tables is the hardest to fit, so it chooses first.
   scratch.order.sort_by(at => -scratch.users[at].size)
   @pool.grow_for(first + count)
-  for at in scratch.order {
+  prove every at in 0..count { scratch.order.has(u32(at)) }
+  for turn, at in scratch.order {
+    invariant are_distinct_but_for(@numbers, @pool, first, scratch.order[turn..])
+
     number = best_number(@pool, scratch.plans, scratch.users[at])
     @pool.use(number)
     for user in scratch.users[at] { scratch.plans.put(user, number) }
@@ -99,9 +110,22 @@ fn Numbering.choose(edit self, count: Size) {
   }
 }
 
+// Each number is in use and differs from the rest, apart from those that are still to be chosen.
+spec fn are_distinct_but_for(numbers: [Number], pool: Pool, first: Int, waiting: [u32]) -> Bool {
+  every id in 0..numbers.size {
+    if not waiting.any(at => first + at == id) {
+      pool.is_used(numbers[id]) and every other in 0..id {
+        numbers[other] != numbers[id] or waiting.any(at => first + at == other)
+      }
+    }
+  }
+}
+
 // Returns the free number that would waste the least space, among the few that it tries. Those are
 // the lowest, and ones that land on vacant slots of the largest table.
 fn best_number(pool: Pool, plans: Plans, users: [u32]) -> u32 {
+  claim not pool.is_used(result)
+
   var best = pool.lowest_free, least = waste(best, plans, users)
   if least == 0 { return best }
 

@@ -3,7 +3,9 @@ fn ids(from: Int, to: Int) -> List<Id> { List.filled_by(to - from, at => Id(from
 fn Numbering.masks_for(edit self, count: Size, layouts: [List<Id>]) -> List<u32> {
   var rows = Rows.new(), found = List<u32>()
   for layout in layouts { rows.add_row(layout) }
-  @add(count, rows, 0, (_, _, mask) => found.push(mask))
+  @add(count, rows, 0)
+  for at, layout in layouts { found.push(@mask_for(at, layout)) }
+  @end_load()
   found
 }
 

@@ -10,8 +10,11 @@ pub type Pool {
   // one huge number could make the array huge.
   allowed_bits: u32 = 0,
 }
+  claim not @used.has(@lowest_free)
 
 pub fn Pool.new() -> Pool { Pool {} }
+
+pub spec fn Pool.is_used(self, number: u32) -> Bool { @used.has(number) }
 
 // Allows enough numbers that half are still free when there are this many interfaces.
 pub fn Pool.grow_for(edit self, interface_count: Size) {
@@ -20,6 +23,10 @@ pub fn Pool.grow_for(edit self, interface_count: Size) {
 
 pub fn Pool.use(edit self, number: u32) {
   require not @used.has(number)
+  proved require not @is_used(number)
+  claim every other: u32 {
+    @is_used(other) == (other == number or (old self).is_used(other))
+  }
 
   @used.add(number)
   @latest = number
@@ -29,6 +36,8 @@ pub fn Pool.use(edit self, number: u32) {
 // Looks for a free number with `number & mask == slot`. Its other bits start as those of the latest
 // number, and move on in doubling steps, to get out of a crowded stretch quickly.
 pub fn Pool.free_for_slot(self, slot: u32, mask: u32) -> u32? {
+  claim if result is some(number) { not @is_used(number) }
+
   var others = @latest
   for doublings in 0..=@allowed_bits.bit_width() - mask.count_ones() {
     number = ((others & ~mask) | slot) & @allowed_bits
