@@ -14,6 +14,8 @@ pub type Hierarchy {
   listed: List<Id> = [],
   is_listed: List<Bool> = [],
 }
+  claim @index.is_for(@layouts.keys()) and @layouts.pending().is_empty()
+  claim every id, layout in @layouts.list() { @index.hashes[id] == hash_of(layout) }
 
 pub fn Hierarchy.new() -> Hierarchy { Hierarchy {} }
 
@@ -56,14 +58,8 @@ fn Hierarchy.layout_for(edit self, parents: [Id], declared: [Id], interface_pare
     next += 1
   }
 
-  // Each id is mixed with its place, and not with the hash so far, which it would have to wait for.
-  var hash: u64 = 0
-  for at, id in @listed {
-    @is_listed[id] = false
-    hash = hash +% mix(u64(id) ^ salts[0], u64(at) ^ salts[1])
-  }
-
-  layout = @share_listed(finish(hash))
+  for id in @listed { @is_listed[id] = false }
+  layout = @share_listed()
   @listed.clear()
   layout
 }
@@ -74,13 +70,22 @@ inline fn add_unlisted(edit listed: List<Id>, edit is_listed: [Bool], ids: [Id])
   }
 }
 
+// Each id is mixed with its place, and not with the hash so far, which it would have to wait for.
+inline fn hash_of(layout: [Id]) -> u32 {
+  var hash: u64 = 0
+  for at, id in layout { hash = hash +% mix(u64(id) ^ salts[0], u64(at) ^ salts[1]) }
+  finish(hash)
+}
+
 // Returns the layout that has just the listed interfaces, and adds it if it's new.
-fn Hierarchy.share_listed(edit self, hash: u32) -> Id {
-  found = @index.find(hash, () => @listed, id => @layouts.at(id) == @listed)
+fn Hierarchy.share_listed(edit self) -> Id {
+  hash = hash_of(@listed)
+  found =
+    @index.find(hash, () => @listed, id => @layouts.at(id) == @listed, proof_only(@layouts.keys()))
   if found is some(shared) { return shared }
 
   @layouts.add_row(@listed)
-  @index.add(hash, () => @listed)
-  @index.settle(id => @layouts.at(id))
+  @index.add(hash, () => @listed, proof_only(@layouts.keys()))
+  @index.settle(id => @layouts.at(id), proof_only(@layouts.keys()))
   Id(@layouts.size() - 1)
 }

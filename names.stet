@@ -1,32 +1,63 @@
 // A set of names, kept end to end in one text. A name's id is its position.
 import ./growth { capacity_for }
-import ./index { Id, Index, finish, mix, salts }
+import ./index { Id, Index, Keys, are_distinct, finish, mix, salts }
 
 pub type Names { spellings: Spellings, index: Index<Text> }
+  claim @index.is_for(@spellings.keys())
+  claim every id, name in @spellings.list() { @index.hashes[id] == hash_of(name) }
 
 // A name runs from its bound to the next one.
 type Spellings { text: Text = "", bounds: List<Size> = [0] }
+  claim @bounds.size > 0 and @bounds[@bounds.size - 1] == @text.size
+  claim every bound in @bounds { @text.is_boundary(bound) }
+  claim every j, bound in @bounds {
+    every i in 0..j { @bounds[i] <= bound }
+  }
+
+spec fn Spellings.list(self) -> List<Text> {
+  opaque
+
+  claim result.size == @bounds.size - 1
+  claim every id, name in result { name == @text[@bounds[id]..@bounds[id + 1]] }
+
+  range_list(0, @bounds.size - 1).map(id => @text[@bounds[id]..@bounds[id + 1]])
+}
+
+spec fn Spellings.keys(self) -> Keys<Text> { Keys { all: @list() } }
 
 inline fn Spellings.at(self, id: Id) -> Str { @text[@bounds[id]..@bounds[Int(id) + 1]] }
 
 inline fn Spellings.add(edit self, name: Str) {
+  claim @list() == (old self).list() + [name]
+
   @text.reserve(capacity_for(@text.size + name.size) - @text.size)
   @text.add(name)
   @bounds.push(@text.size)
 }
 
 inline fn Spellings.is_at(self, id: Id, name: Str) -> Bool {
+  claim id < @list().size and result == (@list()[id] == name)
+
   are_equal(@text.bytes[@bounds[id]..@bounds[Int(id) + 1]], name)
 }
 
 // A name of the usual length is compared in four pieces, with no loop.
 inline fn are_equal(a: [u8], b: [u8]) -> Bool {
+  claim result == (a == b)
+
   size = a.size
   if size != b.size { return false }
   if size < 32 or size > 64 { return a == b }
 
   var differences: u64 = 0
-  for at in 0..32 by 8 {
+  for piece in 0..4 {
+    invariant (differences == 0)
+      == (a[..8 * piece] == b[..8 * piece]
+        and a[size - 32..size - 32 + 8 * piece] == b[size - 32..size - 32 + 8 * piece])
+
+    at = 8 * piece
+    proof loads_same(a, at, b, at)
+    proof loads_same(a, size - 32 + at, b, size - 32 + at)
     differences |= a.load_le64(at) ^ b.load_le64(at)
     differences |= a.load_le64(size - 32 + at) ^ b.load_le64(size - 32 + at)
   }
@@ -34,34 +65,64 @@ inline fn are_equal(a: [u8], b: [u8]) -> Bool {
   differences == 0
 }
 
-pub fn Names.new() -> Names { Names { spellings: Spellings {}, index: Index.new() } }
+pub fn Names.new() -> Names {
+  claim result.list().is_empty() and result.is_settled()
+
+  Names { spellings: Spellings {}, index: Index.new() }
+}
+
+// The names, in the order of their ids.
+pub spec fn Names.list(self) -> List<Text> {
+  claim are_distinct(result)
+
+  @spellings.list()
+}
+
+pub spec fn Names.is_settled(self) -> Bool { @index.is_settled() }
 
 pub inline fn Names.size(self) -> Size { @spellings.bounds.size - 1 }
 
 pub inline fn Names.at(self, id: Id) -> Str { @spellings.at(id) }
 
 pub fn Names.find(self, name: Str) -> Id? {
-  @index.find(hash_of(name), () => name, id => @spellings.is_at(id, name))
+  claim if result is some(id) { id < @list().size and @list()[id] == name }
+  claim if result is none { not @list().has(name) }
+
+  @index.find(
+    hash_of(name),
+    () => name,
+    id => @spellings.is_at(id, name),
+    proof_only(@spellings.keys()),
+  )
 }
 
 // Returns false if the name is here already.
 pub fn Names.add(edit self, name: Str) -> Bool {
+  claim result == not (old self).list().has(name)
+  claim @list() == if result { (old self).list() + [name] } else { (old self).list() }
+
   hash = hash_of(name)
-  if @index.find(hash, () => name, id => @spellings.is_at(id, name)) is not none { return false }
-  @index.add(hash, () => name)
+  found =
+    @index.find(hash, () => name, id => @spellings.is_at(id, name), proof_only(@spellings.keys()))
+  if found is not none { return false }
   @spellings.add(name)
+  @index.add(hash, () => name, proof_only(@spellings.keys()))
   true
 }
 
 // Adding names begins with `make_room`, and ends with `keep` or `truncate`.
 pub inline fn Names.make_room(edit self, more: Size) {
-  @index.make_room(more, id => @spellings.at(id))
+  @index.make_room(more, id => @spellings.at(id), proof_only(@spellings.keys()))
 }
 
-pub inline fn Names.keep(edit self) { @index.settle(id => @spellings.at(id)) }
+pub inline fn Names.keep(edit self) {
+  @index.settle(id => @spellings.at(id), proof_only(@spellings.keys()))
+}
 
 pub fn Names.truncate(edit self, count: Size) {
-  @index.truncate(count, id => @spellings.at(id))
+  proved require count <= @list().size
+
+  @index.truncate(count, id => @spellings.at(id), proof_only(@spellings.keys()))
   @spellings.text.truncate(@spellings.bounds[count])
   @spellings.bounds.truncate(count + 1)
 }

@@ -1,28 +1,71 @@
 // Lists of ids, kept end to end so that adding one doesn't allocate.
 import ./growth { capacity_for }
-import ./index { Id }
+import ./index { Id, Keys }
 
 // A row runs from its bound to the next one. Ids after the last bound are in no row yet.
 pub type Rows { ids: List<Id> = [], bounds: List<Size> = [0] }
+  claim @bounds.size > 0 and @bounds[0] == 0
+  claim every j, bound in @bounds {
+    bound <= @ids.size and every i in 0..j { @bounds[i] <= bound }
+  }
 
-pub fn Rows.new() -> Rows { Rows {} }
+pub spec fn Rows.list(self) -> List<List<Id>> {
+  opaque
 
-pub inline fn Rows.size(self) -> Size { @bounds.size - 1 }
+  claim result.size == @bounds.size - 1
+  claim every row in result { row.size <= @ids.size }
 
-pub inline fn Rows.at(self, row: Int) -> [Id] { @ids[@bounds[row]..@bounds[row + 1]] }
+  range_list(0, @bounds.size - 1).map(row => @ids[@bounds[row]..@bounds[row + 1]])
+}
 
-pub inline fn Rows.push(edit self, id: Id) { @ids.push(id) }
+pub spec fn Rows.keys(self) -> Keys<List<Id>> { Keys { all: @list() } }
+
+// The ids that are in no row yet.
+pub spec fn Rows.pending(self) -> [Id] { @ids[@bounds[@bounds.size - 1]..] }
+
+pub fn Rows.new() -> Rows {
+  claim result.list().is_empty() and result.pending().is_empty()
+
+  Rows {}
+}
+
+pub inline fn Rows.size(self) -> Size {
+  claim result == @list().size
+
+  @bounds.size - 1
+}
+
+pub inline fn Rows.at(self, row: Int) -> [Id] {
+  claim 0 <= row < @list().size and result == @list()[row]
+
+  @ids[@bounds[row]..@bounds[row + 1]]
+}
+
+pub inline fn Rows.push(edit self, id: Id) {
+  claim @list() == (old self).list() and @pending() == (old self).pending() + [id]
+
+  @ids.push(id)
+}
 
 // Makes a row of the ids that were pushed since the last one.
-pub inline fn Rows.end_row(edit self) { @bounds.push(@ids.size) }
+pub inline fn Rows.end_row(edit self) {
+  claim @list() == (old self).list() + [(old self).pending()] and @pending().is_empty()
+
+  @bounds.push(@ids.size)
+}
 
 pub inline fn Rows.add_row(edit self, ids: [Id]) {
+  claim @list() == (old self).list() + [(old self).pending() + ids] and @pending().is_empty()
+
   @ids.reserve(capacity_for(@ids.size + ids.size) - @ids.size)
   @ids.extend(ids)
   @end_row()
 }
 
 pub inline fn Rows.truncate(edit self, count: Size) {
+  claim count <= (old self).list().size
+  claim @list() == (old self).list()[..count] and @pending().is_empty()
+
   @ids.truncate(@bounds[count])
   @bounds.truncate(count + 1)
 }
