@@ -20,7 +20,8 @@ pub type Hierarchy {
 pub fn Hierarchy.new() -> Hierarchy { Hierarchy {} }
 
 pub fn Hierarchy.add(edit self, batch: Batch, interface_parents: Rows) {
-  claim @layout_of_class.size >= old @layout_of_class.size
+  claim @layout_of_class.size == old @layout_of_class.size + batch.parents.list().size
+  claim (old @layouts.list()).is_prefix_of(@layouts.list())
   claim every class, layout in old @layout_of_class { @layout_of_class[class] == layout }
 
   while @is_listed.size < interface_parents.size() { @is_listed.push(false) }

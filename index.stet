@@ -60,6 +60,15 @@ pub spec fn Index.is_sized_for(self, count: Int) -> Bool { @group_count() == gro
 
 pub spec fn Index.group_count(self) -> Int { @tags.size }
 
+pub proof fn same_index<K: Key + Copy + Owned>(a: Index<K>, b: Index<K>, keys: Keys<K>) {
+  require a.is_for(keys), b.is_for(keys), a.hashes == b.hashes, a.is_settled(), b.is_settled()
+  claim a == b
+
+  unfold a.is_for(keys)
+  unfold b.is_for(keys)
+  prove identical(a.crowded_out.entry_list(), b.crowded_out.entry_list())
+}
+
 pub fn Index.new() -> Index<K> {
   claim result.is_for(Keys { all: [] }) and result.is_settled()
 

@@ -5,11 +5,12 @@
 
 pub module
 
-import ./batch { Batch, Loaded }
+import ./batch { Batch, Loaded, same_loaded }
 import ./declarations
 import ./hierarchy { Hierarchy }
 import ./index { Id }
 import ./numbering { Numbering }
+import ./rows { Rows }
 import ./tables { Tables, answer, foreign_class }
 
 pub type InterfaceDeclaration = declarations.InterfaceDeclaration
@@ -41,6 +42,10 @@ pub type Registry {
   table_of_layout: List<Table>,
   tables: Tables,
 }
+  claim @loaded.is_whole() and @batch.is_empty()
+  claim @numbering.numbers.size == @loaded.interfaces.list().size
+  claim @hierarchy.layout_of_class.size == @loaded.classes.list().size
+  claim @table_of_layout.size == @hierarchy.layouts.list().size
 
 pub fn Registry.new() -> Registry {
   Registry {
@@ -60,44 +65,61 @@ pub fn Registry.load(
   interfaces: [InterfaceDeclaration] = [],
   classes: [ClassDeclaration] = [],
 ) fails Refusal {
-  tested claim if fails { identical(self, old self) }
+  claim if fails { self == old self } by { same_loaded(@loaded, old @loaded) }
 
   // No interface is renumbered or forgotten.
-  tested claim every name: Text {
+  claim every name: Text {
     if (old self).interface(name) is some(before) { @interface(name) == before }
   }
 
   // No class's table moves or gets another mask.
-  tested claim every name: Text {
+  claim every name: Text {
     if (old self).class(name) is some(before) { @class(name) == before }
   }
 
   @loaded.add(edit @batch, interfaces, classes)
   @hierarchy.add(@batch, @loaded.interface_parents)
   @batch.clear()
-  @add_tables(interfaces.size)
+  @numbering.add(interfaces.size, @hierarchy.layouts, @table_of_layout.size)
+  add_tables(
+    edit @tables,
+    edit @table_of_layout,
+    edit @numbering,
+    @hierarchy.layouts,
+    @loaded.method_counts,
+  )
 }
 
-// Numbers the new interfaces, and builds a table for each new layout.
-fn Registry.add_tables(edit self, new_interfaces: Size) {
-  claim @table_of_layout.size >= old @table_of_layout.size
-  claim every id, table in old @table_of_layout { @table_of_layout[id] == table }
+// Builds a table for each new layout.
+fn add_tables(
+  edit tables: Tables,
+  edit table_of_layout: List<Table>,
+  edit numbering: Numbering,
+  layouts: Rows,
+  method_counts: [u32],
+) {
+  proved require table_of_layout.size <= layouts.list().size
+  claim table_of_layout.size == layouts.list().size
+    and (old table_of_layout).is_prefix_of(table_of_layout)
+  claim numbering.numbers == old numbering.numbers
 
-  first = @table_of_layout.size
-  @numbering.add(new_interfaces, @hierarchy.layouts, first)
-  for at in 0..@hierarchy.layouts.size() - first {
-    layout = @hierarchy.layouts.at(first + at)
-    table = @tables.reserve(@numbering.mask_for(at, layout))
+  first = table_of_layout.size
+  for at in 0..layouts.size() - first {
+    invariant table_of_layout.size == first + at
+      and (old table_of_layout).is_prefix_of(table_of_layout)
+
+    layout = layouts.at(first + at)
+    table = tables.reserve(numbering.mask_for(at, layout))
     var position: u32 = 0
     for id in layout {
-      @tables.put(table, Slot { number: @numbering.numbers[id], position })
-      position += @loaded.method_counts[id]
+      tables.put(table, Slot { number: numbering.numbers[id], position })
+      position += method_counts[id]
     }
 
-    @table_of_layout.push(table)
+    table_of_layout.push(table)
   }
 
-  @numbering.end_load()
+  numbering.end_load()
 }
 
 pub fn Registry.class(self, name: Str) -> Class? {

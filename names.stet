@@ -1,6 +1,6 @@
 // A set of names, kept end to end in one text. A name's id is its position.
 import ./growth { capacity_for }
-import ./index { Id, Index, Keys, are_distinct, finish, mix, salts }
+import ./index { Id, Index, Keys, are_distinct, finish, mix, salts, same_index }
 
 pub type Names { spellings: Spellings, index: Index<Text> }
   claim @index.is_for(@spellings.keys())
@@ -8,7 +8,7 @@ pub type Names { spellings: Spellings, index: Index<Text> }
 
 // A name runs from its bound to the next one.
 type Spellings { text: Text = "", bounds: List<Size> = [0] }
-  claim @bounds.size > 0 and @bounds[@bounds.size - 1] == @text.size
+  claim @bounds.size > 0 and @bounds[0] == 0 and @bounds[@bounds.size - 1] == @text.size
   claim every bound in @bounds { @text.is_boundary(bound) }
   claim every j, bound in @bounds {
     every i in 0..j { @bounds[i] <= bound }
@@ -80,6 +80,31 @@ pub spec fn Names.list(self) -> List<Text> {
 
 pub spec fn Names.is_settled(self) -> Bool { @index.is_settled() }
 
+// Whether `keep` would settle the index, once there are this many names.
+pub spec fn Names.can_settle_at(self, count: Int) -> Bool {
+  any fewer in 0..=count { @index.is_sized_for(fewer) }
+}
+
+// Settled names keep no trace of any that were taken out.
+pub proof fn same_names(a: Names, b: Names) {
+  require a.list() == b.list(), a.is_settled(), b.is_settled()
+  claim a == b
+
+  same_spellings(a.spellings, b.spellings, a.list().size)
+  same_index(a.index, b.index, a.spellings.keys())
+}
+
+proof fn same_spellings(a: Spellings, b: Spellings, count: Int) {
+  require a.list() == b.list(), 0 <= count <= a.list().size
+  claim a.bounds[..count + 1] == b.bounds[..count + 1]
+  claim a.text.bytes[..a.bounds[count]] == b.text.bytes[..b.bounds[count]]
+
+  if count > 0 {
+    same_spellings(a, b, count - 1)
+    prove a.list()[count - 1] == b.list()[count - 1]
+  }
+}
+
 pub inline fn Names.size(self) -> Size { @spellings.bounds.size - 1 }
 
 pub inline fn Names.at(self, id: Id) -> Str { @spellings.at(id) }
@@ -100,6 +125,7 @@ pub fn Names.find(self, name: Str) -> Id? {
 pub fn Names.add(edit self, name: Str) -> Bool {
   claim result == not (old self).list().has(name)
   claim @list() == if result { (old self).list() + [name] } else { (old self).list() }
+  claim every count: Int { @can_settle_at(count) == (old self).can_settle_at(count) }
 
   hash = hash_of(name)
   found =
@@ -112,15 +138,22 @@ pub fn Names.add(edit self, name: Str) -> Bool {
 
 // Adding names begins with `make_room`, and ends with `keep` or `truncate`.
 pub inline fn Names.make_room(edit self, more: Size) {
+  claim @list() == (old self).list()
+  claim if (old self).is_settled() { @can_settle_at(@list().size + more) }
+
   @index.make_room(more, id => @spellings.at(id), proof_only(@spellings.keys()))
 }
 
 pub inline fn Names.keep(edit self) {
+  claim @list() == (old self).list()
+  claim if (old self).can_settle_at(@list().size) { @is_settled() }
+
   @index.settle(id => @spellings.at(id), proof_only(@spellings.keys()))
 }
 
 pub fn Names.truncate(edit self, count: Size) {
   proved require count <= @list().size
+  claim @list() == (old self).list()[..count] and @is_settled()
 
   @index.truncate(count, id => @spellings.at(id), proof_only(@spellings.keys()))
   @spellings.text.truncate(@spellings.bounds[count])

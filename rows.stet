@@ -69,3 +69,21 @@ pub inline fn Rows.truncate(edit self, count: Size) {
   @ids.truncate(@bounds[count])
   @bounds.truncate(count + 1)
 }
+
+pub proof fn same_rows(a: Rows, b: Rows) {
+  require a.list() == b.list(), a.pending().is_empty(), b.pending().is_empty()
+  claim identical(a, b)
+
+  same_first_rows(a, b, a.list().size)
+}
+
+proof fn same_first_rows(a: Rows, b: Rows, count: Int) {
+  require a.list() == b.list(), 0 <= count <= a.list().size
+  claim a.bounds[..count + 1] == b.bounds[..count + 1]
+  claim a.ids[..a.bounds[count]] == b.ids[..b.bounds[count]]
+
+  if count > 0 {
+    same_first_rows(a, b, count - 1)
+    prove a.list()[count - 1] == b.list()[count - 1]
+  }
+}
