@@ -11,7 +11,7 @@ import ./hierarchy { Hierarchy }
 import ./index { Id }
 import ./numbering { Numbering }
 import ./rows { Rows }
-import ./tables { Tables, answer, foreign_class }
+import ./tables { Tables, answer, foreign_class, position_at, still_holds }
 
 pub type InterfaceDeclaration = declarations.InterfaceDeclaration
 pub type ClassDeclaration = declarations.ClassDeclaration
@@ -46,6 +46,13 @@ pub type Registry {
   claim @numbering.numbers.size == @loaded.interfaces.list().size
   claim @hierarchy.layout_of_class.size == @loaded.classes.list().size
   claim @table_of_layout.size == @hierarchy.layouts.list().size
+  claim have_layouts(
+    @tables,
+    @table_of_layout,
+    @hierarchy.layouts.list(),
+    @numbering.numbers,
+    @loaded.method_counts,
+  )
 
 pub fn Registry.new() -> Registry {
   Registry {
@@ -77,10 +84,32 @@ pub fn Registry.load(
     if (old self).class(name) is some(before) { @class(name) == before }
   }
 
+  // Each slot that a test on an earlier class could read is left alone, even if it's vacant.
+  claim every name: Text, number: u32 {
+    if (old self).class(name) is some(class) {
+      @slots()[class.table.place_of(number)] == (old self).slots()[class.table.place_of(number)]
+    }
+  }
+
   @loaded.add(edit @batch, interfaces, classes)
   @hierarchy.add(@batch, @loaded.interface_parents)
   @batch.clear()
   @numbering.add(interfaces.size, @hierarchy.layouts, @table_of_layout.size)
+  prove every id, table in @table_of_layout {
+    @tables.holds(table, @hierarchy.layouts.list()[id], @numbering.numbers, @loaded.method_counts)
+  } by {
+    still_holds(
+      @tables,
+      @tables,
+      table,
+      (old @hierarchy).layouts.list()[id],
+      old @numbering.numbers,
+      @numbering.numbers,
+      old @loaded.method_counts,
+      @loaded.method_counts,
+    )
+  }
+
   add_tables(
     edit @tables,
     edit @table_of_layout,
@@ -88,6 +117,18 @@ pub fn Registry.load(
     @hierarchy.layouts,
     @loaded.method_counts,
   )
+}
+
+spec fn have_layouts(
+  tables: Tables,
+  table_of_layout: [Table],
+  layouts: [List<Id>],
+  numbers: [Number],
+  method_counts: [u32],
+) -> Bool {
+  table_of_layout.size <= layouts.size and every id, table in table_of_layout {
+    tables.holds(table, layouts[id], numbers, method_counts)
+  }
 }
 
 // Builds a table for each new layout.
@@ -98,7 +139,11 @@ fn add_tables(
   layouts: Rows,
   method_counts: [u32],
 ) {
-  proved require table_of_layout.size <= layouts.list().size
+  spec numbers = old numbering.numbers
+  proved require table_of_layout.size <= layouts.list().size and numbers.size == method_counts.size
+  proved require have_layouts(tables, table_of_layout, layouts.list(), numbers, method_counts)
+  claim have_layouts(tables, table_of_layout, layouts.list(), numbers, method_counts)
+    and tables.keeps(old tables)
   claim table_of_layout.size == layouts.list().size
     and (old table_of_layout).is_prefix_of(table_of_layout)
   claim numbering.numbers == old numbering.numbers
@@ -107,13 +152,26 @@ fn add_tables(
   for at in 0..layouts.size() - first {
     invariant table_of_layout.size == first + at
       and (old table_of_layout).is_prefix_of(table_of_layout)
+    invariant have_layouts(tables, table_of_layout, layouts.list(), numbers, method_counts)
+    invariant tables.keeps(old tables) and numbering.numbers == numbers
 
+    spec before = tables
     layout = layouts.at(first + at)
-    table = tables.reserve(numbering.mask_for(at, layout))
-    var position: u32 = 0
-    for id in layout {
-      tables.put(table, Slot { number: numbering.numbers[id], position })
-      position += method_counts[id]
+    mask = numbering.mask_for(at, layout)
+    table = tables.add_layout(mask, layout, numbering.numbers, method_counts)
+    prove every id, each in table_of_layout {
+      tables.holds(each, layouts.list()[id], numbers, method_counts)
+    } by {
+      still_holds(
+        before,
+        tables,
+        each,
+        layouts.list()[id],
+        numbers,
+        numbers,
+        method_counts,
+        method_counts,
+      )
     }
 
     table_of_layout.push(table)
@@ -123,6 +181,11 @@ fn add_tables(
 }
 
 pub fn Registry.class(self, name: Str) -> Class? {
+  // A test on this class stays inside the array, whatever the interface.
+  claim if result is some(class) {
+    every number: u32 { class.table.place_of(number) < @slots().size }
+  }
+
   id = try @loaded.classes.find(name)
   Class { id, table: @table_of_layout[@hierarchy.layout_of_class[id]] }
 }

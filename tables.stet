@@ -1,5 +1,6 @@
 // The flat array that holds every table, and the lookup in it.
 import ./growth { capacity_for }
+import ./index { Id }
 import ./masks
 import ./space { Space }
 
@@ -19,6 +20,56 @@ pub type Table { pub readonly start: u32, pub readonly mask: u32 }
 pub fn Table.slot_count(self) -> Int { masks.slot_count(@mask) }
 
 pub type Tables { pub readonly slots: List<Slot>, space: Space }
+  claim every place, slot in @slots { @space.is_taken(place) or slot == empty }
+
+// Whether every slot that a test could read is in the array, and has been given out.
+pub spec fn Tables.has_room_for(self, table: Table) -> Bool {
+  every number: u32 {
+    table.place_of(number) < @slots.size and @space.is_taken(table.place_of(number))
+  }
+}
+
+// Whether each slot that had been given out is as it was, even if it's vacant.
+pub spec fn Tables.keeps(self, earlier: Tables) -> Bool {
+  earlier.slots.size <= @slots.size
+    and (every place: Int {
+      if earlier.space.is_taken(place) { @space.is_taken(place) }
+    })
+    and every place, slot in earlier.slots {
+      if earlier.space.is_taken(place) { @slots[place] == slot }
+    }
+}
+
+// Where an interface's methods begin, if they follow those of all the earlier ones in a layout.
+pub spec fn position_at(layout: [Id], method_counts: [u32], at: Int) -> Int {
+  require 0 <= at <= layout.size
+
+  if at == 0 { return 0 }
+  position_at(layout, method_counts, at - 1) + (method_counts.get(layout[at - 1]) else 0)
+}
+
+// Whether a table has an entry for each interface in a layout, and no others.
+pub spec fn Tables.holds(
+  self,
+  table: Table,
+  layout: [Id],
+  numbers: [Number],
+  method_counts: [u32],
+) -> Bool {
+  opaque
+
+  claim if result { @has_room_for(table) }
+
+  @has_room_for(table)
+    and (every at, id in layout {
+      id < numbers.size
+        and answer(@slots, table, numbers[id]) is some(position)
+        and position == position_at(layout, method_counts, at)
+    })
+    and every number: Number {
+      answer(@slots, table, number) is none or any id in layout { numbers[id] == number }
+    }
+}
 
 pub fn Tables.new() -> Tables { Tables { slots: [], space: Space.new() } }
 
@@ -55,8 +106,49 @@ inline fn Tables.slot_for(self, table: Table, number: Number) -> Slot {
 
 pub fn foreign_class() -> never { panic("this Class came from another Registry") }
 
+// Adds a table for a layout. The mask has to separate the numbers of its interfaces.
+pub inline fn Tables.add_layout(
+  edit self,
+  mask: u32,
+  layout: [Id],
+  numbers: [Number],
+  method_counts: [u32],
+) -> Table {
+  claim @holds(result, layout, numbers, method_counts) and @keeps(old self)
+
+  table = @reserve(mask)
+  var position: u32 = 0
+  for at, id in layout {
+    invariant position == position_at(layout, method_counts, at)
+      and @has_room_for(table)
+      and @keeps(old self)
+    invariant every done in 0..at {
+      layout[done] < numbers.size
+        and @slots[table.place_of(numbers[layout[done]])].number == numbers[layout[done]]
+        and @slots[table.place_of(numbers[layout[done]])].position
+          == position_at(layout, method_counts, done)
+    }
+
+    invariant every number: u32 {
+      @slots[table.place_of(number)].number == no_interface or any done in 0..at {
+        numbers[layout[done]] == @slots[table.place_of(number)].number
+      }
+    }
+
+    @put(table, Slot { number: numbers[id], position })
+    position += method_counts[id]
+  }
+
+  table
+}
+
 // Adds an empty table.
-pub inline fn Tables.reserve(edit self, mask: u32) -> Table {
+inline fn Tables.reserve(edit self, mask: u32) -> Table {
+  claim @has_room_for(result) and @keeps(old self)
+  claim every number: u32 {
+    @slots[result.place_of(number)] == empty and not (old @space).is_taken(result.place_of(number))
+  }
+
   start = u32.of(@space.reserve(mask)) else panic("the tables have outgrown 2^32 slots")
   end = Int(start) + Int(mask) + 1
   if @slots.size < end {
@@ -68,8 +160,45 @@ pub inline fn Tables.reserve(edit self, mask: u32) -> Table {
 }
 
 // The table's mask has to separate this entry's number from those of its other entries.
-pub inline fn Tables.put(edit self, table: Table, entry: Slot) {
+inline fn Tables.put(edit self, table: Table, entry: Slot) {
+  spec place = table.place_of(entry.number)
+  proved require @has_room_for(table)
+  claim (old @slots)[place].number == no_interface
+    and @slots == (old @slots).with_item_at(place, entry)
+  claim identical(@space, old @space)
+
   edit slot = @slots[Int(table.start) + Int(entry.number & table.mask)]
   if slot.number != no_interface { panic("two entries were given one slot") }
   slot = entry
+}
+
+// A table still holds its layout once there are more tables and interfaces.
+pub proof fn still_holds(
+  before: Tables,
+  after: Tables,
+  table: Table,
+  layout: [Id],
+  numbers: [Number],
+  more_numbers: [Number],
+  counts: [u32],
+  more_counts: [u32],
+) {
+  require before.holds(table, layout, numbers, counts), after.keeps(before)
+  require numbers.is_prefix_of(more_numbers),
+    counts.is_prefix_of(more_counts),
+    numbers.size == counts.size
+  claim after.holds(table, layout, more_numbers, more_counts)
+  claim every number: u32 {
+    table.place_of(number) < before.slots.size
+      and after.slots[table.place_of(number)] == before.slots[table.place_of(number)]
+  }
+
+  unfold before.holds(table, layout, numbers, counts)
+  prove every number: u32 {
+    answer(after.slots, table, number) == answer(before.slots, table, number)
+  }
+
+  prove every at in 0..layout.size + 1 {
+    position_at(layout, more_counts, at) == position_at(layout, counts, at)
+  }
 }
