@@ -2,10 +2,10 @@
 //
 // Every refusal comes from here. Declarations are recorded as they're checked, so that each name is
 // looked up in just one place, and a refusal takes them out again.
-import graph
 import ./declarations { ClassDeclaration, InterfaceDeclaration, Kind, Reason, Refusal }
 import ./index { Id }
 import ./names { Names, same_names }
+import ./order
 import ./rows { Rows, same_rows }
 
 // What's kept of the declarations. An interface's id isn't its number, which is chosen later.
@@ -302,16 +302,9 @@ fn refusal(kind: Kind, name: Str, take reason: Reason) -> Refusal { Refusal { ki
 
 // Orders the last of these names, which are this load's, given the parents of each.
 fn parents_first(kind: Kind, names: Names, parent_lists: [[Id]]) -> List<u32> {
-  // What's already loaded can't extend anything new, so it can't be on a cycle.
   first = names.size() - parent_lists.size
-  inherits = graph.Graph.of(parent_lists, (edit edges, parents) => {
-    for parent in parents {
-      if parent >= first { edges.add(parent - first) }
-    }
-  })
-
-  inherits.reverse_toposort() catch cycle {
-    path: List<Text> = cycle.nodes.map(at => copy names.at(Id(first + at)))
+  order.parents_first(parent_lists, first) catch cycle {
+    path: List<Text> = cycle.positions.map(at => copy names.at(Id(first + at)))
     fail Refusal { kind, name: path[0], reason: :circular(path) }
   }
 }
