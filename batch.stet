@@ -2,8 +2,13 @@
 //
 // Every refusal comes from here. Declarations are recorded as they're checked, so that each name is
 // looked up in just one place, and a refusal takes them out again.
-import ./declarations { ClassDeclaration, InterfaceDeclaration, Kind, Reason, Refusal }
-import ./index { Id }
+
+part proofs/batch
+
+import ./declarations {
+  ClassDeclaration, InterfaceDeclaration, Kind, Reason, Refusal, are_known, is_circle, is_circular,
+}
+import ./index { Id, are_distinct }
 import ./names { Names, same_names }
 import ./order
 import ./rows { Rows, same_rows }
@@ -22,19 +27,6 @@ pub spec fn Loaded.is_whole(self) -> Bool {
   @interfaces.is_settled() and @classes.is_settled() and @has_every_interface()
 }
 
-spec fn Loaded.can_settle(self) -> Bool {
-  @interfaces.can_settle_at(@interfaces.list().size)
-    and @classes.can_settle_at(@classes.list().size)
-    and @has_every_interface()
-}
-
-spec fn Loaded.has_every_interface(self) -> Bool {
-  count = @interfaces.list().size
-  @method_counts.size == count
-    and @interface_parents.list().size == count
-    and @interface_parents.pending().is_empty()
-}
-
 pub spec fn Loaded.starts_with(self, earlier: Loaded) -> Bool {
   earlier.interfaces.list().is_prefix_of(@interfaces.list())
     and earlier.method_counts.is_prefix_of(@method_counts)
@@ -50,13 +42,34 @@ pub spec fn Loaded.has_the_same_as(self, other: Loaded) -> Bool {
     and @classes.list() == other.classes.list()
 }
 
-pub proof fn same_loaded(a: Loaded, b: Loaded) {
-  require a.is_whole(), b.is_whole(), a.has_the_same_as(b)
-  claim a == b
+// Whether a load is sound: no name is repeated or unknown, the methods fit, and nothing is
+// circular.
+pub spec fn Loaded.accepts(
+  self,
+  interfaces: [InterfaceDeclaration],
+  classes: [ClassDeclaration],
+) -> Bool {
+  new_interfaces = interfaces.map(declared => declared.name)
+  new_classes = classes.map(declared => declared.name)
+  all_interfaces = @interfaces.list() + new_interfaces
+  all_classes = @classes.list() + new_classes
+  are_distinct(all_interfaces)
+    and are_distinct(all_classes)
+    and (@method_counts + interfaces.map(declared => declared.method_count)).sum()
+      <= u32.max_value()
+    and are_known(all_interfaces, interfaces.map(declared => declared.extends))
+    and are_known(all_classes, classes.map(declared => declared.extends))
+    and are_known(all_interfaces, classes.map(declared => declared.implements))
+    and not is_circular(new_interfaces, interfaces.map(declared => declared.extends))
+    and not is_circular(new_classes, classes.map(declared => declared.extends))
+}
 
-  same_names(a.interfaces, b.interfaces)
-  same_names(a.classes, b.classes)
-  same_rows(a.interface_parents, b.interface_parents)
+pub spec fn is_ids_of(names: [Text], ids: [Id], wanted: [Text]) -> Bool {
+  ids.size == wanted.size and every at, id in ids { id < names.size and names[id] == wanted[at] }
+}
+
+pub spec fn are_ids_of(names: [Text], rows: [List<Id>], wanted: [List<Text>]) -> Bool {
+  rows.size == wanted.size and every at, ids in rows { is_ids_of(names, ids, wanted[at]) }
 }
 
 // Whether this has just the earlier declarations and then these.
@@ -69,6 +82,12 @@ pub spec fn Loaded.has_all(
   @interfaces.list() == earlier.interfaces.list() + interfaces.map(declared => declared.name)
     and @method_counts == earlier.method_counts + interfaces.map(declared => declared.method_count)
     and @classes.list() == earlier.classes.list() + classes.map(declared => declared.name)
+    and earlier.interfaces.list().size <= @interface_parents.list().size
+    and are_ids_of(
+      @interfaces.list(),
+      @interface_parents.list()[earlier.interfaces.list().size..],
+      interfaces.map(declared => declared.extends),
+    )
 }
 
 // The classes of a load that has passed the checks.
@@ -80,6 +99,17 @@ pub data Batch {
 }
 
 pub spec fn Batch.is_empty(self) -> Bool { identical(self, Batch {}) }
+
+// Whether it stands for these classes, which are the last that were loaded.
+pub spec fn Batch.is_for(self, loaded: Loaded, classes: [ClassDeclaration]) -> Bool {
+  are_ids_of(loaded.classes.list(), @parents.list(), classes.map(declared => declared.extends))
+    and are_ids_of(
+      loaded.interfaces.list(),
+      @interfaces.list(),
+      classes.map(declared => declared.implements),
+    )
+    and order.is_order_for(@parents.list(), loaded.classes.list().size - classes.size, @order)
+}
 
 // Empties the batch for the next load. It keeps its memory, unless that's unusually large.
 pub fn Batch.clear(edit self) {
@@ -106,8 +136,10 @@ pub fn Loaded.add(
   // Each earlier name keeps its id.
   claim @is_whole() and @starts_with(old self)
   claim if succeeds {
-    @has_all(old self, interfaces, classes) and batch.parents.list().size == classes.size
+    @has_all(old self, interfaces, classes) and batch.is_for(self, classes)
   }
+
+  claim succeeds == (old self).accepts(interfaces, classes)
 
   (interface_count, class_count, method_total) =
     (@interfaces.size(), @classes.size(), @method_total)
@@ -133,31 +165,44 @@ fn Loaded.record(
 ) fails Refusal {
   proved require @is_whole() and batch.is_empty()
   claim @starts_with(old self)
-  claim if succeeds { @can_settle() and @has_all(old self, interfaces, classes) }
-  claim if succeeds { batch.parents.list().size == classes.size }
+  claim succeeds == (old self).accepts(interfaces, classes)
+  claim if succeeds {
+    @can_settle() and @has_all(old self, interfaces, classes) and batch.is_for(self, classes)
+  }
 
   first_interface = @interfaces.size()
   prefetch_names(interfaces.first_items(prefetch_limit), classes.first_items(prefetch_limit))
   @name_interfaces(interfaces)
   name_classes(edit @classes, classes)
-
-  // There can only be a cycle if something extends itself, or what's declared after it.
   interfaces_look_ahead = link_interfaces(edit @interface_parents, @interfaces, interfaces)
   classes_look_ahead = batch.link_classes(@classes, @interfaces, classes)
-  if interfaces_look_ahead {
-    parents = List.filled_by(interfaces.size, at => @interface_parents.at(first_interface + at))
-    _ = parents_first(:interface, @interfaces, parents)
-  }
 
-  if classes_look_ahead {
-    parents = List.filled_by(classes.size, at => batch.parents.at(at))
-    batch.order = parents_first(:class, @classes, parents)
-  }
+  proof same_cycles(
+    @interfaces.list(),
+    @interface_parents.list()[first_interface..],
+    interfaces.map(each => each.name),
+    interfaces.map(each => each.extends),
+  )
+  proof same_cycles(
+    @classes.list(),
+    batch.parents.list(),
+    classes.map(each => each.name),
+    classes.map(each => each.extends),
+  )
+  _ = parents_first(
+    :interface, @interfaces, @interface_parents, first_interface, interfaces_look_ahead,
+  )
+  batch.order = parents_first(:class, @classes, batch.parents, 0, classes_look_ahead)
 }
 
 inline fn Loaded.name_interfaces(edit self, interfaces: [InterfaceDeclaration]) fails Refusal {
   spec before = old @interfaces.list()
+  spec counts = old @method_counts + interfaces.map(declared => declared.method_count)
   proved require @is_whole()
+  claim succeeds
+    == (are_distinct(before + interfaces.map(declared => declared.name))
+      and counts.sum() <= u32.max_value())
+  claim if succeeds { @method_total == @method_counts.sum() }
   claim identical(@classes, old @classes) and identical(@interface_parents, old @interface_parents)
   claim before.is_prefix_of(@interfaces.list())
     and (old @method_counts).is_prefix_of(@method_counts)
@@ -172,7 +217,9 @@ inline fn Loaded.name_interfaces(edit self, interfaces: [InterfaceDeclaration]) 
     invariant @interfaces.list() == before + interfaces[..at].map(each => each.name)
     invariant @method_counts == old @method_counts + interfaces[..at].map(each => each.method_count)
     invariant @interfaces.can_settle_at(before.size + interfaces.size)
+    invariant @method_total == @method_counts.sum()
 
+    prove counts == @method_counts + [declared.method_count] + counts[before.size + at + 1..]
     if not @interfaces.add(declared.name) { fail refusal(:interface, declared.name, :duplicate) }
     @method_counts.push(declared.method_count)
     @method_total = @method_total.checked_add(declared.method_count)
@@ -183,6 +230,7 @@ inline fn Loaded.name_interfaces(edit self, interfaces: [InterfaceDeclaration]) 
 inline fn name_classes(edit names: Names, classes: [ClassDeclaration]) fails Refusal {
   spec before = (old names).list()
   proved require names.is_settled()
+  claim succeeds == are_distinct(before + classes.map(declared => declared.name))
   claim before.is_prefix_of(names.list())
   claim if succeeds {
     names.list() == before + classes.map(declared => declared.name)
@@ -205,29 +253,36 @@ inline fn link_interfaces(
   interfaces: [InterfaceDeclaration],
 ) -> Bool fails Refusal {
   spec before = (old parents).list()
+  spec extends = interfaces.map(declared => declared.extends)
   proved require parents.pending().is_empty()
   claim before.is_prefix_of(parents.list())
+  claim succeeds == are_known(names.list(), extends)
   claim if succeeds {
-    parents.list().size == before.size + interfaces.size and parents.pending().is_empty()
+    are_ids_of(names.list(), parents.list()[before.size..], extends)
+      and parents.pending().is_empty()
+      and (result or order.looks_back(parents.list()[before.size..], before.size))
   }
 
   first = parents.size()
   var looks_ahead = false
   for at, declared in interfaces {
-    invariant before.is_prefix_of(parents.list()) and parents.list().size == first + at
-    invariant parents.pending().is_empty()
-
-    spec rows = parents.list()
-    for name in declared.extends {
-      invariant parents.list() == rows
-
-      parent =
-        names.find(name) else fail refusal(:interface, declared.name, :unknown_interface(name))
-      parents.push(parent)
-      if parent >= first + at { looks_ahead = true }
+    invariant before.is_prefix_of(parents.list())
+      and parents.list().size == first + at
+      and parents.pending().is_empty()
+    invariant every done in 0..at {
+      is_ids_of(names.list(), parents.list()[first + done], extends[done])
     }
 
-    parents.end_row()
+    invariant looks_ahead or every done in 0..at {
+      every id in parents.list()[first + done] { id < first + done }
+    }
+
+    prove extends[at] == declared.extends
+    end = link(edit parents, names, declared.extends) catch unknown {
+      fail refusal(:interface, declared.name, :unknown_interface(unknown.name))
+    }
+
+    if end > first + at { looks_ahead = true }
   }
 
   looks_ahead
@@ -240,35 +295,73 @@ inline fn Batch.link_classes(
   interface_names: Names,
   classes: [ClassDeclaration],
 ) -> Bool fails Refusal {
+  spec extends = classes.map(declared => declared.extends)
+  spec implements = classes.map(declared => declared.implements)
   proved require @is_empty()
-  claim if succeeds { @parents.list().size == classes.size }
+  claim succeeds
+    == (are_known(class_names.list(), extends) and are_known(interface_names.list(), implements))
+  claim if succeeds {
+    are_ids_of(class_names.list(), @parents.list(), extends)
+      and are_ids_of(interface_names.list(), @interfaces.list(), implements)
+      and (result or order.looks_back(@parents.list(), class_names.list().size - classes.size))
+  }
 
   first = class_names.size() - classes.size
   var looks_ahead = false
   for at, declared in classes {
-    invariant @parents.list().size == at
-
-    spec rows = @parents.list()
-    for name in declared.extends {
-      invariant @parents.list() == rows
-
-      parent = class_names.find(name) else fail refusal(:class, declared.name, :unknown_class(name))
-      @parents.push(parent)
-      if parent >= first + at { looks_ahead = true }
+    invariant @parents.list().size == at and @parents.pending().is_empty()
+    invariant @interfaces.list().size == at and @interfaces.pending().is_empty()
+    invariant every done in 0..at {
+      is_ids_of(class_names.list(), @parents.list()[done], extends[done])
     }
 
-    for name in declared.implements {
-      @interfaces.push(
-        interface_names.find(name)
-          else fail refusal(:class, declared.name, :unknown_interface(name))
-      )
+    invariant every done in 0..at {
+      is_ids_of(interface_names.list(), @interfaces.list()[done], implements[done])
     }
 
-    @parents.end_row()
-    @interfaces.end_row()
+    invariant looks_ahead or order.looks_back(@parents.list(), first)
+
+    prove extends[at] == declared.extends and implements[at] == declared.implements
+    end = link(edit @parents, class_names, declared.extends) catch unknown {
+      fail refusal(:class, declared.name, :unknown_class(unknown.name))
+    }
+
+    if end > first + at { looks_ahead = true }
+    _ = link(edit @interfaces, interface_names, declared.implements) catch unknown {
+      fail refusal(:class, declared.name, :unknown_interface(unknown.name))
+    }
   }
 
   looks_ahead
+}
+
+data Unknown { name: Text }
+
+// Adds a row with the ids of the wanted names, and returns a number that all of those are below.
+inline fn link(edit rows: Rows, names: Names, wanted: [Text]) -> Int fails Unknown {
+  spec before = (old rows).list()
+  proved require rows.pending().is_empty()
+  claim before.is_prefix_of(rows.list())
+  claim succeeds == every name in wanted { names.list().has(name) }
+  claim if succeeds {
+    rows.list().size == before.size + 1
+      and rows.pending().is_empty()
+      and is_ids_of(names.list(), rows.list()[before.size], wanted)
+      and every id in rows.list()[before.size] { id < result }
+  }
+
+  var end = 0
+  for at, name in wanted {
+    invariant rows.list() == before and is_ids_of(names.list(), rows.pending(), wanted[..at])
+    invariant every id in rows.pending() { id < end }
+
+    id = names.find(name) else fail Unknown { name }
+    rows.push(id)
+    end = max(end, Int(id) + 1)
+  }
+
+  rows.end_row()
+  end
 }
 
 // Any more declarations than this would push the first ones out of the cache again.
@@ -300,11 +393,33 @@ inline fn prefetch(name: [u8]) {
 
 fn refusal(kind: Kind, name: Str, take reason: Reason) -> Refusal { Refusal { kind, name, reason } }
 
-// Orders the last of these names, which are this load's, given the parents of each.
-fn parents_first(kind: Kind, names: Names, parent_lists: [[Id]]) -> List<u32> {
+// Orders the last of these names, which are this load's. Their parents start at `first_row`.
+inline fn parents_first(
+  kind: Kind,
+  names: Names,
+  parents: Rows,
+  first_row: Size,
+  looks_ahead: Bool,
+) -> List<u32> fails Refusal {
+  spec lists = parents.list()[first_row..]
+  spec first_id = names.list().size - lists.size
+  proved require first_row <= parents.list().size and first_id >= 0
+  proved require looks_ahead or order.looks_back(lists, first_id)
+  claim fails == order.has_cycle(lists, first_id)
+  claim if succeeds { order.is_order_for(lists, first_id, result) }
+
+  // There can only be a cycle if something extends itself, or what's declared after it.
+  proof order.order_means_no_cycle(lists, first_id, [])
+  if not looks_ahead { return [] }
+
+  parent_lists = List.filled_by(parents.size() - first_row, at => parents.at(first_row + at))
+  prove parent_lists == lists
   first = names.size() - parent_lists.size
-  order.parents_first(parent_lists, first) catch cycle {
+  positions = order.parents_first(parent_lists, first) catch cycle {
     path: List<Text> = cycle.positions.map(at => copy names.at(Id(first + at)))
     fail Refusal { kind, name: path[0], reason: :circular(path) }
   }
+
+  proof order.order_means_no_cycle(lists, first_id, positions)
+  positions
 }

@@ -36,3 +36,22 @@ Refusal is Shown {
     "{@kind.name} {@name} {problem}"
   }
 }
+
+// Whether each declaration on a path extends the next, and the last extends the first. A
+// declaration is given by its position in `names` and `extends`.
+pub spec fn is_circle(names: [Text], extends: [List<Text>], path: [u32]) -> Bool {
+  path.size > 0
+    and (every at in path { at < names.size and at < extends.size })
+    and (every step in 1..path.size { extends[path[step - 1]].has(names[path[step]]) })
+    and extends[path[path.size - 1]].has(names[path[0]])
+}
+
+pub spec fn is_circular(names: [Text], extends: [List<Text>]) -> Bool {
+  any path: List<u32> { is_circle(names, extends, path) }
+}
+
+pub spec fn are_known(names: [Text], lists: [List<Text>]) -> Bool {
+  every list in lists {
+    every name in list { names.has(name) }
+  }
+}

@@ -72,6 +72,9 @@ pub fn Registry.load(
   interfaces: [InterfaceDeclaration] = [],
   classes: [ClassDeclaration] = [],
 ) fails Refusal {
+  // Every sound load is accepted, and every other is refused, such as one that's circular.
+  claim succeeds == (old @loaded).accepts(interfaces, classes)
+
   claim if fails { self == old self } by { same_loaded(@loaded, old @loaded) }
 
   // No interface is renumbered or forgotten.

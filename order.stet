@@ -23,6 +23,26 @@ pub spec fn is_cycle(parent_lists: [[Id]], first: Int, path: [u32]) -> Bool {
     and extends(parent_lists, first, path[path.size - 1], path[0])
 }
 
+pub spec fn has_cycle(parent_lists: [[Id]], first: Int) -> Bool {
+  any path: List<u32> { is_cycle(parent_lists, first, path) }
+}
+
+// Whether each parent was declared earlier than its child.
+pub spec fn looks_back(parent_lists: [[Id]], first: Int) -> Bool {
+  every at, ids in parent_lists {
+    every id in ids { id < first + at }
+  }
+}
+
+// An empty order stands for the order of declaration.
+pub spec fn is_order_for(parent_lists: [[Id]], first: Int, order: [u32]) -> Bool {
+  if order.is_empty() {
+    looks_back(parent_lists, first)
+  } else {
+    has_parents_first(parent_lists, first, order)
+  }
+}
+
 // Whether an order has each position once, and after its parents.
 pub spec fn has_parents_first(parent_lists: [[Id]], first: Int, order: [u32]) -> Bool {
   order.size == parent_lists.size

@@ -42,7 +42,7 @@ spec fn is_searching(
 
 spec fn turn_of(order: [u32], at: u32) -> Int { order.find(at) else order.size }
 
-pub proof fn order_rules_out_cycle(parent_lists: [[Id]], first: Int, order: [u32], path: [u32]) {
+proof fn order_rules_out_cycle(parent_lists: [[Id]], first: Int, order: [u32], path: [u32]) {
   require has_parents_first(parent_lists, first, order)
   claim not is_cycle(parent_lists, first, path)
 
@@ -58,14 +58,25 @@ pub proof fn order_rules_out_cycle(parent_lists: [[Id]], first: Int, order: [u32
 }
 
 // If nothing names itself or a later declaration, there's no need to search.
-pub proof fn looking_back_rules_out_cycle(parent_lists: [[Id]], first: Int, path: [u32]) {
-  require every at, ids in parent_lists {
-    every id in ids { id < first + at }
-  }
-
+proof fn looking_back_rules_out_cycle(parent_lists: [[Id]], first: Int, path: [u32]) {
+  require looks_back(parent_lists, first)
   claim not is_cycle(parent_lists, first, path)
 
   if is_cycle(parent_lists, first, path) {
     prove every at in 0..path.size { path[at] <= path[0] }
+  }
+}
+
+pub proof fn order_means_no_cycle(parent_lists: [[Id]], first: Int, order: [u32]) {
+  claim if is_order_for(parent_lists, first, order) { not has_cycle(parent_lists, first) }
+
+  if is_order_for(parent_lists, first, order) {
+    prove every path: List<u32> { not is_cycle(parent_lists, first, path) } by {
+      if order.is_empty() {
+        looking_back_rules_out_cycle(parent_lists, first, path)
+      } else {
+        order_rules_out_cycle(parent_lists, first, order, path)
+      }
+    }
   }
 }

@@ -1,0 +1,44 @@
+// What holds partway through a load, and why checking ids is as good as checking names.
+part of batch
+
+spec fn Loaded.can_settle(self) -> Bool {
+  @interfaces.can_settle_at(@interfaces.list().size)
+    and @classes.can_settle_at(@classes.list().size)
+    and @has_every_interface()
+}
+
+spec fn Loaded.has_every_interface(self) -> Bool {
+  count = @interfaces.list().size
+  @method_counts.size == count
+    and @method_total == @method_counts.sum()
+    and @interface_parents.list().size == count
+    and @interface_parents.pending().is_empty()
+}
+
+pub proof fn same_loaded(a: Loaded, b: Loaded) {
+  require a.is_whole(), b.is_whole(), a.has_the_same_as(b)
+  claim a == b
+
+  same_names(a.interfaces, b.interfaces)
+  same_names(a.classes, b.classes)
+  same_rows(a.interface_parents, b.interface_parents)
+}
+
+proof fn same_cycles(all: [Text], rows: [List<Id>], names: [Text], extends: [List<Text>]) {
+  spec first = all.size - names.size
+
+  require first >= 0, all[first..] == names, are_distinct(all)
+  require rows.size == names.size, are_ids_of(all, rows, extends)
+
+  claim order.has_cycle(rows, first) == is_circular(names, extends)
+
+  prove every child in 0..rows.size {
+    every parent in 0..rows.size {
+      order.extends(rows, first, child, parent) == extends[child].has(names[parent])
+    }
+  }
+
+  prove every path: List<u32> {
+    order.is_cycle(rows, first, path) == is_circle(names, extends, path)
+  }
+}
