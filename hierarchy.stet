@@ -1,6 +1,10 @@
 // Works out which interfaces each class has, and in what order.
+
+part proofs/hierarchy
+
 import ./batch { Batch }
-import ./index { Id, Index, finish, mix, salts }
+import ./index { Id, Index, are_distinct, finish, mix, salts }
+import ./order
 import ./rows { Rows }
 
 // A layout lists a class's interfaces in the order that their methods have in its method table.
@@ -17,16 +21,87 @@ pub type Hierarchy {
   claim @index.is_for(@layouts.keys()) and @layouts.pending().is_empty()
   claim every id, layout in @layouts.list() { @index.hashes[id] == hash_of(layout) }
 
-pub fn Hierarchy.new() -> Hierarchy { Hierarchy {} }
+pub spec fn Hierarchy.layout_of(self, class: Int) -> List<Id> {
+  layout = @layout_of_class.get(class) else return []
+  @layouts.list().get(layout) else []
+}
+
+// What holds between loads, given each interface's parents.
+pub spec fn Hierarchy.is_whole(self, interface_parents: [List<Id>]) -> Bool {
+  @is_ready(interface_parents)
+    and every layout in @layout_of_class { layout < @layouts.list().size }
+}
+
+// Whether a layout lists each interface once, and has all that each of them extends.
+pub spec fn is_closed(layout: [Id], interface_parents: [List<Id>]) -> Bool {
+  are_distinct(layout) and every id in layout {
+    id < interface_parents.size and every parent in interface_parents[id] { layout.has(parent) }
+  }
+}
+
+// Whether a layout has all that a class inherits or declares, and has a reason for anything else.
+pub spec fn is_layout_for(
+  layout: [Id],
+  inherited: [List<Id>],
+  declared: [Id],
+  interface_parents: [List<Id>],
+) -> Bool {
+  opaque
+
+  (inherited.is_empty() or inherited[0].is_prefix_of(layout))
+    and (every ids in inherited {
+      every id in ids { layout.has(id) }
+    })
+    and (every id in declared { layout.has(id) })
+    and every at, id in layout {
+      (any ids in inherited { ids.has(id) }) or declared.has(id) or any earlier in 0..at {
+        layout[earlier] < interface_parents.size and interface_parents[layout[earlier]].has(id)
+      }
+    }
+}
+
+pub spec fn Hierarchy.layouts_of(self, classes: [Id]) -> List<List<Id>> {
+  classes.map(class => @layout_of(class))
+}
+
+pub fn Hierarchy.new() -> Hierarchy {
+  claim result.is_whole([])
+    and result.layouts.list().is_empty()
+    and result.layout_of_class.is_empty()
+
+  Hierarchy {}
+}
 
 pub fn Hierarchy.add(edit self, batch: Batch, interface_parents: Rows) {
+  spec first_class = old @layout_of_class.size
+  spec extended = interface_parents.list()
+  proved require @is_whole(extended) and batch.interfaces.list().size == batch.parents.list().size
+  proved require order.is_order_for(batch.parents.list(), first_class, batch.order)
+  claim @is_whole(extended)
+  claim every at, parents in batch.parents.list() {
+    is_layout_for(
+      @layout_of(first_class + at),
+      @layouts_of(parents),
+      batch.interfaces.list()[at],
+      extended,
+    )
+  }
+
   claim @layout_of_class.size == old @layout_of_class.size + batch.parents.list().size
   claim (old @layouts.list()).is_prefix_of(@layouts.list())
   claim every class, layout in old @layout_of_class { @layout_of_class[class] == layout }
 
-  while @is_listed.size < interface_parents.size() { @is_listed.push(false) }
+  while @is_listed.size < interface_parents.size() {
+    invariant @is_ready(extended)
+
+    @is_listed.push(false)
+  }
+
   first = @layout_of_class.size
   for at in 0..batch.parents.size() {
+    invariant @layout_of_class.size == first + at
+      and (old @layout_of_class).is_prefix_of(@layout_of_class)
+
     @layout_of_class.push(0)
 
     // The layouts of older parents are often out of the cache, so they're all asked for at once.
@@ -35,38 +110,121 @@ pub fn Hierarchy.add(edit self, batch: Batch, interface_parents: Rows) {
     }
   }
 
+  spec turns = turns_of(batch)
+  proof turns_have_parents_first(batch, first)
   for turn in 0..batch.parents.size() {
+    invariant @layout_of_class.size == first + turns.size
+      and (old @layout_of_class).is_prefix_of(@layout_of_class)
+    invariant @is_ready(extended)
+      and @is_listed.size == extended.size
+      and (old @layouts.list()).is_prefix_of(@layouts.list())
+    invariant every done in 0..turn { @has_laid_out(first, turns[done], batch, extended) }
+
+    spec before = self
     at = if batch.order.is_empty() { turn } else { Int(batch.order[turn]) }
     layout = @layout_for(batch.parents.at(at), batch.interfaces.at(at), interface_parents)
     @layout_of_class[first + at] = layout
+    prove @layouts_of(batch.parents.list()[at]) == before.layouts_of(batch.parents.list()[at])
+    prove every done in 0..turn { @has_laid_out(first, turns[done], batch, extended) } by {
+      parents = batch.parents.list()[turns[done]]
+      prove @layouts_of(parents) == before.layouts_of(parents)
+      prove @layout_of(first + turns[done]) == before.layout_of(first + turns[done])
+    }
+  }
+
+  prove every at in 0..turns.size { @has_laid_out(first, at, batch, extended) }
+  prove every class in first..@layout_of_class.size {
+    @layout_of_class[class] < @layouts.list().size
+  } by {
+    prove @has_laid_out(first, class - first, batch, extended)
   }
 }
 
 // Lists what a class inherits, then what it declares, and then all that those extend, each once.
 // The first parent's interfaces come first, so that they keep their positions.
 fn Hierarchy.layout_for(edit self, parents: [Id], declared: [Id], interface_parents: Rows) -> Id {
+  spec extended = interface_parents.list()
+  spec inherited = (old self).layouts_of(parents)
+  proved require @is_ready(extended) and @is_listed.size == extended.size
+  proved require every parent in parents {
+    parent < @layout_of_class.size and @layout_of_class[parent] < @layouts.list().size
+  }
+
+  claim @is_ready(extended) and @is_listed.size == extended.size
+  claim (old @layouts.list()).is_prefix_of(@layouts.list())
+    and @layout_of_class == old @layout_of_class
+  claim result < @layouts.list().size
+    and is_layout_for(@layouts.list()[result], inherited, declared, extended)
+
   if parents is [parent] and declared.is_empty() { return @layout_of_class[parent] }
 
-  for parent in parents {
+  for at, parent in parents {
+    invariant are_flagged(@listed, @is_listed) and @is_listed.size == extended.size
+    invariant if at == 0 { @listed.is_empty() } else { inherited[0].is_prefix_of(@listed) }
+    invariant every done in 0..at {
+      every id in inherited[done] { @listed.has(id) }
+    }
+
+    invariant every id in @listed {
+      any done in 0..at { inherited[done].has(id) }
+    }
+
+    prove inherited[at] == @layouts.list()[@layout_of_class[parent]]
     add_unlisted(edit @listed, edit @is_listed, @layouts.at(@layout_of_class[parent]))
   }
 
   // An inherited interface came with all that it extends.
+  spec from_parents = @listed
+  prove every ids in inherited { is_closed(ids, extended) }
+  prove is_closed(from_parents, extended)
   var next = @listed.size
   add_unlisted(edit @listed, edit @is_listed, declared)
   while next < @listed.size {
+    invariant are_flagged(@listed, @is_listed) and @is_listed.size == extended.size
+    invariant from_parents.is_prefix_of(@listed) and from_parents.size <= next <= @listed.size
+    invariant every id in declared { @listed.has(id) }
+    invariant every done in 0..next {
+      every id in extended[@listed[done]] { @listed.has(id) }
+    }
+
+    invariant every at in from_parents.size..@listed.size {
+      declared.has(@listed[at])
+        or any earlier in 0..at { extended[@listed[earlier]].has(@listed[at]) }
+    }
+
     add_unlisted(edit @listed, edit @is_listed, interface_parents.at(@listed[next]))
     next += 1
   }
 
-  for id in @listed { @is_listed[id] = false }
+  prove is_closed(@listed, extended)
+  prove is_layout_for(@listed, inherited, declared, extended)
+  for at, id in @listed {
+    invariant @is_listed.size == extended.size
+    invariant every each, flag in @is_listed {
+      not flag or any later in at..@listed.size { @listed[later] == each }
+    }
+
+    @is_listed[id] = false
+  }
+
   layout = @share_listed()
   @listed.clear()
   layout
 }
 
 inline fn add_unlisted(edit listed: List<Id>, edit is_listed: [Bool], ids: [Id]) {
-  for id in ids {
+  proved require are_flagged(listed, is_listed)
+  claim are_flagged(listed, is_listed) and (old listed).is_prefix_of(listed)
+  claim every id in ids { listed.has(id) }
+  claim every at in old listed.size..listed.size { ids.has(listed[at]) }
+  claim if old listed.is_empty() and are_distinct(ids) { listed == ids }
+
+  for done, id in ids {
+    invariant are_flagged(listed, is_listed) and (old listed).is_prefix_of(listed)
+    invariant every at in 0..done { listed.has(ids[at]) }
+    invariant every at in old listed.size..listed.size { ids.has(listed[at]) }
+    invariant if old listed.is_empty() and are_distinct(ids) { listed == ids[..done] }
+
     if not replace(edit is_listed[id], true) { listed.push(id) }
   }
 }
@@ -80,6 +238,12 @@ inline fn hash_of(layout: [Id]) -> u32 {
 
 // Returns the layout that has just the listed interfaces, and adds it if it's new.
 fn Hierarchy.share_listed(edit self) -> Id {
+  claim result < @layouts.list().size and @layouts.list()[result] == @listed
+  claim @layouts.list() == old @layouts.list() or @layouts.list() == old @layouts.list() + [@listed]
+  claim @listed == old @listed
+    and @is_listed == old @is_listed
+    and @layout_of_class == old @layout_of_class
+
   hash = hash_of(@listed)
   found =
     @index.find(hash, () => @listed, id => @layouts.at(id) == @listed, proof_only(@layouts.keys()))

@@ -7,7 +7,7 @@ pub module
 
 import ./batch { Batch, Loaded, same_loaded }
 import ./declarations
-import ./hierarchy { Hierarchy }
+import ./hierarchy { Hierarchy, stays_whole }
 import ./index { Id }
 import ./numbering { Numbering }
 import ./rows { Rows }
@@ -43,6 +43,7 @@ pub type Registry {
   tables: Tables,
 }
   claim @loaded.is_whole() and @batch.is_empty()
+  claim @hierarchy.is_whole(@loaded.interface_parents.list())
   claim @numbering.numbers.size == @loaded.interfaces.list().size
   claim @hierarchy.layout_of_class.size == @loaded.classes.list().size
   claim @table_of_layout.size == @hierarchy.layouts.list().size
@@ -95,6 +96,11 @@ pub fn Registry.load(
   }
 
   @loaded.add(edit @batch, interfaces, classes)
+  proof stays_whole(
+    @hierarchy,
+    (old @loaded).interface_parents.list(),
+    @loaded.interface_parents.list(),
+  )
   @hierarchy.add(@batch, @loaded.interface_parents)
   @batch.clear()
   @numbering.add(interfaces.size, @hierarchy.layouts, @table_of_layout.size)
