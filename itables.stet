@@ -5,9 +5,11 @@
 
 pub module
 
-import ./batch { Batch, Loaded, same_loaded }
+part meaning, proofs/itables
+
+import ./batch { Batch, Loaded, is_ids_of, same_loaded }
 import ./declarations
-import ./hierarchy { Hierarchy, stays_whole }
+import ./hierarchy { Hierarchy, is_closed, is_layout_for, stays_whole }
 import ./index { Id }
 import ./numbering { Numbering }
 import ./rows { Rows }
@@ -56,6 +58,8 @@ pub type Registry {
   )
 
 pub fn Registry.new() -> Registry {
+  claim result.class_names().is_empty() and result.interface_names().is_empty()
+
   Registry {
     loaded: Loaded {},
     batch: Batch {},
@@ -77,6 +81,35 @@ pub fn Registry.load(
   claim succeeds == (old @loaded).accepts(interfaces, classes)
 
   claim if fails { self == old self } by { same_loaded(@loaded, old @loaded) }
+
+  // These are recorded as they were declared, and nothing else is.
+  claim if succeeds {
+    @class_names() == (old self).class_names() + classes.map(declared => declared.name)
+      and @interface_names()
+        == (old self).interface_names() + interfaces.map(declared => declared.name)
+      and every declared in interfaces {
+        @parents_of(declared.name) == declared.extends
+          and @method_count_of(declared.name) == declared.method_count
+      }
+  }
+
+  // A test succeeds exactly when the class declares or inherits the interface.
+  claim if succeeds {
+    every class in classes, name: Text {
+      @passes(class.name, name) == @declares_or_inherits(class, name)
+    }
+  }
+
+  // An earlier class gives the same answers, even for a new interface.
+  claim every class in (old self).class_names(), name: Text {
+    @position_of(class, name) == (old self).position_of(class, name)
+  }
+
+  // An earlier interface keeps its parents and its methods.
+  claim every name in (old self).interface_names() {
+    @parents_of(name) == (old self).parents_of(name)
+      and @method_count_of(name) == (old self).method_count_of(name)
+  }
 
   // No interface is renumbered or forgotten.
   claim every name: Text {
@@ -102,6 +135,7 @@ pub fn Registry.load(
     @loaded.interface_parents.list(),
   )
   @hierarchy.add(@batch, @loaded.interface_parents)
+  spec checked = @batch
   @batch.clear()
   @numbering.add(interfaces.size, @hierarchy.layouts, @table_of_layout.size)
   prove every id, table in @table_of_layout {
@@ -126,17 +160,11 @@ pub fn Registry.load(
     @hierarchy.layouts,
     @loaded.method_counts,
   )
-}
-
-spec fn have_layouts(
-  tables: Tables,
-  table_of_layout: [Table],
-  layouts: [List<Id>],
-  numbers: [Number],
-  method_counts: [u32],
-) -> Bool {
-  table_of_layout.size <= layouts.size and every id, table in table_of_layout {
-    tables.holds(table, layouts[id], numbers, method_counts)
+  proof {
+    interfaces_are_recorded(old self, self, interfaces, classes)
+    interfaces_are_kept(old self, self)
+    tests_are_exact(self, checked, classes)
+    answers_are_kept(old self, self)
   }
 }
 

@@ -78,6 +78,17 @@ pub spec fn Names.list(self) -> List<Text> {
   @spellings.list()
 }
 
+pub spec fn Names.id_of(self, name: Text) -> Int? {
+  opaque
+
+  claim if result is some(id) { 0 <= id < @list().size and @list()[id] == name }
+  claim every id, each in @list() {
+    if each == name { result == id }
+  }
+
+  @list().find_where(each => each == name)
+}
+
 pub spec fn Names.is_settled(self) -> Bool { @index.is_settled() }
 
 // Whether `keep` would settle the index, once there are this many names.

@@ -13,6 +13,9 @@ spec fn Loaded.has_every_interface(self) -> Bool {
     and @method_total == @method_counts.sum()
     and @interface_parents.list().size == count
     and @interface_parents.pending().is_empty()
+    and every parents in @interface_parents.list() {
+      every id in parents { id < count }
+    }
 }
 
 pub proof fn same_loaded(a: Loaded, b: Loaded) {
