@@ -100,6 +100,15 @@ pub fn Registry.load(
     }
   }
 
+  // The interfaces of its first parent keep their positions.
+  claim if succeeds {
+    every class in classes, name: Text {
+      if class.extends.first() is some(parent) and @passes(parent, name) {
+        @position_of(class.name, name) == @position_of(parent, name)
+      }
+    }
+  }
+
   // An earlier class gives the same answers, even for a new interface.
   claim every class in (old self).class_names(), name: Text {
     @position_of(class, name) == (old self).position_of(class, name)
@@ -253,12 +262,28 @@ pub inline fn Registry.supports(self, class: Class, interface: Interface) -> Boo
 // Says how to fill a class's method table. The blocks lie end to end from position 0, and the first
 // parent's blocks come first, at the positions that they have in that parent.
 pub fn Registry.blocks(self, class: Class) -> List<Block> {
-  var end: u32 = 0
-  @hierarchy.layouts.at(@hierarchy.layout_of_class[class.id]).map(id => {
-    (position, method_count) = (end, @loaded.method_counts[id])
-    end += method_count
-    Block { interface_name: @loaded.interfaces.at(id), position, method_count }
-  })
+  // Each position that a test yields is that of the interface's own block.
+  claim every name: Text {
+    if @class(name) == class { @is_method_table(name, result) }
+  }
+
+  layout = @hierarchy.layouts.at(@hierarchy.layout_of_class[class.id])
+  var blocks = List<Block>(), position: u32 = 0
+  blocks.reserve(layout.size)
+  for at, id in layout {
+    invariant position == position_at(layout, @loaded.method_counts, at)
+    invariant @are_blocks_of(layout[..at], blocks)
+    invariant every done, block in blocks {
+      block.position == position_at(layout, @loaded.method_counts, done)
+    }
+
+    method_count = @loaded.method_counts[id]
+    blocks.push(Block { interface_name: @loaded.interfaces.at(id), position, method_count })
+    position += method_count
+  }
+
+  proof blocks_match_tests(self, class.id, blocks)
+  blocks
 }
 
 // The flat array, for a runtime that emits the test as machine code. A load may move it.

@@ -57,3 +57,18 @@ pub spec fn Registry.declares_or_inherits(
   (any parent in class.extends { @passes(parent, interface_name) })
     or any named in class.implements { @is_or_extends(named, interface_name) }
 }
+
+// Whether these blocks lie end to end from 0, with one for each interface that a class supports, at
+// the position that its test gives and with room for just its methods.
+pub spec fn Registry.is_method_table(self, class_name: Text, blocks: [Block]) -> Bool {
+  (every at, block in blocks {
+    block.position
+        == (if at == 0 { 0 } else { blocks[at - 1].position + blocks[at - 1].method_count })
+      and @position_of(class_name, block.interface_name) == block.position
+      and block.method_count == @method_count_of(block.interface_name)
+      and every earlier in blocks[..at] { earlier.interface_name != block.interface_name }
+  })
+    and every name: Text {
+      not @passes(class_name, name) or any block in blocks { block.interface_name == name }
+    }
+}

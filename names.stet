@@ -118,7 +118,11 @@ proof fn same_spellings(a: Spellings, b: Spellings, count: Int) {
 
 pub inline fn Names.size(self) -> Size { @spellings.bounds.size - 1 }
 
-pub inline fn Names.at(self, id: Id) -> Str { @spellings.at(id) }
+pub inline fn Names.at(self, id: Id) -> Str {
+  claim id < @list().size and result == @list()[id]
+
+  @spellings.at(id)
+}
 
 pub fn Names.find(self, name: Str) -> Id? {
   claim if result is some(id) { id < @list().size and @list()[id] == name }

@@ -236,6 +236,21 @@ proof fn tests_are_exact(registry: Registry, batch: Batch, classes: [ClassDeclar
       name,
     )
   }
+
+  claim every at, declared in classes, name: Text {
+    if declared.extends.first() is some(parent) and registry.passes(parent, name) {
+      registry.position_of(declared.name, name) == registry.position_of(parent, name)
+    }
+  } by {
+    keeps_first_parents_position(
+      registry,
+      first + at,
+      declared,
+      batch.parents.list()[at],
+      batch.interfaces.list()[at],
+      name,
+    )
+  }
 }
 
 proof fn interfaces_are_recorded(
@@ -287,6 +302,92 @@ proof fn answers_are_kept(before: Registry, after: Registry) {
     unfold before.tables.holds(table, layout, before.numbering.numbers, before.loaded.method_counts)
     prove every number: u32 {
       answer(after.tables.slots, table, number) == answer(before.tables.slots, table, number)
+    }
+  }
+}
+
+proof fn same_start_same_positions(shorter: [Id], longer: [Id], method_counts: [u32]) {
+  require shorter.is_prefix_of(longer)
+  claim every at in 0..shorter.size + 1 {
+    position_at(longer, method_counts, at) == position_at(shorter, method_counts, at)
+  }
+}
+
+proof fn keeps_first_parents_position(
+  registry: Registry,
+  class: Int,
+  declared: ClassDeclaration,
+  parents: [Id],
+  named: [Id],
+  name: Text,
+) {
+  require registry.has_layout_for(class, declared, parents, named)
+  claim if declared.extends.first() is some(parent) and registry.passes(parent, name) {
+    registry.position_of(declared.name, name) == registry.position_of(parent, name)
+  }
+
+  if parents.first() is some(parent) {
+    (layout, inherited) =
+      (registry.hierarchy.layout_of(class), registry.hierarchy.layout_of(parent))
+    unfold is_layout_for(
+      layout,
+      registry.hierarchy.layouts_of(parents),
+      named,
+      registry.loaded.interface_parents.list(),
+    )
+    same_start_same_positions(inherited, layout, registry.loaded.method_counts)
+    test_follows_layout(registry, class)
+    test_follows_layout(registry, parent)
+    prove every at, id in inherited { layout[at] == id }
+  }
+}
+
+spec fn Registry.are_blocks_of(self, ids: [Id], blocks: [Block]) -> Bool {
+  blocks.size == ids.size and every at, block in blocks {
+    ids[at] < @interface_names().size
+      and block.interface_name == @interface_names()[ids[at]]
+      and block.method_count == @loaded.method_counts[ids[at]]
+  }
+}
+
+proof fn blocks_match_tests(registry: Registry, class: Int, blocks: [Block]) {
+  spec layout = registry.hierarchy.layout_of(class)
+
+  require 0 <= class < registry.class_names().size, registry.are_blocks_of(layout, blocks)
+  require every at, block in blocks {
+    block.position == position_at(layout, registry.loaded.method_counts, at)
+  }
+
+  claim registry.is_method_table(registry.class_names()[class], blocks)
+
+  test_follows_layout(registry, class)
+  prove every at, block in blocks {
+    registry.loaded.interfaces.id_of(block.interface_name) == layout[at]
+  }
+}
+
+proof fn later_blocks_start_later(layout: [Id], method_counts: [u32], earlier: Int, later: Int) {
+  require 0 <= earlier <= later <= layout.size
+  claim position_at(layout, method_counts, earlier) <= position_at(layout, method_counts, later)
+}
+
+// The steps for proved.stet's `methods_never_overlap`, which need the registry's fields.
+pub proof fn blocks_are_apart(registry: Registry, class_name: Text, a: Text, b: Text) {
+  claim if a != b
+      and registry.position_of(class_name, a) is some(first)
+      and registry.position_of(class_name, b) is some(second) {
+    first + registry.method_count_of(a) <= second or second + registry.method_count_of(b) <= first
+  }
+
+  if registry.loaded.classes.id_of(class_name) is some(class) {
+    layout = registry.hierarchy.layout_of(class)
+    test_follows_layout(registry, class)
+    prove every later in 0..layout.size, earlier in 0..later {
+      position_at(layout, registry.loaded.method_counts, earlier)
+          + registry.method_count_of(registry.interface_names()[layout[earlier]])
+        <= position_at(layout, registry.loaded.method_counts, later)
+    } by {
+      later_blocks_start_later(layout, registry.loaded.method_counts, earlier + 1, later)
     }
   }
 }
