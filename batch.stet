@@ -119,8 +119,6 @@ pub fn Batch.clear(edit self) {
   @parents.truncate(0)
   @interfaces.truncate(0)
   @order.clear()
-  proof same_rows(@parents, Rows.new())
-  proof same_rows(@interfaces, Rows.new())
 }
 
 // Records these declarations and fills an empty batch, or else changes nothing.
@@ -215,8 +213,6 @@ inline fn Loaded.name_interfaces(edit self, interfaces: [InterfaceDeclaration]) 
   @interfaces.make_room(interfaces.size)
   for at, declared in interfaces {
     invariant @interfaces.list() == before + interfaces[..at].map(each => each.name)
-    invariant @method_counts == old @method_counts + interfaces[..at].map(each => each.method_count)
-    invariant @interfaces.can_settle_at(before.size + interfaces.size)
     invariant @method_total == @method_counts.sum()
 
     prove counts == @method_counts + [declared.method_count] + counts[before.size + at + 1..]
@@ -240,7 +236,6 @@ inline fn name_classes(edit names: Names, classes: [ClassDeclaration]) fails Ref
   names.make_room(classes.size)
   for at, declared in classes {
     invariant names.list() == before + classes[..at].map(each => each.name)
-    invariant names.can_settle_at(before.size + classes.size)
 
     if not names.add(declared.name) { fail refusal(:class, declared.name, :duplicate) }
   }
@@ -273,11 +268,6 @@ inline fn link_interfaces(
       is_ids_of(names.list(), parents.list()[first + done], extends[done])
     }
 
-    invariant looks_ahead or every done in 0..at {
-      every id in parents.list()[first + done] { id < first + done }
-    }
-
-    prove extends[at] == declared.extends
     end = link(edit parents, names, declared.extends) catch unknown {
       fail refusal(:interface, declared.name, :unknown_interface(unknown.name))
     }
@@ -351,10 +341,7 @@ inline fn link(edit rows: Rows, names: Names, wanted: [Text]) -> Int fails Unkno
   }
 
   var end = 0
-  for at, name in wanted {
-    invariant rows.list() == before and is_ids_of(names.list(), rows.pending(), wanted[..at])
-    invariant every id in rows.pending() { id < end }
-
+  for name in wanted {
     id = names.find(name) else fail Unknown { name }
     rows.push(id)
     end = max(end, Int(id) + 1)

@@ -159,7 +159,6 @@ fn Hierarchy.layout_for(edit self, parents: [Id], declared: [Id], interface_pare
   if parents is [parent] and declared.is_empty() { return @layout_of_class[parent] }
 
   for at, parent in parents {
-    invariant are_flagged(@listed, @is_listed) and @is_listed.size == extended.size
     invariant if at == 0 { @listed.is_empty() } else { inherited[0].is_prefix_of(@listed) }
     invariant every done in 0..at {
       every id in inherited[done] { @listed.has(id) }
@@ -175,17 +174,16 @@ fn Hierarchy.layout_for(edit self, parents: [Id], declared: [Id], interface_pare
 
   // An inherited interface came with all that it extends.
   spec from_parents = @listed
-  prove every ids in inherited { is_closed(ids, extended) }
   prove is_closed(from_parents, extended)
   var next = @listed.size
   add_unlisted(edit @listed, edit @is_listed, declared)
   while next < @listed.size {
-    invariant are_flagged(@listed, @is_listed) and @is_listed.size == extended.size
-    invariant from_parents.is_prefix_of(@listed) and from_parents.size <= next <= @listed.size
-    invariant every id in declared { @listed.has(id) }
+    // Everything before `next` has had its parents listed.
     invariant every done in 0..next {
       every id in extended[@listed[done]] { @listed.has(id) }
     }
+
+    invariant every id in declared { @listed.has(id) }
 
     invariant every at in from_parents.size..@listed.size {
       declared.has(@listed[at])
@@ -197,9 +195,7 @@ fn Hierarchy.layout_for(edit self, parents: [Id], declared: [Id], interface_pare
   }
 
   prove is_closed(@listed, extended)
-  prove is_layout_for(@listed, inherited, declared, extended)
   for at, id in @listed {
-    invariant @is_listed.size == extended.size
     invariant every each, flag in @is_listed {
       not flag or any later in at..@listed.size { @listed[later] == each }
     }
@@ -219,12 +215,7 @@ inline fn add_unlisted(edit listed: List<Id>, edit is_listed: [Bool], ids: [Id])
   claim every at in old listed.size..listed.size { ids.has(listed[at]) }
   claim if old listed.is_empty() and are_distinct(ids) { listed == ids }
 
-  for done, id in ids {
-    invariant are_flagged(listed, is_listed) and (old listed).is_prefix_of(listed)
-    invariant every at in 0..done { listed.has(ids[at]) }
-    invariant every at in old listed.size..listed.size { ids.has(listed[at]) }
-    invariant if old listed.is_empty() and are_distinct(ids) { listed == ids[..done] }
-
+  for id in ids {
     if not replace(edit is_listed[id], true) { listed.push(id) }
   }
 }

@@ -63,10 +63,6 @@ pub spec fn Index.group_count(self) -> Int { @tags.size }
 pub proof fn same_index<K: Key + Copy + Owned>(a: Index<K>, b: Index<K>, keys: Keys<K>) {
   require a.is_for(keys), b.is_for(keys), a.hashes == b.hashes, a.is_settled(), b.is_settled()
   claim a == b
-
-  unfold a.is_for(keys)
-  unfold b.is_for(keys)
-  prove identical(a.crowded_out.entry_list(), b.crowded_out.entry_list())
 }
 
 pub fn Index.new() -> Index<K> {
@@ -163,10 +159,8 @@ pub inline fn Index.add(edit self, hash: u32, key: fn() -> K, keys: ProofOnly<Ke
   claim @is_for(keys)
   claim @hashes == old @hashes + [hash] and @group_count() == (old self).group_count()
 
-  proof { unfold @is_for(earlier) }
   id = Id(@hashes.size)
   @hashes.push(hash)
-  prove @hashes[..id] == old @hashes
   if not @place(id, hash, keys) { @crowd_out(id, key(), keys) }
 }
 
@@ -212,7 +206,6 @@ fn Index.crowd_out(edit self, id: Id, take key: K, keys: ProofOnly<Keys<K>>) {
   claim @has_first(id + 1, keys)
   claim @hashes == old @hashes and @tags.size == old @tags.size
 
-  proof one_more_hash(@hashes, id, @tags.size)
   @crowded_out.put(key, id)
 }
 
@@ -292,14 +285,8 @@ pub fn Index.truncate(edit self, count: Size, key_at: fn(Id) -> K, keys: ProofOn
   proved require count <= keys.all.size
   claim @is_for(keys.first(count)) and @hashes == (old @hashes)[..count] and @is_settled()
 
-  proof { unfold @is_for(keys) }
   if @tags.size == groups_for(count) {
-    while @hashes.size > count {
-      invariant count <= @hashes.size <= keys.all.size and @hashes == (old @hashes)[..@hashes.size]
-      invariant @tags.size == old @tags.size and @has_first(@hashes.size, keys)
-
-      @remove_last(key_at(Id(@hashes.size - 1)), keys)
-    }
+    while @hashes.size > count { @remove_last(key_at(Id(@hashes.size - 1)), keys) }
   } else {
     @hashes.truncate(count)
     @rebuild(groups_for(count), key_at, proof_only(keys.first(count)))
@@ -316,8 +303,6 @@ fn Index.rebuild(edit self, groups: Size, key_at: fn(Id) -> K, keys: ProofOnly<K
   @tags = List.filled(groups, u64(0))
   @ids = List.filled(groups * group_size, Id(0))
   for at in 0..@hashes.size {
-    invariant @hashes == old @hashes and @tags.size == groups and @has_first(at, keys)
-
     id = Id(at)
     if not @place(id, @hashes[at], keys) { @crowd_out(id, key_at(id), keys) }
   }

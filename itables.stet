@@ -272,10 +272,6 @@ pub fn Registry.blocks(self, class: Class) -> List<Block> {
   blocks.reserve(layout.size)
   for at, id in layout {
     invariant position == position_at(layout, @loaded.method_counts, at)
-    invariant @are_blocks_of(layout[..at], blocks)
-    invariant every done, block in blocks {
-      block.position == position_at(layout, @loaded.method_counts, done)
-    }
 
     method_count = @loaded.method_counts[id]
     blocks.push(Block { interface_name: @loaded.interfaces.at(id), position, method_count })

@@ -110,10 +110,7 @@ proof fn same_spellings(a: Spellings, b: Spellings, count: Int) {
   claim a.bounds[..count + 1] == b.bounds[..count + 1]
   claim a.text.bytes[..a.bounds[count]] == b.text.bytes[..b.bounds[count]]
 
-  if count > 0 {
-    same_spellings(a, b, count - 1)
-    prove a.list()[count - 1] == b.list()[count - 1]
-  }
+  if count > 0 { same_spellings(a, b, count - 1) }
 }
 
 pub inline fn Names.size(self) -> Size { @spellings.bounds.size - 1 }

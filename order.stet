@@ -72,7 +72,6 @@ pub fn parents_first(parent_lists: [[Id]], first: Size) -> List<u32> fails Cycle
   order.reserve(marks.size)
   for root in 0..parent_lists.size {
     invariant path.is_empty() and is_searching(parent_lists, first, marks, order, path)
-    invariant every at in 0..root { marks[at] == :done }
 
     if marks[root] == :done { continue }
     marks[root] = :on_path

@@ -181,15 +181,6 @@ fn mark(edit taken: [u64], words: u32, slots: u64) {
   var word: u32 = 0
   loop {
     invariant is_subset(word, words)
-    invariant every at in 0..taken.size {
-      taken[at] == (old taken)[at] or taken[at] == (old taken)[at] | slots
-    }
-
-    invariant every done: u32 {
-      if is_subset(done, words) and done < word {
-        done < taken.size and taken[done] == (old taken)[done] | slots
-      }
-    }
 
     taken[word] |= slots
     word = next_subset(word, words)

@@ -129,6 +129,7 @@ pub inline fn Tables.add_layout(
           == position_at(layout, method_counts, done)
     }
 
+    // The table's other slots are still vacant.
     invariant every number: u32 {
       @slots[table.place_of(number)].number == no_interface or any done in 0..at {
         numbers[layout[done]] == @slots[table.place_of(number)].number
@@ -191,14 +192,5 @@ pub proof fn still_holds(
   claim every number: u32 {
     table.place_of(number) < before.slots.size
       and after.slots[table.place_of(number)] == before.slots[table.place_of(number)]
-  }
-
-  unfold before.holds(table, layout, numbers, counts)
-  prove every number: u32 {
-    answer(after.slots, table, number) == answer(before.slots, table, number)
-  }
-
-  prove every at in 0..layout.size + 1 {
-    position_at(layout, more_counts, at) == position_at(layout, counts, at)
   }
 }

@@ -35,13 +35,8 @@ proof fn same_cycles(all: [Text], rows: [List<Id>], names: [Text], extends: [Lis
 
   claim order.has_cycle(rows, first) == is_circular(names, extends)
 
-  prove every child in 0..rows.size {
-    every parent in 0..rows.size {
-      order.extends(rows, first, child, parent) == extends[child].has(names[parent])
-    }
-  }
-
-  prove every path: List<u32> {
-    order.is_cycle(rows, first, path) == is_circle(names, extends, path)
+  // Names are distinct, so ids and names give the same edges.
+  prove every child in 0..rows.size, parent in 0..rows.size {
+    order.extends(rows, first, child, parent) == extends[child].has(names[parent])
   }
 }

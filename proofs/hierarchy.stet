@@ -66,9 +66,7 @@ proof fn turns_have_parents_first(batch: Batch, first: Int) {
     }
   }
 
-  unfold turns_of(batch)
   if batch.order.is_empty() {
-    prove every at in 0..lists.size { turns[at] == at }
     prove every turn, at in turns {
       every id in lists[at] { id < first or turns[id - first] == id - first }
     }

@@ -51,11 +51,9 @@ proof fn tag_goes_in(tags: u64, tag: u8, at: Int) {
 
   claim every other in 0..8 {
     tag_at(after, other) == if other == at { u64(tag) } else { tag_at(tags, other) }
-  } by {
-    cases at
   }
 
-  claim after & ~(u64(0xff) <<% (at * 8)) == tags by { cases at }
+  claim after & ~(u64(0xff) <<% (at * 8)) == tags
 }
 
 proof fn one_more_tag(tags: u64, hash: u32) {
@@ -73,7 +71,6 @@ proof fn one_more_tag(tags: u64, hash: u32) {
   unfold is_packed(tags)
   unfold is_packed(after)
   packed_word(tags)
-  prove 0x80 <= tag_of(hash) <= 0xff
   tag_goes_in(tags, u8(tag_of(hash)), used(tags))
 }
 
@@ -203,10 +200,6 @@ proof fn one_more_hash(hashes: [u32], count: Int, groups: Int) {
   require groups > 0, 0 <= count < hashes.size
   claim grid_of(hashes[..count + 1], groups)
     == grid_of(hashes[..count], groups).with_key(hashes[count])
-
-  prove hashes[..count + 1][..count] == hashes[..count]
-
-  unfold grid_of(hashes[..count + 1], groups)
 }
 
 proof fn stays_tidy(grid: Grid, hash: u32) {
@@ -246,7 +239,6 @@ proof fn grid_is_sound(hashes: [u32], groups: Int) {
   claim grid_of(hashes, groups).is_tidy()
   claim every id, hash in hashes { grid_of(hashes, groups).leads_to(id, hash) }
 
-  unfold grid_of(hashes, groups)
   if hashes.last() is some(latest) {
     earlier = hashes[..hashes.size - 1]
     grid = grid_of(earlier, groups)
@@ -256,8 +248,6 @@ proof fn grid_is_sound(hashes: [u32], groups: Int) {
     prove every id, hash in earlier { grid.with_key(latest).leads_to(id, hash) } by {
       still_leads_to(grid, latest, id, hash)
     }
-  } else {
-    prove is_packed(0) and used(0) == 0
   }
 }
 

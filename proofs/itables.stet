@@ -40,17 +40,12 @@ proof fn test_follows_layout(registry: Registry, class: Int) {
   prove registry.tables.holds(
     table, layout, registry.numbering.numbers, registry.loaded.method_counts,
   )
-  unfold registry.tables.holds(
-    table, layout, registry.numbering.numbers, registry.loaded.method_counts,
-  )
-  prove registry.loaded.classes.id_of(class_name) == class
   prove every id, name in names { registry.loaded.interfaces.id_of(name) == id }
 }
 
 proof fn is_itself(registry: Registry, name: Text) {
   claim registry.is_or_extends(name, name)
 
-  unfold registry.is_or_extends(name, name)
   prove registry.is_line(Line { names: [name] }, name, name)
 }
 
@@ -63,10 +58,6 @@ proof fn one_more_step(registry: Registry, from: Text, child: Int, parent: Id) {
 
   claim registry.is_or_extends(from, names[parent])
 
-  unfold registry.is_or_extends(from, names[child])
-  unfold registry.is_or_extends(from, names[parent])
-  prove registry.loaded.interfaces.id_of(names[child]) == child
-  prove any name in registry.parents_of(names[child]) { name == names[parent] }
   prove every line: Line {
     if registry.is_line(line, from, names[child]) { registry.is_or_extends(from, names[parent]) }
   } by {
@@ -104,7 +95,6 @@ proof fn layout_has_ancestor(registry: Registry, class: Int, from: Text, to: Tex
     registry.lists(class, to)
   }
 
-  unfold registry.is_or_extends(from, to)
   prove every line: Line {
     if registry.lists(class, from) and registry.is_line(line, from, to) {
       registry.lists(class, to)
@@ -155,7 +145,6 @@ proof fn has_a_reason(
   extended = registry.loaded.interface_parents.list()
   unfold is_layout_for(layout, registry.hierarchy.layouts_of(parents), named, extended)
   is_itself(registry, names[layout[at]])
-  prove every parent in parents { is_closed(registry.hierarchy.layout_of(parent), extended) }
   if layout[..at].find_where(id => id < names.size and extended[id].has(layout[at]))
       is some(earlier) {
     has_a_reason(registry, class, declared, parents, named, earlier)
@@ -266,12 +255,6 @@ proof fn interfaces_are_recorded(
   } by {
     id = before.interface_names().size + at
     prove after.interface_names()[id] == declared.name
-    prove after.loaded.interfaces.id_of(declared.name) == id
-    prove is_ids_of(
-      after.interface_names(),
-      after.loaded.interface_parents.list()[id],
-      declared.extends,
-    )
   }
 }
 
@@ -299,7 +282,6 @@ proof fn answers_are_kept(before: Registry, after: Registry) {
     prove before.loaded.classes.id_of(class_name) == class
       and after.loaded.classes.id_of(class_name) == class
     prove before.tables.holds(table, layout, before.numbering.numbers, before.loaded.method_counts)
-    unfold before.tables.holds(table, layout, before.numbering.numbers, before.loaded.method_counts)
     prove every number: u32 {
       answer(after.tables.slots, table, number) == answer(before.tables.slots, table, number)
     }

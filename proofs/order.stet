@@ -47,6 +47,7 @@ proof fn order_rules_out_cycle(parent_lists: [[Id]], first: Int, order: [u32], p
   claim not is_cycle(parent_lists, first, path)
 
   if is_cycle(parent_lists, first, path) {
+    // Each step goes to an earlier turn, so a path can't come back to where it began.
     prove every child: u32, parent: u32 {
       if extends(parent_lists, first, child, parent) {
         turn_of(order, parent) < turn_of(order, child)

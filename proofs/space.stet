@@ -8,21 +8,14 @@ spec fn is_padded(before: [u64], after: [u64]) -> Bool {
   }
 }
 
-proof fn lowest_bit_is_set(word: u64) {
-  require word != 0
-  claim word.trailing_zeros() < 64 and has_bit(word, word.trailing_zeros())
-}
-
 proof fn taken_slot_blocks(word: u64, mask: u32, start: Int, slot: u32) {
   require mask < 64, is_subset(slot, mask), 0 <= start < 64, slot < 64
-  claim if has_bit(word, start + slot) { has_bit(blocked_starts(word, mask), start) } by {
-    cases slot
-  }
+  claim if has_bit(word, start + slot) { has_bit(blocked_starts(word, mask), start) }
 }
 
 proof fn shape_has_its_mask(mask: u32) {
   require mask < 64
-  claim shapes[mask].mask == mask by { cases mask }
+  claim shapes[mask].mask == mask
 }
 
 // One slot of a shape, in one word.
@@ -32,14 +25,9 @@ proof fn fits_in_word(shape: Shape, word: u64, starts: u64, start: Int, slot: u3
   claim start + slot < 64 and not has_bit(word, start + slot)
   claim has_bit(word | (shape.slots <<% start), start + slot)
 
-  prove has_bit(shape.starts, start)
   prove (u32(start) & shape.mask) == 0
-  prove slot < 64 and has_bit(shape.slots, slot)
-  prove start + slot < 64 by bits
-  prove not has_bit(blocked_starts(word, shape.mask), start)
 
   taken_slot_blocks(word, shape.mask, start, slot)
-  prove has_bit(word | (shape.slots <<% start), start + slot) by bits
 }
 
 proof fn splits_into_word_and_bit(number: u32, mask: u32) {
@@ -76,7 +64,6 @@ proof fn is_placed(
     not has_slot(before, 64 * first + offset + (number & mask))
       and has_slot(after, 64 * first + offset + (number & mask))
   } by {
-    lowest_bit_is_set(starts)
     splits_into_word_and_bit(number, mask)
     word = (number & mask) >> word_bits
     fits_in_word(shape, free[first + word], starts, offset, number & mask & within_word)
