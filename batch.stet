@@ -392,6 +392,10 @@ inline fn parents_first(
   spec first_id = names.list().size - lists.size
   proved require first_row <= parents.list().size and first_id >= 0
   proved require looks_ahead or order.looks_back(lists, first_id)
+  proved require every ids in lists {
+    every id in ids { id < names.list().size }
+  }
+
   claim fails == order.has_cycle(lists, first_id)
   claim if succeeds { order.is_order_for(lists, first_id, result) }
 

@@ -65,6 +65,13 @@ type Visit { at: u32, next: Size }
 
 // This is a depth-first search with its own stack, so a deep hierarchy can't overflow the real one.
 pub fn parents_first(parent_lists: [[Id]], first: Size) -> List<u32> fails Cycle {
+  proved require parent_lists.size <= 1 << 32
+  proved require every ids in parent_lists {
+    every id in ids { id < first + parent_lists.size }
+  }
+
+  claim never panics
+  claim terminates
   claim if succeeds { has_parents_first(parent_lists, first, result) }
   claim if fails cycle { is_cycle(parent_lists, first, cycle.positions) }
 
@@ -77,6 +84,7 @@ pub fn parents_first(parent_lists: [[Id]], first: Size) -> List<u32> fails Cycle
     marks[root] = :on_path
     path.push(Visit { at: u32(root), next: 0 })
     while path.last() is some(visit) {
+      decreases (marks.count(mark => mark == :unseen), path.size, parents_left(parent_lists, path))
       invariant is_searching(parent_lists, first, marks, order, path)
       invariant marks[root] != :unseen and every at in 0..root { marks[at] == :done }
 

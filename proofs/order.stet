@@ -40,6 +40,13 @@ spec fn is_searching(
     and every at in 1..path.size { extends(parent_lists, first, path[at - 1].at, path[at].at) }
 }
 
+// How many parents the end of the path has yet to look at.
+spec fn parents_left(parent_lists: [[Id]], path: [Visit]) -> Int {
+  visit = path.last() else return 0
+  ids = parent_lists.get(visit.at) else return 0
+  ids.size - visit.next
+}
+
 spec fn turn_of(order: [u32], at: u32) -> Int { order.find(at) else order.size }
 
 proof fn order_rules_out_cycle(parent_lists: [[Id]], first: Int, order: [u32], path: [u32]) {
