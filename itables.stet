@@ -80,6 +80,7 @@ pub fn Registry.load(
   // Every sound load is accepted, and every other is refused, such as one that's circular.
   claim succeeds == (old @loaded).accepts(interfaces, classes)
 
+  // A refused load changes nothing.
   claim if fails { self == old self } by { same_loaded(@loaded, old @loaded) }
 
   // These are recorded as they were declared, and nothing else is.
@@ -247,6 +248,7 @@ pub inline fn Registry.find(self, class: Class, interface: Interface) -> u32? {
   claim result == answer(@slots(), class.table, interface.number)
   claim never allocates
   claim never panics except [foreign_class]
+  claim before foreign_class() { class.table.place_of(interface.number) >= @slots().size }
 
   @tables.find(class.table, interface.number)
 }
@@ -255,6 +257,7 @@ pub inline fn Registry.supports(self, class: Class, interface: Interface) -> Boo
   claim result == (@find(class, interface) is not none)
   claim never allocates
   claim never panics except [foreign_class]
+  claim before foreign_class() { class.table.place_of(interface.number) >= @slots().size }
 
   @tables.has(class.table, interface.number)
 }
