@@ -1,0 +1,46 @@
+// Made-up programs of many shapes and sizes, for tests that draw them.
+import itables { ClassDeclaration, InterfaceDeclaration }
+import random
+import ./workloads { Module }
+
+// Each class gets its interfaces from three places: a base class, a library and its own module.
+pub data Shape {
+  classes: Size,
+  inherited: Size = 0,
+  own: Size = 0,
+  // The library has bundles of interfaces, and a class picks some of them at random.
+  bundles: Size = 0,
+  bundle_size: Size = 1,
+  picks: Size = 0,
+}
+
+// The first module has the library and the base class, and then each class has a module.
+pub fn Shape.modules(self) -> List<Module> {
+  var rng = random.new(1)
+  inherited = names("Base", @inherited)
+  first = Module {
+    interfaces: unrelated(inherited) + List.filled_by(@bundles, at => @bundle(at)).join([]),
+    classes: [ClassDeclaration { name: "Base", implements: inherited }],
+  }
+
+  [first] + List.filled_by(@classes, at => {
+    own = names("Own{at}", @own)
+    picked: List<Text> = List.filled_by(@picks, _ => "Bundle{rng.below(@bundles)}")
+    Module {
+      interfaces: unrelated(own),
+      classes: [ClassDeclaration { name: "C{at}", extends: ["Base"], implements: picked + own }],
+    }
+  })
+}
+
+// A bundle is one interface that extends the rest.
+fn Shape.bundle(self, at: Int) -> List<InterfaceDeclaration> {
+  parts = names("Bundle{at}", @bundle_size - 1)
+  unrelated(parts) + [InterfaceDeclaration { name: "Bundle{at}", extends: parts }]
+}
+
+fn names(prefix: Str, count: Size) -> List<Text> { List.filled_by(count, at => "{prefix}.{at}") }
+
+fn unrelated(names: [Text]) -> List<InterfaceDeclaration> {
+  names.map(name => InterfaceDeclaration { name })
+}
