@@ -102,7 +102,7 @@ fn Numbering.choose(edit self, count: Size) {
   for turn, at in scratch.order {
     invariant are_distinct_but_for(@numbers, @pool, first, scratch.order[turn..])
 
-    number = best_number(@pool, scratch.plans, scratch.users[at])
+    number = best_number(@pool, edit scratch.plans, scratch.users[at])
     @pool.use(number)
     for user in scratch.users[at] { scratch.plans.put(user, number) }
     scratch.users[at].clear()
@@ -122,8 +122,9 @@ spec fn are_distinct_but_for(numbers: [Number], pool: Pool, first: Int, waiting:
 }
 
 // Returns the free number that would waste the least space, among the few that it tries. Those are
-// the lowest, and ones that land on vacant slots of the largest table.
-fn best_number(pool: Pool, plans: Plans, users: [u32]) -> u32 {
+// the lowest, and ones that land on vacant slots of the largest table. A table's searches each
+// start where the last one stopped, so that they don't all cross the same long run of taken slots.
+fn best_number(pool: Pool, edit plans: Plans, users: [u32]) -> u32 {
   claim not pool.is_used(result)
 
   var best = pool.lowest_free, least = waste(best, plans, users)
@@ -145,6 +146,7 @@ fn best_number(pool: Pool, plans: Plans, users: [u32]) -> u32 {
     if slot == last_slot { break }
   }
 
+  plans.stop_at(largest, slot)
   best
 }
 

@@ -6,7 +6,7 @@ const near_slots = 256
 
 type Plan {
   mask: u32,
-  // The search for a vacant slot carries on after this one.
+  // Where the last search for a vacant slot stopped.
   last_slot: u32,
   works: Bool,
   near_taken: [u64; near_slots / 64] = [0; near_slots / 64],
@@ -22,6 +22,8 @@ pub inline fn Plans.size(self) -> Size { @all.size }
 pub inline fn Plans.mask(self, plan: u32) -> u32 { @all[plan].mask }
 
 pub inline fn Plans.last_slot(self, plan: u32) -> u32 { @all[plan].last_slot }
+
+pub inline fn Plans.stop_at(edit self, plan: u32, slot: u32) { @all[plan].last_slot = slot }
 
 // Returns none if there's no such plan, or if a new number has collided in it.
 pub inline fn Plans.working_mask(self, plan: Size) -> u32? {
@@ -55,7 +57,6 @@ pub inline fn Plans.collides(self, plan: u32, number: u32) -> Bool {
 pub inline fn Plans.put(edit self, plan: u32, number: u32) {
   slot = number & @all[plan].mask
   @all[plan].works &= not @collides(plan, slot)
-  @all[plan].last_slot = slot
   @mark(plan, slot)
 }
 
