@@ -11,6 +11,9 @@ import ./masks { is_subset, next_subset }
 const word_bits = 6
 const within_word: u32 = (1 << word_bits) - 1
 
+// How many words before the furthest table like it a wide table may still look for room.
+const look_back = 1024
+
 pub type Space {
   // A bit for each slot, which is set if a table has that slot.
   taken: List<u64> = [],
@@ -18,6 +21,8 @@ pub type Space {
   shape_resumes_at: [Size; 1 << word_bits] = [0; 1 << word_bits],
   // For each mask that spans words, the word where its last table went.
   resume_at: Map<u32, Size> = Map(),
+  // For each shape and count of words, the furthest word where such a wide table went.
+  furthest: Map<(u32, Int), Size> = Map(),
   // The most words that one table has stretched over.
   widest: Size = 0,
 }
@@ -81,8 +86,11 @@ fn Space.reserve_wide(edit self, mask: u32, earliest: Size) -> Size {
   words = mask >> word_bits
   shape = shapes[mask & within_word]
   proof shape_has_its_mask(mask & within_word)
+
+  // There are too many masks for each to search on its own, so it skips what tables like it passed.
+  edit furthest = @furthest.get_or_insert((shape.mask, words.count_ones()), 0)
   edit first = @resume_at.get_or_insert(mask, 0)
-  first = max(first, earliest)
+  first = max(first, max(earliest, furthest - look_back))
   loop {
     invariant is_padded(before, @taken)
 
@@ -90,6 +98,7 @@ fn Space.reserve_wide(edit self, mask: u32, earliest: Size) -> Size {
     if @taken[first].count_ones() <= shape.most_taken {
       starts = free_starts(@taken[first..], words, shape)
       if starts != 0 {
+        furthest = max(furthest, first)
         offset = starts.trailing_zeros()
         spec free = @taken
         mark(edit @taken[first..], words, shape.slots << offset)
