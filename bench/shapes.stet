@@ -28,7 +28,9 @@ pub fn Shape.modules(self) -> List<Module> {
     picked: List<Text> = List.filled_by(@picks, _ => "Bundle{rng.below(@bundles)}")
     Module {
       interfaces: unrelated(own),
-      classes: [ClassDeclaration { name: "C{at}", extends: ["Base"], implements: picked + own }],
+      classes: [
+        ClassDeclaration { name: "Class{at}", extends: ["Base"], implements: picked + own },
+      ],
     }
   })
 }
