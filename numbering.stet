@@ -3,6 +3,9 @@
 // Each table that's about to be built gets a plan: the narrowest mask that suits its older numbers
 // and has room for the new ones. A new interface then takes a number that lands on a vacant slot in
 // as many of its tables as possible. A poor choice only costs space.
+//
+// That scatters interfaces which were declared together, and can lose more than it gains. So if a
+// plan fails, and the lowest free numbers in order would give smaller tables, the load takes those.
 import ./index { Id }
 import ./masks
 import ./plans { Plans }
@@ -42,6 +45,12 @@ pub inline fn Numbering.add(edit self, count: Size, layouts: Rows, first_layout:
   if count > 0 {
     @plan(count, layouts, first_layout)
     @choose(count)
+    if @is_order_better(count, layouts, first_layout) {
+      // An interface that's in no plan gets the lowest free number.
+      @scratch.plans = Plans.new()
+      @take_back(count)
+      @choose(count)
+    }
   }
 }
 
@@ -107,6 +116,50 @@ fn Numbering.choose(edit self, count: Size) {
     for user in scratch.users[at] { scratch.plans.put(user, number) }
     scratch.users[at].clear()
     @numbers[first + at] = number
+  }
+}
+
+// Whether the last `count` interfaces' tables would be smaller if those were numbered in order.
+fn Numbering.is_order_better(edit self, count: Size, layouts: Rows, first_layout: Size) -> Bool {
+  claim @numbers == old @numbers
+
+  // This counts the slots that the chosen numbers need beyond their plans.
+  var excess = 0
+  for at in 0..@scratch.plans.size() {
+    mask = @mask_for(at, layouts.at(first_layout + at))
+    excess += masks.slot_count(mask) - masks.slot_count(@scratch.plans.mask(u32(at)))
+  }
+
+  if excess <= 0 { return false }
+
+  first = @numbers.size - count
+  var in_order = @pool.lowest(count)
+  in_order.extend(@numbers[first..])
+  in_order.sort()
+
+  edit scratch = @scratch
+  for at in 0..scratch.plans.size() {
+    scratch.numbers.clear()
+    for id in layouts.at(first_layout + at) {
+      scratch.numbers.push(if id < first { @numbers[id] } else { in_order[id - first] })
+    }
+
+    mask = masks.separating_mask(scratch.numbers)
+    excess -= masks.slot_count(mask) - masks.slot_count(scratch.plans.mask(u32(at)))
+    if excess <= 0 { return false }
+  }
+
+  true
+}
+
+// Frees the last `count` numbers, which no table or caller may have seen.
+fn Numbering.take_back(edit self, count: Size) {
+  proved require count <= @numbers.size
+  claim @numbers == (old @numbers)[..old @numbers.size - count]
+
+  for _ in 0..count {
+    number = @numbers.pop() else panic("there are that many")
+    @pool.free(number)
   }
 }
 

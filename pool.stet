@@ -1,4 +1,4 @@
-// Hands out interface numbers, each once.
+// Hands out interface numbers, each to one interface.
 import bitset { BitSet }
 import ./masks
 
@@ -31,6 +31,29 @@ pub fn Pool.use(edit self, number: u32) {
   @used.add(number)
   @latest = number
   while @used.has(@lowest_free) { @lowest_free += 1 }
+}
+
+pub fn Pool.free(edit self, number: u32) {
+  claim every other: u32 {
+    @is_used(other) == (other != number and (old self).is_used(other))
+  }
+
+  @used.remove(number)
+  @lowest_free = min(@lowest_free, number)
+}
+
+// The lowest free numbers, in order.
+pub fn Pool.lowest(self, count: Size) -> List<u32> {
+  var found = List<u32>(), number = @lowest_free
+  while found.size < count {
+    // A long run of used numbers is passed a word at a time.
+    while @used.count_in(number, Int(number) + 64) == 64 { number += 64 }
+    while @used.has(number) { number += 1 }
+    found.push(number)
+    number += 1
+  }
+
+  found
 }
 
 // Looks for a free number with `number & mask == slot`. Its other bits start as those of the latest
