@@ -95,7 +95,7 @@ simd fn mask_for_few<width>(numbers: [u32]) -> u32 {
       best = max(best, (splits[place] & tied).count_ones() * 32 + 31 - place)
     }
 
-    if best < 32 { return mask }
+    if best < 32 { panic("the numbers are distinct") }
 
     place = 31 - best % 32
     mask |= u32(1) << place
@@ -144,7 +144,7 @@ simd fn mask_for_some(numbers: [u32]) -> u32 {
       best = max(best, pairs * 32 + 31 - place)
     }
 
-    if best < 32 { return mask }
+    if best < 32 { panic("the numbers are distinct") }
     place = 31 - best % 32
     mask |= u32(1) << place
 

@@ -183,7 +183,8 @@ fn best_number(pool: Pool, edit plans: Plans, users: [u32]) -> u32 {
   var best = pool.lowest_free, least = waste(best, plans, users)
   if least == 0 { return best }
 
-  largest = users.max_by(user => plans.mask(user).count_ones()) else return best
+  largest =
+    users.max_by(user => plans.mask(user).count_ones()) else panic("only a table can waste space")
   (mask, last_slot) = (plans.mask(largest), plans.last_slot(largest))
   var slot = last_slot, tried = 0
   while least > 0 and tried < slots_to_try {
