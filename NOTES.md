@@ -8,6 +8,13 @@
   adds. Its position is the index of the first of them in the class's method table, which the
   runtime keeps.
 - **May a class have several parents?** Yes, since some scripting languages allow it.
+- **What if a class's table can't be tiny?** It loads anyway. Its interfaces' numbers may be fixed
+  already, and then one mask can need a huge table, so a hostile script can use up the memory.
+  README.md has figures. The alternative is a limit that the runtime sets, and a refusal beyond it.
+- **Should a `Class` or an `Interface` from another registry be caught?** It isn't, and a test on
+  one can succeed wrongly. Catching it would take a second comparison in every test.
+- **Should the limit on methods be for each class?** It's for all interfaces together, so one with
+  2^32 - 1 methods blocks every later one that has any. A position only needs a class's to fit.
 
 ## Rules that must always hold
 1. A test succeeds exactly when the class declares or inherits the interface.
