@@ -147,7 +147,8 @@ pub fn Registry.load(
   @hierarchy.add(@batch, @loaded.interface_parents)
   spec checked = @batch
   @batch.clear()
-  @numbering.add(interfaces.size, @hierarchy.layouts, @table_of_layout.size)
+  first_layout = @table_of_layout.size
+  @numbering.add(interfaces.size, @hierarchy.layouts, first_layout)
   prove every id, table in @table_of_layout {
     @tables.holds(table, @hierarchy.layouts.list()[id], @numbering.numbers, @loaded.method_counts)
   } by {
@@ -163,11 +164,13 @@ pub fn Registry.load(
     )
   }
 
-  add_tables(
+  reserve_tables(edit @tables, edit @table_of_layout, edit @numbering, @hierarchy.layouts)
+  fill_tables(
     edit @tables,
-    edit @table_of_layout,
-    edit @numbering,
+    @table_of_layout,
+    first_layout,
     @hierarchy.layouts,
+    @numbering.numbers,
     @loaded.method_counts,
   )
   proof {
@@ -178,53 +181,35 @@ pub fn Registry.load(
   }
 }
 
-// Builds a table for each new layout.
-fn add_tables(
+// Finds room for each new layout's table.
+fn reserve_tables(
   edit tables: Tables,
   edit table_of_layout: List<Table>,
   edit numbering: Numbering,
   layouts: Rows,
-  method_counts: [u32],
 ) {
-  spec numbers = old numbering.numbers
-  proved require table_of_layout.size <= layouts.list().size and numbers.size == method_counts.size
-  proved require have_layouts(tables, table_of_layout, layouts.list(), numbers, method_counts)
-  claim have_layouts(tables, table_of_layout, layouts.list(), numbers, method_counts)
-    and tables.keeps(old tables)
-  claim table_of_layout.size == layouts.list().size
-    and (old table_of_layout).is_prefix_of(table_of_layout)
-  claim numbering.numbers == old numbering.numbers
-
   first = table_of_layout.size
   for at in 0..layouts.size() - first {
-    invariant table_of_layout.size == first + at
-      and (old table_of_layout).is_prefix_of(table_of_layout)
-    invariant have_layouts(tables, table_of_layout, layouts.list(), numbers, method_counts)
-    invariant tables.keeps(old tables) and numbering.numbers == numbers
-
-    spec before = tables
-    layout = layouts.at(first + at)
-    mask = numbering.mask_for(at, layout)
-    table = tables.add_layout(mask, layout, numbering.numbers, method_counts)
-    prove every id, each in table_of_layout {
-      tables.holds(each, layouts.list()[id], numbers, method_counts)
-    } by {
-      still_holds(
-        before,
-        tables,
-        each,
-        layouts.list()[id],
-        numbers,
-        numbers,
-        method_counts,
-        method_counts,
-      )
-    }
-
-    table_of_layout.push(table)
+    table_of_layout.push(tables.reserve(numbering.mask_for(at, layouts.at(first + at))))
   }
 
   numbering.end_load()
+}
+
+// Fills the tables of the layouts from `first` on.
+fn fill_tables(
+  edit tables: Tables,
+  table_of_layout: [Table],
+  first: Size,
+  layouts: Rows,
+  numbers: [Number],
+  method_counts: [u32],
+) {
+  claim have_layouts(tables, table_of_layout, layouts.list(), numbers, method_counts)
+
+  for id in first..table_of_layout.size {
+    tables.fill(table_of_layout[id], layouts.at(id), numbers, method_counts)
+  }
 }
 
 pub fn Registry.class(self, name: Str) -> Class? {

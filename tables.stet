@@ -106,17 +106,23 @@ inline fn Tables.slot_for(self, table: Table, number: Number) -> Slot {
 
 pub fn foreign_class() -> never { panic("this Class came from another Registry") }
 
-// Adds a table for a layout. The mask has to separate the numbers of its interfaces.
-pub inline fn Tables.add_layout(
+// Finds room for a table. The array is left alone until the table is filled.
+pub inline fn Tables.reserve(edit self, mask: u32) -> Table {
+  start = u32.of(@space.reserve(mask)) else panic("the tables have outgrown 2^32 slots")
+  Table { start, mask }
+}
+
+// Puts a layout in a table that's been reserved. Its mask has to separate the layout's numbers.
+pub inline fn Tables.fill(
   edit self,
-  mask: u32,
+  table: Table,
   layout: [Id],
   numbers: [Number],
   method_counts: [u32],
-) -> Table {
-  claim @holds(result, layout, numbers, method_counts) and @keeps(old self)
+) {
+  claim @holds(table, layout, numbers, method_counts)
 
-  table = @reserve(mask)
+  @grow_for(table)
   var position: u32 = 0
   for at, id in layout {
     invariant position == position_at(layout, method_counts, at)
@@ -139,25 +145,14 @@ pub inline fn Tables.add_layout(
     @put(table, Slot { number: numbers[id], position })
     position += method_counts[id]
   }
-
-  table
 }
 
-// Adds an empty table.
-inline fn Tables.reserve(edit self, mask: u32) -> Table {
-  claim @has_room_for(result) and @keeps(old self)
-  claim every number: u32 {
-    @slots[result.place_of(number)] == empty and not (old @space).is_taken(result.place_of(number))
-  }
-
-  start = u32.of(@space.reserve(mask)) else panic("the tables have outgrown 2^32 slots")
-  end = Int(start) + Int(mask) + 1
+inline fn Tables.grow_for(edit self, table: Table) {
+  end = Int(table.start) + Int(table.mask) + 1
   if @slots.size < end {
     @slots.reserve(capacity_for(end) - @slots.size)
     @slots.grow_to(end, empty)
   }
-
-  Table { start, mask }
 }
 
 // The table's mask has to separate this entry's number from those of its other entries.

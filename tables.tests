@@ -5,6 +5,7 @@ type SmallNumber = u32 where it < 256
 
 fn Tables.add(edit self, mask: u32, entries: [Slot]) -> Table {
   table = @reserve(mask)
+  @grow_for(table)
   for entry in entries { @put(table, entry) }
   table
 }
@@ -40,4 +41,15 @@ test "a number that differs in one bit isn't found, whatever the position" {
   other = u32(1) << each(0..32)
   expect tables.find(table, 0) == position and tables.has(table, 0)
   expect tables.find(table, other) is none and not tables.has(table, other)
+}
+
+test "the array only grows when a table is filled" {
+  var tables = Tables.new()
+  first = tables.reserve(1)
+  second = tables.reserve(1)
+  expect tables.slots.is_empty()
+
+  tables.fill(second, [1, 0], [4, 7], [3, 5])
+  expect tables.slots.size == 4 and tables.find(second, 7) == 0 and tables.find(second, 4) == 5
+  expect tables.find(first, 7) is none
 }
