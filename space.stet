@@ -1,8 +1,8 @@
 // Finds room for each table in the flat array.
 //
 // A table that starts at `start` only ever reads the slots at `start + (number & mask)`. If its
-// mask skips a bit, there are gaps between those, and other tables go in the gaps. Room is never
-// given back.
+// mask skips a bit, there are gaps between those, and other tables go in the gaps. Room is only
+// given back by undoing a trial.
 part proofs/space
 
 import ./masks { is_subset, next_subset }
@@ -25,9 +25,56 @@ pub type Space {
   furthest: Map<(u32, Int), Size> = Map(),
   // The most words that one table has stretched over.
   widest: Size = 0,
+  trial: Trial? = none,
+}
+
+// How things were when a trial began. A long array has many words and masks, so one of those is
+// only saved when it's about to change.
+type Trial {
+  word_count: Size,
+  shape_resumes_at: [Size; 1 << word_bits],
+  widest: Size,
+  taken: Map<Size, u64> = Map(),
+  resume_at: Map<u32, Size?> = Map(),
+  furthest: Map<(u32, Int), Size?> = Map(),
 }
 
 pub fn Space.new() -> Space { Space {} }
+
+// Lets what's reserved from here on be given back. A trial ends with `keep` or `undo`.
+pub fn Space.begin_trial(edit self) {
+  @trial = Trial { word_count: @taken.size, shape_resumes_at: @shape_resumes_at, widest: @widest }
+}
+
+pub inline fn Space.keep(edit self) { @trial = none }
+
+// The searches' starting points go back too, since they decide where later tables go.
+pub fn Space.undo(edit self) {
+  trial = @trial.take() else panic("a trial has begun")
+  for at, word in trial.taken { @taken[at] = word }
+  @taken.truncate(trial.word_count)
+  @shape_resumes_at = trial.shape_resumes_at
+  restore(edit @resume_at, trial.resume_at)
+  restore(edit @furthest, trial.furthest)
+  @widest = trial.widest
+}
+
+fn restore<K: Key + Copy + Owned>(edit places: Map<K, Size>, saved: Map<K, Size?>) {
+  for key, place in saved {
+    if place is some(word) { places[key] = word } else { places.swap_remove(key) }
+  }
+}
+
+// Saves the words of a table that starts in the word `first`.
+fn Trial.save_words(edit self, taken: [u64], first: Size, words: u32) {
+  var word: u32 = 0
+  loop {
+    at = first + word
+    if at < @word_count { _ = @taken.get_or_insert(at, taken[at]) }
+    word = next_subset(word, words)
+    if word == 0 { return }
+  }
+}
 
 pub spec fn Space.is_taken(self, slot: Int) -> Bool { has_slot(@taken, slot) }
 
@@ -68,6 +115,7 @@ pub inline fn Space.reserve(edit self, mask: u32) -> Size {
 
   @shape_resumes_at[shape.mask] = first
   if words != 0 { return @reserve_wide(mask, first) }
+  if edit @trial is some(trial) { trial.save_words(@taken, first, 0) }
   spec free = @taken
   @taken[first] |= shape.slots << starts.trailing_zeros()
   proof is_placed(before, free, @taken, mask, shape, first, starts)
@@ -86,9 +134,14 @@ fn Space.reserve_wide(edit self, mask: u32, earliest: Size) -> Size {
   words = mask >> word_bits
   shape = shapes[mask & within_word]
   proof shape_has_its_mask(mask & within_word)
+  likeness = (shape.mask, words.count_ones())
+  if edit @trial is some(trial) {
+    _ = trial.furthest.get_or_insert(likeness, @furthest.get(likeness))
+    _ = trial.resume_at.get_or_insert(mask, @resume_at.get(mask))
+  }
 
   // There are too many masks for each to search on its own, so it skips what tables like it passed.
-  edit furthest = @furthest.get_or_insert((shape.mask, words.count_ones()), 0)
+  edit furthest = @furthest.get_or_insert(likeness, 0)
   edit first = @resume_at.get_or_insert(mask, 0)
   first = max(first, max(earliest, furthest - look_back))
   loop {
@@ -100,6 +153,7 @@ fn Space.reserve_wide(edit self, mask: u32, earliest: Size) -> Size {
       if starts != 0 {
         furthest = max(furthest, first)
         offset = starts.trailing_zeros()
+        if edit @trial is some(trial) { trial.save_words(@taken, first, words) }
         spec free = @taken
         mark(edit @taken[first..], words, shape.slots << offset)
         proof is_placed(before, free, @taken, mask, shape, first, starts)

@@ -33,3 +33,23 @@ test "tables with scattered masks fill four fifths of the array" {
 
   expect slots * 100 >= space.taken.size * 64 * 80
 }
+
+data Round { masks: List<Mask>, is_kept: Bool }
+
+test "a trial that's undone leaves no trace, and one that's kept is like no trial" (
+  rounds: List<Round>,
+) {
+  var tried = Space.new(), plain = Space.new()
+  for round in rounds {
+    tried.begin_trial()
+    starts = round.masks.map(mask => tried.reserve(mask))
+    if round.is_kept {
+      tried.keep()
+      expect starts == round.masks.map(mask => plain.reserve(mask))
+    } else {
+      tried.undo()
+    }
+
+    expect tried == plain
+  }
+}
