@@ -34,7 +34,24 @@ type Scratch {
   order: List<u32> = [],
 }
 
+pub type Checkpoint { number_count: Size, user_lists: Size, pool: pool.Checkpoint }
+
 pub fn Numbering.new() -> Numbering { Numbering {} }
+
+pub inline fn Numbering.checkpoint(self) -> Checkpoint {
+  Checkpoint {
+    number_count: @numbers.size,
+    user_lists: @scratch.users.size,
+    pool: @pool.checkpoint(),
+  }
+}
+
+// Ends a load in place of `end_load`, and goes back to the checkpoint from before it.
+pub fn Numbering.undo(edit self, to: Checkpoint) {
+  @take_back(@numbers.size - to.number_count)
+  @pool.undo(to.pool)
+  @scratch = Scratch { users: List.filled(to.user_lists, []) }
+}
 
 // Numbers the next `count` interfaces to suit the layouts from `first_layout` on. Then call
 // `mask_for` on each of those layouts, and `end_load`.
@@ -70,6 +87,8 @@ pub inline fn Numbering.end_load(edit self) {
   // An unusually large load doesn't keep its memory.
   if max(@scratch.users.size, @scratch.plans.size()) > 1024 { @scratch = Scratch {} }
   @scratch.plans.clear()
+  @scratch.numbers.clear()
+  @scratch.order.clear()
 }
 
 fn Numbering.plan(edit self, count: Size, layouts: Rows, first_layout: Size) {

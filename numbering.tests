@@ -1,9 +1,14 @@
 fn ids(from: Int, to: Int) -> List<Id> { List.filled_by(to - from, at => Id(from + at)) }
 
-fn Numbering.masks_for(edit self, count: Size, layouts: [List<Id>]) -> List<u32> {
-  var rows = Rows.new(), found = List<u32>()
+fn rows_of(layouts: [List<Id>]) -> Rows {
+  var rows = Rows.new()
   for layout in layouts { rows.add_row(layout) }
-  @add(count, rows, 0)
+  rows
+}
+
+fn Numbering.masks_for(edit self, count: Size, layouts: [List<Id>]) -> List<u32> {
+  var found = List<u32>()
+  @add(count, rows_of(layouts), 0)
   for at, layout in layouts { found.push(@mask_for(at, layout)) }
   @end_load()
   found
@@ -51,18 +56,37 @@ test "numbers stay low when every class wants the same slot" {
 // Each pick is reduced to one of the interfaces so far.
 data Round { count: u8, layouts: List<List<u16>> } where count <= 20
 
+fn Round.layouts_among(self, total: Int) -> List<List<Id>> {
+  @layouts.map(picks => Set.of(picks.map(pick => Id(Int(pick) % total))).keys())
+}
+
 test "numbers are distinct and stable, and every mask separates its layout" (rounds: List<Round>) {
   var numbering = Numbering.new()
   _ = numbering.masks_for(1, [])
   for round in rounds {
     before = copy numbering.numbers
     total = before.size + round.count
-    layouts = round.layouts.map(picks => Set.of(picks.map(pick => Id(Int(pick) % total))).keys())
+    layouts = round.layouts_among(total)
     for at, mask in numbering.masks_for(round.count, layouts) {
       expect Set.of(layouts[at].map(id => numbering.numbers[id] & mask)).size == layouts[at].size
     }
 
     expect numbering.numbers[..before.size] == before and Set.of(numbering.numbers).size == total
     expect numbering.numbers.all(number => number < 4 * total)
+  }
+}
+
+test "a load that's undone leaves no trace" (rounds: List<Round>) {
+  var numbering = Numbering.new()
+  _ = numbering.masks_for(1, [])
+  for round in rounds {
+    before = copy numbering
+    checkpoint = numbering.checkpoint()
+    layouts = round.layouts_among(numbering.numbers.size + round.count)
+    numbering.add(round.count, rows_of(layouts), 0)
+    numbering.undo(checkpoint)
+    expect numbering == before
+
+    _ = numbering.masks_for(round.count, layouts)
   }
 }

@@ -1,20 +1,42 @@
 // Hands out interface numbers, each to one interface.
-import bitset { BitSet }
 import ./masks
 
 pub type Pool {
-  used: BitSet = BitSet.new(),
+  // A bit for each number. It isn't a BitSet, since `undo` has to shrink it.
+  used: List<u64> = [],
   pub readonly lowest_free: u32 = 0,
   latest: u32 = 0,
   // Every number is a subset of this. A table stretches as far as its mask's highest bit, so even
   // one huge number could make the array huge.
   allowed_bits: u32 = 0,
 }
-  claim not @used.has(@lowest_free)
+  claim not @is_used(@lowest_free)
+
+// All that `undo` needs, apart from which numbers to free.
+pub type Checkpoint { word_count: Size, lowest_free: u32, latest: u32, allowed_bits: u32 }
 
 pub fn Pool.new() -> Pool { Pool {} }
 
-pub spec fn Pool.is_used(self, number: u32) -> Bool { @used.has(number) }
+pub spec fn Pool.is_used(self, number: u32) -> Bool { has_number(@used, number) }
+
+inline fn has_number(words: [u64], number: u32) -> Bool {
+  number / 64 < words.size and ((words[number / 64] >> (number % 64)) & 1) != 0
+}
+
+pub inline fn Pool.checkpoint(self) -> Checkpoint {
+  Checkpoint {
+    word_count: @used.size,
+    lowest_free: @lowest_free,
+    latest: @latest,
+    allowed_bits: @allowed_bits,
+  }
+}
+
+// Goes back to a checkpoint, once each number that was used since then has been freed.
+pub fn Pool.undo(edit self, to: Checkpoint) {
+  @used.truncate(to.word_count)
+  (@lowest_free, @latest, @allowed_bits) = (to.lowest_free, to.latest, to.allowed_bits)
+}
 
 // Allows enough numbers that half are still free when there are this many interfaces.
 pub fn Pool.grow_for(edit self, interface_count: Size) {
@@ -22,15 +44,16 @@ pub fn Pool.grow_for(edit self, interface_count: Size) {
 }
 
 pub fn Pool.use(edit self, number: u32) {
-  require not @used.has(number)
+  require not has_number(@used, number)
   proved require not @is_used(number)
   claim every other: u32 {
     @is_used(other) == (other == number or (old self).is_used(other))
   }
 
-  @used.add(number)
+  if @used.size <= number / 64 { @used.grow_to(number / 64 + 1, 0) }
+  @used[number / 64] |= u64(1) << (number % 64)
   @latest = number
-  while @used.has(@lowest_free) { @lowest_free += 1 }
+  while has_number(@used, @lowest_free) { @lowest_free += 1 }
 }
 
 pub fn Pool.free(edit self, number: u32) {
@@ -38,7 +61,7 @@ pub fn Pool.free(edit self, number: u32) {
     @is_used(other) == (other != number and (old self).is_used(other))
   }
 
-  @used.remove(number)
+  if has_number(@used, number) { @used[number / 64] ^= u64(1) << (number % 64) }
   @lowest_free = min(@lowest_free, number)
 }
 
@@ -47,8 +70,10 @@ pub fn Pool.lowest(self, count: Size) -> List<u32> {
   var found = List<u32>(), number = @lowest_free
   while found.size < count {
     // A long run of used numbers is passed a word at a time.
-    while @used.count_in(number, Int(number) + 64) == 64 { number += 64 }
-    while @used.has(number) { number += 1 }
+    while has_number(@used, number) {
+      number = if @used[number / 64] == u64.max_value() { (number | 63) + 1 } else { number + 1 }
+    }
+
     found.push(number)
     number += 1
   }
@@ -64,7 +89,7 @@ pub fn Pool.free_for_slot(self, slot: u32, mask: u32) -> u32? {
   var others = @latest
   for doublings in 0..=@allowed_bits.bit_width() - mask.count_ones() {
     number = ((others & ~mask) | slot) & @allowed_bits
-    if not @used.has(number) { return number }
+    if not has_number(@used, number) { return number }
     others = (others | mask) +% (u32(1) <<% doublings)
   }
 
