@@ -72,7 +72,34 @@ pub fn Hierarchy.new() -> Hierarchy {
   Hierarchy {}
 }
 
-pub fn Hierarchy.add(edit self, batch: Batch, interface_parents: Rows) {
+pub type Checkpoint { layout_count: Size, class_count: Size, flag_count: Size }
+
+pub inline fn Hierarchy.checkpoint(self) -> Checkpoint {
+  Checkpoint {
+    layout_count: @layouts.size(),
+    class_count: @layout_of_class.size,
+    flag_count: @is_listed.size,
+  }
+}
+
+// Gives the index the size that suits the layouts.
+pub inline fn Hierarchy.settle(edit self) {
+  @index.settle(id => @layouts.at(id), proof_only(@layouts.keys()))
+}
+
+pub fn Hierarchy.undo(edit self, to: Checkpoint) {
+  @index.truncate(to.layout_count, id => @layouts.at(id), proof_only(@layouts.keys()))
+  @layouts.truncate(to.layout_count)
+  @layout_of_class.truncate(to.class_count)
+  @is_listed.truncate(to.flag_count)
+}
+
+// The tables would pass the limit on slots, once they include this class's.
+pub data NoRoom { class: Id }
+
+// Lays out a load's classes. Then call `settle` or `undo`, or just `undo` if it fails.
+pub fn Hierarchy.add(edit self, batch: Batch, interface_parents: Rows, slot_limit: Size? = none)
+    fails NoRoom {
   spec first_class = old @layout_of_class.size
   spec extended = interface_parents.list()
   proved require @is_whole(extended) and batch.interfaces.list().size == batch.parents.list().size
@@ -97,7 +124,7 @@ pub fn Hierarchy.add(edit self, batch: Batch, interface_parents: Rows) {
     @is_listed.push(false)
   }
 
-  first = @layout_of_class.size
+  (first, old_layouts) = (@layout_of_class.size, @layouts.size())
   for at in 0..batch.parents.size() {
     invariant @layout_of_class.size == first + at
       and (old @layout_of_class).is_prefix_of(@layout_of_class)
@@ -124,6 +151,17 @@ pub fn Hierarchy.add(edit self, batch: Batch, interface_parents: Rows) {
     at = if batch.order.is_empty() { turn } else { Int(batch.order[turn]) }
     layout = @layout_for(batch.parents.at(at), batch.interfaces.at(at), interface_parents)
     @layout_of_class[first + at] = layout
+
+    // Each id in a layout needs a slot of its own. Stopping here keeps the layouts, and all that's
+    // worked out from them, in proportion to the limit.
+    if slot_limit is some(limit) and @layouts.id_count() > limit {
+      fail NoRoom { class: Id(first + at) }
+    }
+
+    // Growing the index, or undoing that, takes time for every layout. So a load that adds only a
+    // few leaves it until it's kept.
+    if @layouts.size() - old_layouts > old_layouts / 16 { @settle() }
+
     prove @layouts_of(batch.parents.list()[at]) == before.layouts_of(batch.parents.list()[at])
     prove every done in 0..turn { @has_laid_out(first, turns[done], batch, extended) } by {
       parents = batch.parents.list()[turns[done]]
@@ -242,6 +280,5 @@ fn Hierarchy.share_listed(edit self) -> Id {
 
   @layouts.add_row(@listed)
   @index.add(hash, () => @listed, proof_only(@layouts.keys()))
-  @index.settle(id => @layouts.at(id), proof_only(@layouts.keys()))
   Id(@layouts.size() - 1)
 }

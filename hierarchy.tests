@@ -46,3 +46,46 @@ test "classes with the same interfaces share a layout" {
 
   expect hierarchy.layout_of_class == [0, 0, 0, 0, 1] and hierarchy.layout(4).is_empty()
 }
+
+test "laying out stops at the class whose interfaces pass the limit" {
+  var loaded = Loaded {}, checked = Batch {}
+  loaded.add(edit checked, interfaces, [
+    ClassDeclaration { name: "A", implements: ["Left"] },
+    ClassDeclaration { name: "Same", implements: ["Left"] },
+    ClassDeclaration { name: "B", implements: ["Right"] },
+    ClassDeclaration { name: "C", implements: ["Apart"] },
+  ])
+
+  var hierarchy = Hierarchy.new()
+  checkpoint = hierarchy.checkpoint()
+  expect hierarchy.add(checked, loaded.interface_parents, 3) fails NoRoom { class: 2 }
+  expect hierarchy.layouts.size() == 2
+
+  hierarchy.undo(checkpoint)
+  hierarchy.add(checked, loaded.interface_parents, 5)
+  expect hierarchy.layout_of_class == [0, 0, 1, 2]
+}
+
+// Each of these classes has a layout of its own, so the index has to grow now and then.
+fn Hierarchy.add_distinct(edit self, edit loaded: Loaded, from: Int, to: Int) {
+  names: List<Text> = List.filled_by(to - from, at => "{from + at}")
+  var checked = Batch {}
+  loaded.add(
+    edit checked,
+    names.map(name => InterfaceDeclaration { name }),
+    names.map(name => ClassDeclaration { name, implements: [name] }),
+  )
+
+  @add(checked, loaded.interface_parents)
+}
+
+test "a load that's undone leaves no trace" (kept: u8, undone: u8) {
+  var hierarchy = Hierarchy.new(), loaded = Loaded {}
+  hierarchy.add_distinct(edit loaded, 0, kept)
+  hierarchy.settle()
+  before = copy hierarchy
+
+  hierarchy.add_distinct(edit loaded, kept, Int(kept) + undone)
+  hierarchy.undo(before.checkpoint())
+  expect hierarchy == before
+}

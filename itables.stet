@@ -144,7 +144,8 @@ pub fn Registry.load(
     (old @loaded).interface_parents.list(),
     @loaded.interface_parents.list(),
   )
-  @hierarchy.add(@batch, @loaded.interface_parents)
+  @hierarchy.add(@batch, @loaded.interface_parents) catch _ { panic("there's no limit") }
+  @hierarchy.settle()
   spec checked = @batch
   @batch.clear()
   first_layout = @table_of_layout.size

@@ -35,6 +35,9 @@ pub inline fn Rows.size(self) -> Size {
   @bounds.size - 1
 }
 
+// How many ids there are in all.
+pub inline fn Rows.id_count(self) -> Size { @ids.size }
+
 pub inline fn Rows.at(self, row: Int) -> [Id] {
   claim 0 <= row < @list().size and result == @list()[row]
 
