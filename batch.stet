@@ -1,7 +1,8 @@
 // Checks the declarations of one load, and replaces the names in them with ids.
 //
-// Every refusal comes from here. Declarations are recorded as they're checked, so that each name is
-// looked up in just one place, and a refusal takes them out again.
+// Every refusal comes from here, unless it's for a load's size. Declarations are recorded as
+// they're checked, so that each name is looked up in just one place, and a refusal takes them out
+// again.
 
 part proofs/batch
 
@@ -121,7 +122,31 @@ pub fn Batch.clear(edit self) {
   @order.clear()
 }
 
-// Records these declarations and fills an empty batch, or else changes nothing.
+pub type Checkpoint { interface_count: Size, class_count: Size, method_total: u32 }
+
+pub inline fn Loaded.checkpoint(self) -> Checkpoint {
+  Checkpoint {
+    interface_count: @interfaces.size(),
+    class_count: @classes.size(),
+    method_total: @method_total,
+  }
+}
+
+pub inline fn Loaded.keep(edit self) {
+  @interfaces.keep()
+  @classes.keep()
+}
+
+pub fn Loaded.undo(edit self, to: Checkpoint) {
+  @interfaces.truncate(to.interface_count)
+  @method_counts.truncate(to.interface_count)
+  @method_total = to.method_total
+  @interface_parents.truncate(to.interface_count)
+  @classes.truncate(to.class_count)
+}
+
+// Records these declarations and fills an empty batch, or else changes nothing. If it succeeds,
+// call `keep` or `undo`.
 pub fn Loaded.add(
   edit self,
   edit batch: Batch,
@@ -139,20 +164,12 @@ pub fn Loaded.add(
 
   claim succeeds == (old self).accepts(interfaces, classes)
 
-  (interface_count, class_count, method_total) =
-    (@interfaces.size(), @classes.size(), @method_total)
+  before = @checkpoint()
   @record(edit batch, interfaces, classes) catch refusal {
-    @interfaces.truncate(interface_count)
-    @method_counts.truncate(interface_count)
-    @method_total = method_total
-    @interface_parents.truncate(interface_count)
-    @classes.truncate(class_count)
+    @undo(before)
     batch.clear()
     fail refusal
   }
-
-  @interfaces.keep()
-  @classes.keep()
 }
 
 fn Loaded.record(

@@ -9,6 +9,7 @@ fn class(name: Str, extends: List<Text> = [], implements: List<Text> = []) -> Cl
 fn earlier_load() -> Loaded {
   var loaded = Loaded {}, batch = Batch {}
   loaded.add(edit batch, [interface("Old", method_count: 5)], [class("Base")])
+  loaded.keep()
   loaded
 }
 

@@ -22,6 +22,8 @@ pub type Reason =
   | circular(List<Text>)
   // A position is a u32, so all the interfaces together can have at most 2^32 - 1 methods.
   | too_many_methods
+  // The load has no other fault, but would leave the array with more slots than this limit.
+  | too_large(Size)
 
 Refusal is Shown {
   fn text(self) -> Text {
@@ -31,6 +33,7 @@ Refusal is Shown {
       :unknown_interface(other) => "names an unknown interface, {other}"
       :circular(path) => "inherits from itself: {path.join(" -> ")} -> {@name}"
       :too_many_methods => "brings the total of methods above {u32.max_value()}"
+      :too_large(limit) => "would take the tables past their slot limit of {limit}"
     }
 
     "{@kind.name} {@name} {problem}"

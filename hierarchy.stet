@@ -94,8 +94,9 @@ pub fn Hierarchy.undo(edit self, to: Checkpoint) {
   @is_listed.truncate(to.flag_count)
 }
 
-// The tables would pass the limit on slots, once they include this class's.
-pub data NoRoom { class: Id }
+// The tables would pass the limit on slots, once they include that of the load's class at this
+// position.
+pub data NoRoom { class: Size }
 
 // Lays out a load's classes. Then call `settle` or `undo`, or just `undo` if it fails.
 pub fn Hierarchy.add(edit self, batch: Batch, interface_parents: Rows, slot_limit: Size? = none)
@@ -154,9 +155,7 @@ pub fn Hierarchy.add(edit self, batch: Batch, interface_parents: Rows, slot_limi
 
     // Each id in a layout needs a slot of its own. Stopping here keeps the layouts, and all that's
     // worked out from them, in proportion to the limit.
-    if slot_limit is some(limit) and @layouts.id_count() > limit {
-      fail NoRoom { class: Id(first + at) }
-    }
+    if slot_limit is some(limit) and @layouts.id_count() > limit { fail NoRoom { class: at } }
 
     // Growing the index, or undoing that, takes time for every layout. So a load that adds only a
     // few leaves it until it's kept.

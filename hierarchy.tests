@@ -76,6 +76,7 @@ fn Hierarchy.add_distinct(edit self, edit loaded: Loaded, from: Int, to: Int) {
     names.map(name => ClassDeclaration { name, implements: [name] }),
   )
 
+  loaded.keep()
   @add(checked, loaded.interface_parents)
 }
 

@@ -9,7 +9,7 @@ part meaning, proofs/itables
 
 import ./batch { Batch, Loaded, is_ids_of, same_loaded }
 import ./declarations
-import ./hierarchy { Hierarchy, is_closed, is_layout_for, stays_whole }
+import ./hierarchy { Hierarchy, NoRoom, is_closed, is_layout_for, stays_whole }
 import ./index { Id }
 import ./numbering { Numbering }
 import ./rows { Rows }
@@ -57,7 +57,8 @@ pub type Registry {
     @loaded.method_counts,
   )
 
-pub fn Registry.new() -> Registry {
+// With a limit, a load is refused if it would leave the array with more slots than that.
+pub fn Registry.new(slot_limit: Size? = none) -> Registry {
   claim result.class_names().is_empty() and result.interface_names().is_empty()
 
   Registry {
@@ -66,7 +67,7 @@ pub fn Registry.new() -> Registry {
     hierarchy: Hierarchy.new(),
     numbering: Numbering.new(),
     table_of_layout: [],
-    tables: Tables.new(),
+    tables: Tables.new(slot_limit),
   }
 }
 
@@ -138,34 +139,34 @@ pub fn Registry.load(
     }
   }
 
-  @loaded.add(edit @batch, interfaces, classes)
-  proof stays_whole(
-    @hierarchy,
-    (old @loaded).interface_parents.list(),
-    @loaded.interface_parents.list(),
-  )
-  @hierarchy.add(@batch, @loaded.interface_parents) catch _ { panic("there's no limit") }
-  @hierarchy.settle()
-  spec checked = @batch
-  @batch.clear()
+  loaded_before = @loaded.checkpoint()
+  hierarchy_before = @hierarchy.checkpoint()
+  numbering_before = @numbering.checkpoint()
   first_layout = @table_of_layout.size
-  @numbering.add(interfaces.size, @hierarchy.layouts, first_layout)
-  prove every id, table in @table_of_layout {
-    @tables.holds(table, @hierarchy.layouts.list()[id], @numbering.numbers, @loaded.method_counts)
-  } by {
-    still_holds(
-      @tables,
-      @tables,
-      table,
-      (old @hierarchy).layouts.list()[id],
-      old @numbering.numbers,
-      @numbering.numbers,
-      old @loaded.method_counts,
-      @loaded.method_counts,
-    )
+
+  @loaded.add(edit @batch, interfaces, classes)
+  spec checked = @batch
+  @tables.begin_load()
+  {
+    @hierarchy.add(@batch, @loaded.interface_parents, @tables.slot_limit)
+    @batch.clear()
+    @numbering.add(interfaces.size, @hierarchy.layouts, first_layout)
+    reserve_tables(edit @tables, edit @table_of_layout, edit @numbering, @hierarchy, classes.size)
+  } catch no_room {
+    limit = @tables.slot_limit else panic("only a limit leaves no room")
+    @loaded.undo(loaded_before)
+    @batch.clear()
+    @hierarchy.undo(hierarchy_before)
+    @numbering.undo(numbering_before)
+    @table_of_layout.truncate(first_layout)
+    @tables.undo()
+    fail Refusal { kind: :class, name: classes[no_room.class].name, reason: :too_large(limit) }
   }
 
-  reserve_tables(edit @tables, edit @table_of_layout, edit @numbering, @hierarchy.layouts)
+  @loaded.keep()
+  @hierarchy.settle()
+  @numbering.end_load()
+  @tables.keep()
   fill_tables(
     edit @tables,
     @table_of_layout,
@@ -187,14 +188,19 @@ fn reserve_tables(
   edit tables: Tables,
   edit table_of_layout: List<Table>,
   edit numbering: Numbering,
-  layouts: Rows,
-) {
+  hierarchy: Hierarchy,
+  class_count: Size,
+) fails NoRoom {
   first = table_of_layout.size
-  for at in 0..layouts.size() - first {
-    table_of_layout.push(tables.reserve(numbering.mask_for(at, layouts.at(first + at))))
-  }
+  for id in first..hierarchy.layouts.size() {
+    mask = numbering.mask_for(id - first, hierarchy.layouts.at(id))
+    table = tables.reserve(mask) else {
+      class = hierarchy.layout_of_class.last_items(class_count).find(Id(id))
+      fail NoRoom { class: class else panic("a new layout has a new class") }
+    }
 
-  numbering.end_load()
+    table_of_layout.push(table)
+  }
 }
 
 // Fills the tables of the layouts from `first` on.

@@ -71,3 +71,87 @@ test "the test can be made on the flat array itself" {
   slot = registry.slots()[list.table.start + (sized.number & list.table.mask)]
   expect slot == Slot { number: sized.number, position: 3 } and list.table.slot_count() == 2
 }
+
+fn Registry.load_example(edit self) fails Refusal {
+  @load(
+    [interface("Sequence", ["Sized"], 2), interface("Sized")],
+    [class("List", [], ["Sequence"])],
+  )
+}
+
+fn too_large(name: Str, limit: Size) -> Refusal {
+  Refusal { kind: :class, name, reason: :too_large(limit) }
+}
+
+fn Registry.refusal(
+  edit self,
+  interfaces: [InterfaceDeclaration],
+  classes: [ClassDeclaration],
+) -> Refusal? {
+  @load(interfaces, classes) catch refusal { return refusal }
+  none
+}
+
+test "interfaces need no slots, and all classes with no interfaces share one" {
+  var registry = Registry.new(slot_limit: 0)
+  registry.load([interface("I"), interface("J"), interface("K")])
+  expect registry.refusal([], [class("A")]) == too_large("A", 0)
+
+  registry = Registry.new(slot_limit: 1)
+  registry.load(classes: [class("A")])
+  registry.load(classes: [class("B")])
+  expect registry.slots().size == 1
+}
+
+test "a load that's too large is refused with the limit, and its names are still free" {
+  var registry = Registry.new(slot_limit: 1)
+  expect registry.load_example() fails Refusal { kind: :class, name: "List", reason: :too_large(1) }
+  expect "{too_large("List", 1)}" == "class List would take the tables past their slot limit of 1"
+  expect registry.interface("Sized") is none and registry.interface("Sequence") is none
+  expect registry.class("List") is none and registry == Registry.new(slot_limit: 1)
+
+  registry.load([interface("Sequence", ["Sized"], 2), interface("Sized")])
+}
+
+test "a full array still takes a load that adds no slots" {
+  var registry = Registry.new(slot_limit: 2)
+  registry.load_example()
+  expect registry.position("List", "Sized") == 2
+
+  registry.load(
+    [interface("Hashable")],
+    [class("Stack", ["List"]), class("Vector", [], ["Sequence"])],
+  )
+  expect registry.slots().size == 2
+  expect registry.refusal([], [class("Key", [], ["Hashable"])]) == too_large("Key", 2)
+  expect registry.position("Stack", "Sized") == 2
+}
+
+test "a class with awkward interfaces is refused if its table doesn't fit" {
+  var registry = Registry.new(slot_limit: 200_000)
+  names: List<Text> = List.filled_by(65_537, id => "I{id}")
+  registry.load(names.map(name => interface(name)))
+  awkward = names.filter(name => (registry.interface(name)?.number else 3).count_ones() <= 1)
+  expect awkward.size == 18
+
+  registry.load(classes: [class("A", [], awkward)])
+  expect registry.slots().size == 131_072
+  registry.load(classes: [class("B", [], awkward)])
+  expect registry.slots().size == 131_072
+  expect registry.refusal([], [class("C", [], awkward.reversed())]) == too_large("C", 200_000)
+  registry.load(classes: [class("C", [], copy awkward[..2])])
+}
+
+test "any other fault comes before being too large" {
+  var registry = Registry.new(slot_limit: 0)
+  expect registry.load(classes: [class("Hen", ["Egg"]), class("Egg", ["Hen"])]) fails Refusal {
+    reason: :circular(_),
+    ..,
+  }
+
+  expect registry.load(classes: [class("A"), class("B", [], ["Lost"])]) fails Refusal {
+    name: "B",
+    reason: :unknown_interface("Lost"),
+    ..,
+  }
+}

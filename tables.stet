@@ -19,7 +19,7 @@ pub type Table { pub readonly start: u32, pub readonly mask: u32 }
 
 pub fn Table.slot_count(self) -> Int { masks.slot_count(@mask) }
 
-pub type Tables { pub readonly slots: List<Slot>, space: Space }
+pub type Tables { pub readonly slots: List<Slot>, pub readonly slot_limit: Size?, space: Space }
   claim every place, slot in @slots { @space.is_taken(place) or slot == empty }
 
 // Whether every slot that a test could read is in the array, and has been given out.
@@ -71,7 +71,19 @@ pub spec fn Tables.holds(
     }
 }
 
-pub fn Tables.new() -> Tables { Tables { slots: [], space: Space.new() } }
+pub fn Tables.new(slot_limit: Size? = none) -> Tables {
+  Tables { slots: [], slot_limit, space: Space.new() }
+}
+
+// Comes before a load reserves anything. Then call `keep` or `undo`, before filling any table.
+pub inline fn Tables.begin_load(edit self) {
+  // With no limit there's never anything to undo.
+  if @slot_limit is not none { @space.begin_trial() }
+}
+
+pub inline fn Tables.keep(edit self) { @space.keep() }
+
+pub fn Tables.undo(edit self) { @space.undo() }
 
 // The one slot that a test reads.
 pub spec fn Table.place_of(self, number: u32) -> Int { @start + (number & @mask) }
@@ -106,10 +118,12 @@ inline fn Tables.slot_for(self, table: Table, number: Number) -> Slot {
 
 pub fn foreign_class() -> never { panic("this Class came from another Registry") }
 
-// Finds room for a table. The array is left alone until the table is filled.
-pub inline fn Tables.reserve(edit self, mask: u32) -> Table {
-  start = u32.of(@space.reserve(mask)) else panic("the tables have outgrown 2^32 slots")
-  Table { start, mask }
+// Finds room for a table, or returns none if that's past the limit. The array is left alone until
+// the table is filled.
+pub inline fn Tables.reserve(edit self, mask: u32) -> Table? {
+  start = @space.reserve(mask)
+  if @slot_limit is some(limit) and start + mask >= limit { return none }
+  Table { start: u32.of(start) else panic("the tables have outgrown 2^32 slots"), mask }
 }
 
 // Puts a layout in a table that's been reserved. Its mask has to separate the layout's numbers.

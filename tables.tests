@@ -4,7 +4,7 @@ import ./masks
 type SmallNumber = u32 where it < 256
 
 fn Tables.add(edit self, mask: u32, entries: [Slot]) -> Table {
-  table = @reserve(mask)
+  table = @reserve(mask) else panic("there is no limit")
   @grow_for(table)
   for entry in entries { @put(table, entry) }
   table
@@ -45,11 +45,16 @@ test "a number that differs in one bit isn't found, whatever the position" {
 
 test "the array only grows when a table is filled" {
   var tables = Tables.new()
-  first = tables.reserve(1)
-  second = tables.reserve(1)
+  first = tables.reserve(1) else panic("there is no limit")
+  second = tables.reserve(1) else panic("there is no limit")
   expect tables.slots.is_empty()
 
   tables.fill(second, [1, 0], [4, 7], [3, 5])
   expect tables.slots.size == 4 and tables.find(second, 7) == 0 and tables.find(second, 4) == 5
   expect tables.find(first, 7) is none
+}
+
+test "a table's last slot has to be within the limit, however few it has" {
+  var exact = Tables.new(9), short = Tables.new(8)
+  expect exact.reserve(8) is not none and short.reserve(8) is none
 }
