@@ -56,14 +56,26 @@ fn Load.supported(self) -> List<Set<Text>> {
 
 // A runtime holds on to what it got when each declaration loaded.
 type Runtime {
-  registry: Registry = Registry.new(),
+  slot_limit: Size?,
+  registry: Registry,
+  // This has no limit, and only gets the loads that the other accepts.
+  unlimited: Registry = Registry.new(),
   declared: Load = Load {},
   classes: List<Class> = [],
   interfaces: List<Interface> = [],
 }
 
+fn Runtime.new(slot_limit: Size?) -> Runtime {
+  Runtime { slot_limit, registry: Registry.new(slot_limit) }
+}
+
 fn Runtime.answers(self) -> List<List<u32?>> {
   @classes.map(class => @interfaces.map(interface => @registry.find(class, interface)))
+}
+
+fn refusal_of(edit registry: Registry, load: Load) -> Refusal? {
+  registry.load(load.interfaces, load.classes) catch refusal { return refusal }
+  none
 }
 
 fn Runtime.load_and_compare(edit self, load: Load) {
@@ -72,11 +84,24 @@ fn Runtime.load_and_compare(edit self, load: Load) {
   all = @declared.plus(load)
   if not all.is_acceptable() {
     expect @registry.load(load.interfaces, load.classes) fails Refusal { .. }
+    expect refusal_of(edit @registry, load) == refusal_of(edit @unlimited, load)
+    expect @registry == registry_before
+    return
+  }
+
+  var grown = copy @unlimited
+  grown.load(load.interfaces, load.classes)
+  if @slot_limit is some(limit) and grown.slots().size > limit {
+    refusal = refusal_of(edit @registry, load) else panic("the load is too large")
+    expect refusal.reason == :too_large(limit) and refusal.kind == :class
+    expect load.classes.any(class => class.name == refusal.name)
     expect @registry == registry_before
     return
   }
 
   @registry.load(load.interfaces, load.classes)
+  @unlimited = grown
+  expect @registry.slots() == @unlimited.slots()
   expect @answers() == answers_before
   @declared = all
 
@@ -85,6 +110,8 @@ fn Runtime.load_and_compare(edit self, load: Load) {
   expect classes[..@classes.size] == @classes and interfaces[..@interfaces.size] == @interfaces
   expect Set.of(interfaces.map(interface => interface.number)).size == interfaces.size
   (@classes, @interfaces) = (classes, interfaces)
+  for at, each in all.classes { expect @unlimited.class(each.name) == @classes[at] }
+  for at, each in all.interfaces { expect @unlimited.interface(each.name) == @interfaces[at] }
 
   for at, supported in all.supported() { @compare_class(at, supported) }
 }
@@ -122,7 +149,7 @@ type Step = interface(Name, Names, MethodCount) | class(Name, Names, Names) | lo
 fn texts(names: [Name]) -> List<Text> { names.map(name => copy name.name) }
 
 test "any loads are accepted or refused as the plain version says" (steps: List<Step>) {
-  var runtime = Runtime {}, load = Load {}
+  var runtime = Runtime.new(each(none, 0, 1, 3)), load = Load {}
   for step in steps + [Step.load] {
     match step {
       :interface(name, extends, method_count) => load.interfaces.push(InterfaceDeclaration {
@@ -170,8 +197,15 @@ fn random_load(edit rng: random.Rng, declared: Load) -> Load {
 }
 
 test "a hierarchy that grows over many loads agrees with the plain version" (seed: u32) {
-  var rng = random.new(seed), runtime = Runtime {}
+  var rng = random.new(seed), runtime = Runtime.new(none)
   for _ in 0..10 {
+    runtime.load_and_compare(random_load(edit rng, runtime.declared))
+  }
+}
+
+test "a limit refuses just the loads that pass it, and changes nothing else" (seed: u32) {
+  var rng = random.new(seed), runtime = Runtime.new(rng.below(2 << rng.below(10)))
+  for _ in 0..12 {
     runtime.load_and_compare(random_load(edit rng, runtime.declared))
   }
 }
