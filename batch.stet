@@ -133,11 +133,17 @@ pub inline fn Loaded.checkpoint(self) -> Checkpoint {
 }
 
 pub inline fn Loaded.keep(edit self) {
+  proved require @can_settle()
+  claim @is_whole() and @has_the_same_as(old self)
+
   @interfaces.keep()
   @classes.keep()
 }
 
-pub fn Loaded.undo(edit self, to: Checkpoint) {
+pub fn Loaded.undo(edit self, to: Checkpoint, earlier: ProofOnly<Loaded>) {
+  proved require to == earlier.checkpoint() and earlier.is_whole() and @starts_with(earlier)
+  claim @is_whole() and @has_the_same_as(earlier)
+
   @interfaces.truncate(to.interface_count)
   @method_counts.truncate(to.interface_count)
   @method_total = to.method_total
@@ -154,19 +160,23 @@ pub fn Loaded.add(
   classes: [ClassDeclaration],
 ) fails Refusal {
   proved require @is_whole() and batch.is_empty()
-  claim if fails { @has_the_same_as(old self) and batch.is_empty() }
+  claim if fails {
+    @is_whole() and @has_the_same_as(old self) and batch.is_empty()
+  }
+
+  claim if fails refused { refused.reason is not :too_large(_) }
 
   // Each earlier name keeps its id.
-  claim @is_whole() and @starts_with(old self)
+  claim @starts_with(old self)
   claim if succeeds {
-    @has_all(old self, interfaces, classes) and batch.is_for(self, classes)
+    @can_settle() and @has_all(old self, interfaces, classes) and batch.is_for(self, classes)
   }
 
   claim succeeds == (old self).accepts(interfaces, classes)
 
   before = @checkpoint()
   @record(edit batch, interfaces, classes) catch refusal {
-    @undo(before)
+    @undo(before, proof_only(old self))
     batch.clear()
     fail refusal
   }
@@ -180,6 +190,7 @@ fn Loaded.record(
 ) fails Refusal {
   proved require @is_whole() and batch.is_empty()
   claim @starts_with(old self)
+  claim if fails refused { refused.reason is not :too_large(_) }
   claim succeeds == (old self).accepts(interfaces, classes)
   claim if succeeds {
     @can_settle() and @has_all(old self, interfaces, classes) and batch.is_for(self, classes)
@@ -217,6 +228,7 @@ inline fn Loaded.name_interfaces(edit self, interfaces: [InterfaceDeclaration]) 
   claim succeeds
     == (are_distinct(before + interfaces.map(declared => declared.name))
       and counts.sum() <= u32.max_value())
+  claim if fails refused { refused.reason is not :too_large(_) }
   claim if succeeds { @method_total == @method_counts.sum() }
   claim identical(@classes, old @classes) and identical(@interface_parents, old @interface_parents)
   claim before.is_prefix_of(@interfaces.list())
@@ -244,6 +256,7 @@ inline fn name_classes(edit names: Names, classes: [ClassDeclaration]) fails Ref
   spec before = (old names).list()
   proved require names.is_settled()
   claim succeeds == are_distinct(before + classes.map(declared => declared.name))
+  claim if fails refused { refused.reason is not :too_large(_) }
   claim before.is_prefix_of(names.list())
   claim if succeeds {
     names.list() == before + classes.map(declared => declared.name)
@@ -269,6 +282,7 @@ inline fn link_interfaces(
   proved require parents.pending().is_empty()
   claim before.is_prefix_of(parents.list())
   claim succeeds == are_known(names.list(), extends)
+  claim if fails refused { refused.reason is not :too_large(_) }
   claim if succeeds {
     are_ids_of(names.list(), parents.list()[before.size..], extends)
       and parents.pending().is_empty()
@@ -307,6 +321,7 @@ inline fn Batch.link_classes(
   proved require @is_empty()
   claim succeeds
     == (are_known(class_names.list(), extends) and are_known(interface_names.list(), implements))
+  claim if fails refused { refused.reason is not :too_large(_) }
   claim if succeeds {
     are_ids_of(class_names.list(), @parents.list(), extends)
       and are_ids_of(interface_names.list(), @interfaces.list(), implements)
@@ -414,6 +429,7 @@ inline fn parents_first(
   }
 
   claim fails == order.has_cycle(lists, first_id)
+  claim if fails refused { refused.reason is not :too_large(_) }
   claim if succeeds { order.is_order_for(lists, first_id, result) }
 
   // There can only be a cycle if something extends itself, or what's declared after it.

@@ -3,9 +3,9 @@
 part proofs/hierarchy
 
 import ./batch { Batch }
-import ./index { Id, Index, are_distinct, finish, mix, salts }
+import ./index { Id, Index, are_distinct, finish, mix, salts, same_index }
 import ./order
-import ./rows { Rows }
+import ./rows { Rows, same_rows }
 
 // A layout lists a class's interfaces in the order that their methods have in its method table.
 // Classes with the same layout share it, and so share a table. A layout's id is its position.
@@ -64,8 +64,23 @@ pub spec fn Hierarchy.layouts_of(self, classes: [Id]) -> List<List<Id>> {
   classes.map(class => @layout_of(class))
 }
 
+pub spec fn Hierarchy.is_settled(self) -> Bool { @index.is_settled() }
+
+pub spec fn Hierarchy.can_settle(self) -> Bool {
+  any fewer in 0..=@layouts.list().size { @index.is_sized_for(fewer) }
+}
+
+// Whether it has all that it had earlier, and its scratch space is clear.
+pub spec fn Hierarchy.starts_with(self, earlier: Hierarchy) -> Bool {
+  earlier.layouts.list().is_prefix_of(@layouts.list())
+    and earlier.layout_of_class.is_prefix_of(@layout_of_class)
+    and earlier.is_listed.is_prefix_of(@is_listed)
+    and earlier.listed == @listed
+}
+
 pub fn Hierarchy.new() -> Hierarchy {
   claim result.is_whole([])
+    and result.is_settled()
     and result.layouts.list().is_empty()
     and result.layout_of_class.is_empty()
 
@@ -84,10 +99,19 @@ pub inline fn Hierarchy.checkpoint(self) -> Checkpoint {
 
 // Gives the index the size that suits the layouts.
 pub inline fn Hierarchy.settle(edit self) {
+  claim if (old self).can_settle() { @is_settled() }
+  claim identical(self, Hierarchy { ..old self, index: @index })
+
   @index.settle(id => @layouts.at(id), proof_only(@layouts.keys()))
 }
 
-pub fn Hierarchy.undo(edit self, to: Checkpoint) {
+pub fn Hierarchy.undo(edit self, to: Checkpoint, earlier: ProofOnly<Hierarchy>) {
+  proved require to == earlier.checkpoint() and earlier.is_settled() and @starts_with(earlier)
+  claim self == earlier and @is_settled() by {
+    same_rows(@layouts, earlier.layouts)
+    same_index(@index, earlier.index, @layouts.keys())
+  }
+
   @index.truncate(to.layout_count, id => @layouts.at(id), proof_only(@layouts.keys()))
   @layouts.truncate(to.layout_count)
   @layout_of_class.truncate(to.class_count)
@@ -105,19 +129,24 @@ pub fn Hierarchy.add(edit self, batch: Batch, interface_parents: Rows, slot_limi
   spec extended = interface_parents.list()
   proved require @is_whole(extended) and batch.interfaces.list().size == batch.parents.list().size
   proved require order.is_order_for(batch.parents.list(), first_class, batch.order)
-  claim @is_whole(extended)
-  claim every at, parents in batch.parents.list() {
-    is_layout_for(
-      @layout_of(first_class + at),
-      @layouts_of(parents),
-      batch.interfaces.list()[at],
-      extended,
-    )
+  claim @starts_with(old self)
+  claim if fails { slot_limit is not none }
+  claim if succeeds {
+    @is_whole(extended)
+      and @layout_of_class.size == old @layout_of_class.size + batch.parents.list().size
   }
 
-  claim @layout_of_class.size == old @layout_of_class.size + batch.parents.list().size
-  claim (old @layouts.list()).is_prefix_of(@layouts.list())
-  claim every class, layout in old @layout_of_class { @layout_of_class[class] == layout }
+  claim if succeeds and (old self).is_settled() { @can_settle() }
+  claim if succeeds {
+    every at, parents in batch.parents.list() {
+      is_layout_for(
+        @layout_of(first_class + at),
+        @layouts_of(parents),
+        batch.interfaces.list()[at],
+        extended,
+      )
+    }
+  }
 
   while @is_listed.size < interface_parents.size() {
     invariant @is_ready(extended)
@@ -147,6 +176,7 @@ pub fn Hierarchy.add(edit self, batch: Batch, interface_parents: Rows, slot_limi
       and @is_listed.size == extended.size
       and (old @layouts.list()).is_prefix_of(@layouts.list())
     invariant every done in 0..turn { @has_laid_out(first, turns[done], batch, extended) }
+    invariant if (old self).is_settled() { @can_settle() }
 
     spec before = self
     at = if batch.order.is_empty() { turn } else { Int(batch.order[turn]) }
@@ -190,6 +220,7 @@ fn Hierarchy.layout_for(edit self, parents: [Id], declared: [Id], interface_pare
   claim @is_ready(extended) and @is_listed.size == extended.size
   claim (old @layouts.list()).is_prefix_of(@layouts.list())
     and @layout_of_class == old @layout_of_class
+  claim @index.group_count() == (old @index).group_count()
   claim result < @layouts.list().size
     and is_layout_for(@layouts.list()[result], inherited, declared, extended)
 
@@ -271,6 +302,7 @@ fn Hierarchy.share_listed(edit self) -> Id {
   claim @listed == old @listed
     and @is_listed == old @is_listed
     and @layout_of_class == old @layout_of_class
+    and @index.group_count() == (old @index).group_count()
 
   hash = hash_of(@listed)
   found =

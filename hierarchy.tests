@@ -57,11 +57,10 @@ test "laying out stops at the class whose interfaces pass the limit" {
   ])
 
   var hierarchy = Hierarchy.new()
-  checkpoint = hierarchy.checkpoint()
   expect hierarchy.add(checked, loaded.interface_parents, 3) fails NoRoom { class: 2 }
   expect hierarchy.layouts.size() == 2
 
-  hierarchy.undo(checkpoint)
+  hierarchy.undo(Hierarchy.new().checkpoint(), proof_only(Hierarchy.new()))
   hierarchy.add(checked, loaded.interface_parents, 5)
   expect hierarchy.layout_of_class == [0, 0, 1, 2]
 }
@@ -87,6 +86,6 @@ test "a load that's undone leaves no trace" (kept: u8, undone: u8) {
   before = copy hierarchy
 
   hierarchy.add_distinct(edit loaded, kept, Int(kept) + undone)
-  hierarchy.undo(before.checkpoint())
+  hierarchy.undo(before.checkpoint(), proof_only(before))
   expect hierarchy == before
 }

@@ -13,7 +13,9 @@ import ./hierarchy { Hierarchy, NoRoom, is_closed, is_layout_for, stays_whole }
 import ./index { Id }
 import ./numbering { Numbering }
 import ./rows { Rows }
-import ./tables { Tables, answer, foreign_class, position_at, still_holds }
+import ./tables {
+  Tables, answer, are_apart, foreign_class, is_left_alone, position_at, still_holds,
+}
 
 pub type InterfaceDeclaration = declarations.InterfaceDeclaration
 pub type ClassDeclaration = declarations.ClassDeclaration
@@ -45,6 +47,7 @@ pub type Registry {
   tables: Tables,
 }
   claim @loaded.is_whole() and @batch.is_empty()
+  claim @hierarchy.is_settled() and @numbering.is_idle() and not @tables.is_on_trial()
   claim @hierarchy.is_whole(@loaded.interface_parents.list())
   claim @numbering.numbers.size == @loaded.interfaces.list().size
   claim @hierarchy.layout_of_class.size == @loaded.classes.list().size
@@ -60,6 +63,7 @@ pub type Registry {
 // With a limit, a load is refused if it would leave the array with more slots than that.
 pub fn Registry.new(slot_limit: Size? = none) -> Registry {
   claim result.class_names().is_empty() and result.interface_names().is_empty()
+  claim result.slot_limit() == slot_limit
 
   Registry {
     loaded: Loaded {},
@@ -78,8 +82,24 @@ pub fn Registry.load(
   interfaces: [InterfaceDeclaration] = [],
   classes: [ClassDeclaration] = [],
 ) fails Refusal {
-  // Every sound load is accepted, and every other is refused, such as one that's circular.
-  claim succeeds == (old @loaded).accepts(interfaces, classes)
+  // A load that isn't sound, such as one that's circular, is refused for some fault other than its
+  // size. A sound one can only be refused as too large, and with no limit it's accepted.
+  claim if succeeds { (old @loaded).accepts(interfaces, classes) }
+  claim if fails refusal {
+    (refusal.reason is :too_large(_)) == (old @loaded).accepts(interfaces, classes)
+  }
+
+  claim if fails refusal {
+    if refusal.reason is :too_large(limit) {
+      @slot_limit() == limit
+        and refusal.kind == :class
+        and any class in classes { class.name == refusal.name }
+    }
+  }
+
+  // The limit stays as it was set, and the array is never longer.
+  claim @slot_limit() == (old self).slot_limit()
+  claim if @slot_limit() is some(limit) { @slots().size <= limit }
 
   // A refused load changes nothing.
   claim if fails { self == old self } by { same_loaded(@loaded, old @loaded) }
@@ -145,6 +165,11 @@ pub fn Registry.load(
   first_layout = @table_of_layout.size
 
   @loaded.add(edit @batch, interfaces, classes)
+  proof stays_whole(
+    @hierarchy,
+    (old @loaded).interface_parents.list(),
+    @loaded.interface_parents.list(),
+  )
   spec checked = @batch
   @tables.begin_load()
   {
@@ -154,12 +179,24 @@ pub fn Registry.load(
     reserve_tables(edit @tables, edit @table_of_layout, edit @numbering, @hierarchy, classes.size)
   } catch no_room {
     limit = @tables.slot_limit else panic("only a limit leaves no room")
-    @loaded.undo(loaded_before)
+    @loaded.undo(loaded_before, proof_only(old @loaded))
     @batch.clear()
-    @hierarchy.undo(hierarchy_before)
-    @numbering.undo(numbering_before)
+    @hierarchy.undo(hierarchy_before, proof_only(old @hierarchy))
+    @numbering.undo(numbering_before, proof_only(old @numbering))
     @table_of_layout.truncate(first_layout)
-    @tables.undo()
+    @tables.undo(proof_only(old @tables))
+    proof {
+      tables_are_kept(
+        old self,
+        @tables,
+        @hierarchy.layouts.list(),
+        @numbering.numbers,
+        @loaded.method_counts,
+      )
+      interfaces_are_kept(old self, self)
+      answers_are_kept(old self, self)
+    }
+
     fail Refusal { kind: :class, name: classes[no_room.class].name, reason: :too_large(limit) }
   }
 
@@ -174,8 +211,16 @@ pub fn Registry.load(
     @hierarchy.layouts,
     @numbering.numbers,
     @loaded.method_counts,
+    proof_only(old @tables),
   )
   proof {
+    tables_are_kept(
+      old self,
+      @tables,
+      @hierarchy.layouts.list(),
+      @numbering.numbers,
+      @loaded.method_counts,
+    )
     interfaces_are_recorded(old self, self, interfaces, classes)
     interfaces_are_kept(old self, self)
     tests_are_exact(self, checked, classes)
@@ -191,8 +236,29 @@ fn reserve_tables(
   hierarchy: Hierarchy,
   class_count: Size,
 ) fails NoRoom {
+  spec kept = old table_of_layout
+  proved require table_of_layout.size <= hierarchy.layouts.list().size
+  claim kept.is_prefix_of(table_of_layout)
+  claim numbering.numbers == old numbering.numbers and numbering.starts_with(old numbering)
+  claim if (old numbering).has_no_users() { numbering.has_no_users() }
+  claim tables.keeps(old tables) and tables.slot_limit == old tables.slot_limit
+  claim tables.slots == old tables.slots
+  claim every earlier: Tables {
+    if (old tables).can_go_back_to(earlier) { tables.can_go_back_to(earlier) }
+  }
+
+  claim if succeeds {
+    table_of_layout.size == hierarchy.layouts.list().size
+      and are_reserved(tables, table_of_layout, kept.size, old tables)
+  } else {
+    tables.slot_limit is not none
+  }
+
   first = table_of_layout.size
   for id in first..hierarchy.layouts.size() {
+    invariant table_of_layout.size == id and kept.is_prefix_of(table_of_layout)
+    invariant are_reserved(tables, table_of_layout, first, old tables) and tables.keeps(old tables)
+
     mask = numbering.mask_for(id - first, hierarchy.layouts.at(id))
     table = tables.reserve(mask) else {
       class = hierarchy.layout_of_class.last_items(class_count).find(Id(id))
@@ -211,11 +277,39 @@ fn fill_tables(
   layouts: Rows,
   numbers: [Number],
   method_counts: [u32],
+  earlier: ProofOnly<Tables>,
 ) {
-  claim have_layouts(tables, table_of_layout, layouts.list(), numbers, method_counts)
+  proved require first <= table_of_layout.size == layouts.list().size
+  proved require tables.slots == earlier.slots and tables.keeps(earlier)
+  proved require are_reserved(tables, table_of_layout, first, earlier)
+  claim tables.keeps(earlier) and tables.slot_limit == old tables.slot_limit
+  claim tables.is_on_trial() == (old tables).is_on_trial()
+  claim every id in first..table_of_layout.size {
+    tables.holds(table_of_layout[id], layouts.list()[id], numbers, method_counts)
+  }
 
   for id in first..table_of_layout.size {
+    invariant tables.keeps(earlier) and tables.takes_the_same_as(old tables)
+    invariant every later in id..table_of_layout.size { tables.is_vacant(table_of_layout[later]) }
+    invariant every done in first..id {
+      tables.holds(table_of_layout[done], layouts.list()[done], numbers, method_counts)
+    }
+
+    spec before = tables
     tables.fill(table_of_layout[id], layouts.at(id), numbers, method_counts)
+    prove every done in first..id {
+      tables.holds(table_of_layout[done], layouts.list()[done], numbers, method_counts)
+    } by {
+      is_left_alone(
+        before,
+        tables,
+        table_of_layout[id],
+        table_of_layout[done],
+        layouts.list()[done],
+        numbers,
+        method_counts,
+      )
+    }
   }
 }
 

@@ -13,6 +13,8 @@ pub spec fn Registry.passes(self, class_name: Text, interface_name: Text) -> Boo
   @position_of(class_name, interface_name) is not none
 }
 
+pub spec fn Registry.slot_limit(self) -> Size? { @tables.slot_limit }
+
 pub spec fn Registry.class_names(self) -> List<Text> { @loaded.classes.list() }
 
 pub spec fn Registry.interface_names(self) -> List<Text> { @loaded.interfaces.list() }

@@ -24,6 +24,11 @@ pub type Numbering {
   // No two interfaces have the same number.
   claim @numbers.all_distinct(number => number)
   claim every number in @numbers { @pool.is_used(number) }
+  claim every number: u32 {
+    if @pool.is_used(number) {
+      any each in @numbers { each == number }
+    }
+  }
 
 // What one load needs. The next load uses the memory again.
 type Scratch {
@@ -36,7 +41,27 @@ type Scratch {
 
 pub type Checkpoint { number_count: Size, user_lists: Size, pool: pool.Checkpoint }
 
-pub fn Numbering.new() -> Numbering { Numbering {} }
+// What holds between loads.
+pub spec fn Numbering.is_idle(self) -> Bool {
+  @scratch.plans.is_empty()
+    and @scratch.numbers.is_empty()
+    and @scratch.order.is_empty()
+    and @has_no_users()
+}
+
+pub spec fn Numbering.has_no_users(self) -> Bool {
+  every users in @scratch.users { users.is_empty() }
+}
+
+pub spec fn Numbering.starts_with(self, earlier: Numbering) -> Bool {
+  earlier.numbers.is_prefix_of(@numbers) and earlier.pool.word_count() <= @pool.word_count()
+}
+
+pub fn Numbering.new() -> Numbering {
+  claim result.is_idle() and result.numbers.is_empty()
+
+  Numbering {}
+}
 
 pub inline fn Numbering.checkpoint(self) -> Checkpoint {
   Checkpoint {
@@ -47,17 +72,20 @@ pub inline fn Numbering.checkpoint(self) -> Checkpoint {
 }
 
 // Ends a load in place of `end_load`, and goes back to the checkpoint from before it.
-pub fn Numbering.undo(edit self, to: Checkpoint) {
+pub fn Numbering.undo(edit self, to: Checkpoint, earlier: ProofOnly<Numbering>) {
+  proved require to == earlier.checkpoint() and earlier.is_idle() and @starts_with(earlier)
+  claim self == earlier and @is_idle()
+
   @take_back(@numbers.size - to.number_count)
-  @pool.undo(to.pool)
+  @pool.undo(to.pool, proof_only(earlier.pool))
   @scratch = Scratch { users: List.filled(to.user_lists, []) }
 }
 
 // Numbers the next `count` interfaces to suit the layouts from `first_layout` on. Then call
 // `mask_for` on each of those layouts, and `end_load`.
 pub inline fn Numbering.add(edit self, count: Size, layouts: Rows, first_layout: Size) {
-  claim @numbers.size == old @numbers.size + count
-  claim every id, number in old @numbers { @numbers[id] == number }
+  claim @numbers.size == old @numbers.size + count and @starts_with(old self)
+  claim if (old self).has_no_users() { @has_no_users() }
 
   if count > 0 {
     @plan(count, layouts, first_layout)
@@ -73,7 +101,7 @@ pub inline fn Numbering.add(edit self, count: Size, layouts: Rows, first_layout:
 
 // Returns a mask that separates a layout's numbers. `at` counts this load's layouts from 0.
 pub inline fn Numbering.mask_for(edit self, at: Size, layout: [Id]) -> u32 {
-  claim @numbers == old @numbers
+  claim @numbers == old @numbers and @pool == old @pool and @scratch.users == old @scratch.users
 
   if @scratch.plans.working_mask(at) is some(mask) { return mask }
   @scratch.numbers.clear()
@@ -83,6 +111,7 @@ pub inline fn Numbering.mask_for(edit self, at: Size, layout: [Id]) -> u32 {
 
 pub inline fn Numbering.end_load(edit self) {
   claim @numbers == old @numbers
+  claim if (old self).has_no_users() { @is_idle() }
 
   // An unusually large load doesn't keep its memory.
   if max(@scratch.users.size, @scratch.plans.size()) > 1024 { @scratch = Scratch {} }
@@ -92,6 +121,8 @@ pub inline fn Numbering.end_load(edit self) {
 }
 
 fn Numbering.plan(edit self, count: Size, layouts: Rows, first_layout: Size) {
+  claim if (old self).has_no_users() { are_empty_from(@scratch.users, count) }
+
   edit scratch = @scratch
   while scratch.users.size < count { scratch.users.push([]) }
   for at in 0..layouts.size() - first_layout {
@@ -101,7 +132,7 @@ fn Numbering.plan(edit self, count: Size, layouts: Rows, first_layout: Size) {
       if id < @numbers.size {
         scratch.numbers.push(@numbers[id])
       } else {
-        scratch.users[id - @numbers.size].push(u32(at))
+        scratch.users[..count][id - @numbers.size].push(u32(at))
       }
     }
 
@@ -110,8 +141,8 @@ fn Numbering.plan(edit self, count: Size, layouts: Rows, first_layout: Size) {
 }
 
 fn Numbering.choose(edit self, count: Size) {
-  claim @numbers.size == old @numbers.size + count
-  claim every id, number in old @numbers { @numbers[id] == number }
+  claim @numbers.size == old @numbers.size + count and @starts_with(old self)
+  claim if are_empty_from(old @scratch.users, count) { @has_no_users() }
 
   edit scratch = @scratch
   first = @numbers.size
@@ -129,6 +160,18 @@ fn Numbering.choose(edit self, count: Size) {
   prove every at in 0..count { scratch.order.has(u32(at)) }
   for turn, at in scratch.order {
     invariant are_distinct_but_for(@numbers, @pool, first, scratch.order[turn..])
+    invariant every id, users in scratch.users {
+      users.is_empty()
+        or id >= count and users == (old @scratch.users).get(id)
+        or any later in turn..count { scratch.order[later] == id }
+    }
+
+    invariant every number: u32 {
+      if @pool.is_used(number) {
+        (old @pool).is_used(number)
+          or any done in 0..turn { @numbers[first + scratch.order[done]] == number }
+      }
+    }
 
     number = best_number(@pool, edit scratch.plans, scratch.users[at])
     @pool.use(number)
@@ -140,7 +183,7 @@ fn Numbering.choose(edit self, count: Size) {
 
 // Whether the last `count` interfaces' tables would be smaller if those were numbered in order.
 fn Numbering.is_order_better(edit self, count: Size, layouts: Rows, first_layout: Size) -> Bool {
-  claim @numbers == old @numbers
+  claim @numbers == old @numbers and @pool == old @pool and @scratch.users == old @scratch.users
 
   // This counts the slots that the chosen numbers need beyond their plans.
   var excess = 0
@@ -175,11 +218,16 @@ fn Numbering.is_order_better(edit self, count: Size, layouts: Rows, first_layout
 fn Numbering.take_back(edit self, count: Size) {
   proved require count <= @numbers.size
   claim @numbers == (old @numbers)[..old @numbers.size - count]
+  claim @pool.word_count() == (old @pool).word_count()
 
   for _ in 0..count {
     number = @numbers.pop() else panic("there are that many")
     @pool.free(number)
   }
+}
+
+spec fn are_empty_from(users: [List<u32>], first: Int) -> Bool {
+  every at in first..users.size { at < 0 or users[at].is_empty() }
 }
 
 // Each number is in use and differs from the rest, apart from those that are still to be chosen.

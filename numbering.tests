@@ -84,7 +84,7 @@ test "a load that's undone leaves no trace" (rounds: List<Round>) {
     checkpoint = numbering.checkpoint()
     layouts = round.layouts_among(numbering.numbers.size + round.count)
     numbering.add(round.count, rows_of(layouts), 0)
-    numbering.undo(checkpoint)
+    numbering.undo(checkpoint, proof_only(before))
     expect numbering == before
 
     _ = numbering.masks_for(round.count, layouts)

@@ -17,6 +17,8 @@ pub type Plans { all: List<Plan> = [], far_taken: Set<(u32, u32)> = Set() }
 
 pub fn Plans.new() -> Plans { Plans {} }
 
+pub spec fn Plans.is_empty(self) -> Bool { @all.is_empty() and @far_taken.is_empty() }
+
 pub inline fn Plans.size(self) -> Size { @all.size }
 
 pub inline fn Plans.mask(self, plan: u32) -> u32 { @all[plan].mask }

@@ -1,4 +1,5 @@
 // Hands out interface numbers, each to one interface.
+import lemmas
 import ./masks
 
 pub type Pool {
@@ -10,16 +11,24 @@ pub type Pool {
   // one huge number could make the array huge.
   allowed_bits: u32 = 0,
 }
-  claim not @is_used(@lowest_free)
+  claim not is_in(@used, @lowest_free) and @used.size <= 1 << 26
 
 // All that `undo` needs, apart from which numbers to free.
 pub type Checkpoint { word_count: Size, lowest_free: u32, latest: u32, allowed_bits: u32 }
 
 pub fn Pool.new() -> Pool { Pool {} }
 
-pub spec fn Pool.is_used(self, number: u32) -> Bool { has_number(@used, number) }
+pub spec fn Pool.is_used(self, number: u32) -> Bool { is_in(@used, number) }
+
+pub spec fn Pool.word_count(self) -> Int { @used.size }
+
+spec fn is_in(words: [u64], number: u32) -> Bool {
+  number / 64 < words.size and has_bit(words[number / 64], number % 64)
+}
 
 inline fn has_number(words: [u64], number: u32) -> Bool {
+  claim result == is_in(words, number)
+
   number / 64 < words.size and ((words[number / 64] >> (number % 64)) & 1) != 0
 }
 
@@ -33,7 +42,12 @@ pub inline fn Pool.checkpoint(self) -> Checkpoint {
 }
 
 // Goes back to a checkpoint, once each number that was used since then has been freed.
-pub fn Pool.undo(edit self, to: Checkpoint) {
+pub fn Pool.undo(edit self, to: Checkpoint, earlier: ProofOnly<Pool>) {
+  proved require to == earlier.checkpoint() and earlier.word_count() <= @word_count()
+  proved require every number: u32 { @is_used(number) == earlier.is_used(number) }
+  claim self == earlier
+
+  proof same_words(earlier.used, @used)
   @used.truncate(to.word_count)
   (@lowest_free, @latest, @allowed_bits) = (to.lowest_free, to.latest, to.allowed_bits)
 }
@@ -50,6 +64,8 @@ pub fn Pool.use(edit self, number: u32) {
     @is_used(other) == (other == number or (old self).is_used(other))
   }
 
+  claim @word_count() >= (old self).word_count()
+
   if @used.size <= number / 64 { @used.grow_to(number / 64 + 1, 0) }
   @used[number / 64] |= u64(1) << (number % 64)
   @latest = number
@@ -60,6 +76,8 @@ pub fn Pool.free(edit self, number: u32) {
   claim every other: u32 {
     @is_used(other) == (other != number and (old self).is_used(other))
   }
+
+  claim @word_count() == (old self).word_count()
 
   if has_number(@used, number) { @used[number / 64] ^= u64(1) << (number % 64) }
   @lowest_free = min(@lowest_free, number)
@@ -94,4 +112,16 @@ pub fn Pool.free_for_slot(self, slot: u32, mask: u32) -> u32? {
   }
 
   none
+}
+
+proof fn same_words(shorter: [u64], longer: [u64]) {
+  require shorter.size <= longer.size <= 1 << 26
+  require every number: u32 { is_in(shorter, number) == is_in(longer, number) }
+  claim every at, word in shorter { longer[at] == word } by {
+    prove every bit in 0..64 { has_bit(longer[at], bit) == has_bit(word, bit) } by {
+      prove is_in(shorter, u32(64 * at + bit)) == is_in(longer, u32(64 * at + bit))
+    }
+
+    lemmas.same_bits_are_equal(longer[at], word)
+  }
 }

@@ -43,13 +43,23 @@ pub fn Space.new() -> Space { Space {} }
 
 // Lets what's reserved from here on be given back. A trial ends with `keep` or `undo`.
 pub fn Space.begin_trial(edit self) {
+  claim if not (old self).is_on_trial() { @can_go_back_to(old self) }
+  claim @takes_the_same_as(old self)
+
   @trial = Trial { word_count: @taken.size, shape_resumes_at: @shape_resumes_at, widest: @widest }
 }
 
-pub inline fn Space.keep(edit self) { @trial = none }
+pub inline fn Space.keep(edit self) {
+  claim not @is_on_trial() and @takes_the_same_as(old self)
+
+  @trial = none
+}
 
 // The searches' starting points go back too, since they decide where later tables go.
-pub fn Space.undo(edit self) {
+pub fn Space.undo(edit self, earlier: ProofOnly<Space>) {
+  proved require @can_go_back_to(earlier)
+  claim self == earlier and @takes_the_same_as(earlier) and not @is_on_trial()
+
   trial = @trial.take() else panic("a trial has begun")
   for at, word in trial.taken { @taken[at] = word }
   @taken.truncate(trial.word_count)
@@ -59,7 +69,18 @@ pub fn Space.undo(edit self) {
   @widest = trial.widest
 }
 
+fn save<K: Key + Copy + Owned>(edit saved: Map<K, Size?>, places: Map<K, Size>, key: K) {
+  claim saved.has(key)
+  claim every each: K {
+    place_before(places, saved, each) == place_before(places, old saved, each)
+  }
+
+  _ = saved.get_or_insert(key, places.get(key))
+}
+
 fn restore<K: Key + Copy + Owned>(edit places: Map<K, Size>, saved: Map<K, Size?>) {
+  claim every key: K { places.get(key) == place_before(old places, saved, key) }
+
   for key, place in saved {
     if place is some(word) { places[key] = word } else { places.swap_remove(key) }
   }
@@ -67,8 +88,21 @@ fn restore<K: Key + Copy + Owned>(edit places: Map<K, Size>, saved: Map<K, Size?
 
 // Saves the words of a table that starts in the word `first`.
 fn Trial.save_words(edit self, taken: [u64], first: Size, words: u32) {
+  claim identical(self, Trial { ..old self, taken: @taken })
+  claim every at: Size { @word_before(taken, at) == (old self).word_before(taken, at) }
+  claim every word: u32 {
+    if is_subset(word, words) and first + word < @word_count { @taken.has(first + word) }
+  }
+
   var word: u32 = 0
   loop {
+    invariant is_subset(word, words)
+    invariant every done: u32 {
+      if is_subset(done, words) and done < word and first + done < @word_count {
+        @taken.has(first + done)
+      }
+    }
+
     at = first + word
     if at < @word_count { _ = @taken.get_or_insert(at, taken[at]) }
     word = next_subset(word, words)
@@ -77,6 +111,10 @@ fn Trial.save_words(edit self, taken: [u64], first: Size, words: u32) {
 }
 
 pub spec fn Space.is_taken(self, slot: Int) -> Bool { has_slot(@taken, slot) }
+
+pub spec fn Space.takes_the_same_as(self, other: Space) -> Bool { @taken == other.taken }
+
+pub spec fn Space.is_on_trial(self) -> Bool { @trial is not none }
 
 spec fn has_slot(taken: [u64], slot: Int) -> Bool {
   0 <= slot and slot / 64 < taken.size and has_bit(taken[slot / 64], slot % 64)
@@ -89,6 +127,10 @@ pub inline fn Space.reserve(edit self, mask: u32) -> Size {
   claim every number: u32 { @is_taken(result + (number & mask)) }
   claim every slot: Int {
     if (old self).is_taken(slot) { @is_taken(slot) }
+  }
+
+  claim every earlier: Space {
+    if (old self).can_go_back_to(earlier) { @can_go_back_to(earlier) }
   }
 
   spec before = @taken
@@ -130,14 +172,18 @@ fn Space.reserve_wide(edit self, mask: u32, earliest: Size) -> Size {
     if (old self).is_taken(slot) { @is_taken(slot) }
   }
 
+  claim every earlier: Space {
+    if (old self).can_go_back_to(earlier) { @can_go_back_to(earlier) }
+  }
+
   spec before = @taken
   words = mask >> word_bits
   shape = shapes[mask & within_word]
   proof shape_has_its_mask(mask & within_word)
   likeness = (shape.mask, words.count_ones())
   if edit @trial is some(trial) {
-    _ = trial.furthest.get_or_insert(likeness, @furthest.get(likeness))
-    _ = trial.resume_at.get_or_insert(mask, @resume_at.get(mask))
+    save(edit trial.furthest, @furthest, likeness)
+    save(edit trial.resume_at, @resume_at, mask)
   }
 
   // There are too many masks for each to search on its own, so it skips what tables like it passed.
@@ -146,6 +192,9 @@ fn Space.reserve_wide(edit self, mask: u32, earliest: Size) -> Size {
   first = max(first, max(earliest, furthest - look_back))
   loop {
     invariant is_padded(before, @taken)
+    invariant every other: u32 {
+      other == mask or @resume_at.get(other) == (old @resume_at).get(other)
+    }
 
     if @taken.size <= first + words { @taken.grow_to(first + words + 1, 0) }
     if @taken[first].count_ones() <= shape.most_taken {
@@ -156,6 +205,12 @@ fn Space.reserve_wide(edit self, mask: u32, earliest: Size) -> Size {
         if edit @trial is some(trial) { trial.save_words(@taken, first, words) }
         spec free = @taken
         mark(edit @taken[first..], words, shape.slots << offset)
+        prove if @trial is some(trial) {
+          every at in 0..min(trial.word_count, before.size) {
+            trial.word_before(@taken, at) == trial.word_before(free, at)
+          }
+        }
+
         proof is_placed(before, free, @taken, mask, shape, first, starts)
         return (first << word_bits) + offset
       }
@@ -232,7 +287,8 @@ inline fn blocked_starts(taken: u64, mask: u32) -> u64 {
 
 fn mark(edit taken: [u64], words: u32, slots: u64) {
   claim every at in 0..taken.size {
-    taken[at] == (old taken)[at] or taken[at] == (old taken)[at] | slots
+    taken[at] == (old taken)[at]
+      or taken[at] == (old taken)[at] | slots and at <= words and is_subset(u32(at), words)
   }
 
   claim every word: u32 {

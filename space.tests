@@ -47,7 +47,7 @@ test "a trial that's undone leaves no trace, and one that's kept is like no tria
       tried.keep()
       expect starts == round.masks.map(mask => plain.reserve(mask))
     } else {
-      tried.undo()
+      tried.undo(proof_only(plain))
     }
 
     expect tried == plain

@@ -21,6 +21,7 @@ pub fn Table.slot_count(self) -> Int { masks.slot_count(@mask) }
 
 pub type Tables { pub readonly slots: List<Slot>, pub readonly slot_limit: Size?, space: Space }
   claim every place, slot in @slots { @space.is_taken(place) or slot == empty }
+  claim if @slot_limit is some(limit) { @slots.size <= limit }
 
 // Whether every slot that a test could read is in the array, and has been given out.
 pub spec fn Tables.has_room_for(self, table: Table) -> Bool {
@@ -38,6 +39,47 @@ pub spec fn Tables.keeps(self, earlier: Tables) -> Bool {
     and every place, slot in earlier.slots {
       if earlier.space.is_taken(place) { @slots[place] == slot }
     }
+}
+
+// Whether a table's slots have been given out, and are within the limit.
+pub spec fn Tables.has_given(self, table: Table) -> Bool {
+  (if @slot_limit is some(limit) { table.start + table.mask < limit })
+    and every number: u32 { @space.is_taken(table.place_of(number)) }
+}
+
+pub spec fn Tables.is_free(self, table: Table) -> Bool {
+  every number: u32 { not @space.is_taken(table.place_of(number)) }
+}
+
+// Whether all is as it was earlier, apart from this table's slots and any new ones that are empty.
+pub spec fn Tables.only_changed(self, table: Table, earlier: Tables) -> Bool {
+  identical(@space, earlier.space)
+    and @slot_limit == earlier.slot_limit
+    and earlier.slots.size <= @slots.size
+    and every place, slot in @slots {
+      slot == (earlier.slots.get(place) else empty)
+        or any number: u32 { place == table.place_of(number) }
+    }
+}
+
+pub spec fn Tables.is_vacant(self, table: Table) -> Bool {
+  every number: u32 { (@slots.get(table.place_of(number)) else empty) == empty }
+}
+
+pub spec fn are_apart(a: Table, b: Table) -> Bool {
+  every one: u32, other: u32 { a.place_of(one) != b.place_of(other) }
+}
+
+pub spec fn Tables.is_on_trial(self) -> Bool { @space.is_on_trial() }
+
+pub spec fn Tables.takes_the_same_as(self, other: Tables) -> Bool {
+  @space.takes_the_same_as(other.space) and @slot_limit == other.slot_limit
+}
+
+pub spec fn Tables.can_go_back_to(self, earlier: Tables) -> Bool {
+  @slots == earlier.slots
+    and @slot_limit == earlier.slot_limit
+    and @space.can_go_back_to(earlier.space)
 }
 
 // Where an interface's methods begin, if they follow those of all the earlier ones in a layout.
@@ -72,18 +114,33 @@ pub spec fn Tables.holds(
 }
 
 pub fn Tables.new(slot_limit: Size? = none) -> Tables {
+  claim result.slot_limit == slot_limit and not result.is_on_trial()
+
   Tables { slots: [], slot_limit, space: Space.new() }
 }
 
 // Comes before a load reserves anything. Then call `keep` or `undo`, before filling any table.
 pub inline fn Tables.begin_load(edit self) {
+  proved require not @is_on_trial()
+  claim @takes_the_same_as(old self) and @slots == old @slots
+  claim @slot_limit is none or @can_go_back_to(old self)
+
   // With no limit there's never anything to undo.
   if @slot_limit is not none { @space.begin_trial() }
 }
 
-pub inline fn Tables.keep(edit self) { @space.keep() }
+pub inline fn Tables.keep(edit self) {
+  claim @takes_the_same_as(old self) and @slots == old @slots and not @is_on_trial()
 
-pub fn Tables.undo(edit self) { @space.undo() }
+  @space.keep()
+}
+
+pub fn Tables.undo(edit self, earlier: ProofOnly<Tables>) {
+  proved require @can_go_back_to(earlier)
+  claim self == earlier and @keeps(earlier) and not @is_on_trial()
+
+  @space.undo(proof_only(earlier.space))
+}
 
 // The one slot that a test reads.
 pub spec fn Table.place_of(self, number: u32) -> Int { @start + (number & @mask) }
@@ -121,6 +178,17 @@ pub fn foreign_class() -> never { panic("this Class came from another Registry")
 // Finds room for a table, or returns none if that's past the limit. The array is left alone until
 // the table is filled.
 pub inline fn Tables.reserve(edit self, mask: u32) -> Table? {
+  claim @slots == old @slots and @slot_limit == old @slot_limit and @keeps(old self)
+  claim if result is some(table) {
+    @has_given(table) and (old self).is_free(table)
+  } else {
+    @slot_limit is not none
+  }
+
+  claim every earlier: Tables {
+    if (old self).can_go_back_to(earlier) { @can_go_back_to(earlier) }
+  }
+
   start = @space.reserve(mask)
   if @slot_limit is some(limit) and start + mask >= limit { return none }
   Table { start: u32.of(start) else panic("the tables have outgrown 2^32 slots"), mask }
@@ -134,14 +202,15 @@ pub inline fn Tables.fill(
   numbers: [Number],
   method_counts: [u32],
 ) {
-  claim @holds(table, layout, numbers, method_counts)
+  proved require @has_given(table) and @is_vacant(table)
+  claim @holds(table, layout, numbers, method_counts) and @only_changed(table, old self)
 
   @grow_for(table)
   var position: u32 = 0
   for at, id in layout {
     invariant position == position_at(layout, method_counts, at)
       and @has_room_for(table)
-      and @keeps(old self)
+      and @only_changed(table, old self)
     invariant every done in 0..at {
       layout[done] < numbers.size
         and @slots[table.place_of(numbers[layout[done]])].number == numbers[layout[done]]
@@ -162,6 +231,10 @@ pub inline fn Tables.fill(
 }
 
 inline fn Tables.grow_for(edit self, table: Table) {
+  proved require @has_given(table)
+  claim @has_room_for(table) and @only_changed(table, old self)
+  claim every place, slot in @slots { slot == ((old @slots).get(place) else empty) }
+
   end = Int(table.start) + Int(table.mask) + 1
   if @slots.size < end {
     @slots.reserve(capacity_for(end) - @slots.size)
@@ -175,11 +248,33 @@ inline fn Tables.put(edit self, table: Table, entry: Slot) {
   proved require @has_room_for(table)
   claim (old @slots)[place].number == no_interface
     and @slots == (old @slots).with_item_at(place, entry)
-  claim identical(@space, old @space)
+  claim identical(@space, old @space) and @slot_limit == old @slot_limit
 
   edit slot = @slots[Int(table.start) + Int(entry.number & table.mask)]
   if slot.number != no_interface { panic("two entries were given one slot") }
   slot = entry
+}
+
+// Filling one table leaves another as it was.
+pub proof fn is_left_alone(
+  before: Tables,
+  after: Tables,
+  filled: Table,
+  table: Table,
+  layout: [Id],
+  numbers: [Number],
+  counts: [u32],
+) {
+  require after.only_changed(filled, before), are_apart(table, filled)
+  claim if before.is_vacant(table) { after.is_vacant(table) }
+  claim if before.holds(table, layout, numbers, counts) {
+    after.holds(table, layout, numbers, counts)
+  }
+
+  prove every number: u32 {
+    (after.slots.get(table.place_of(number)) else empty)
+      == (before.slots.get(table.place_of(number)) else empty)
+  }
 }
 
 // A table still holds its layout once there are more tables and interfaces.

@@ -1,7 +1,7 @@
 // What holds partway through a load, and why checking ids is as good as checking names.
 part of batch
 
-spec fn Loaded.can_settle(self) -> Bool {
+pub spec fn Loaded.can_settle(self) -> Bool {
   @interfaces.can_settle_at(@interfaces.list().size)
     and @classes.can_settle_at(@classes.list().size)
     and @has_every_interface()

@@ -13,6 +13,47 @@ spec fn have_layouts(
   }
 }
 
+// Whether the tables from `first` on have slots of their own, which were free earlier.
+spec fn are_reserved(
+  tables: Tables,
+  table_of_layout: [Table],
+  first: Size,
+  earlier: Tables,
+) -> Bool {
+  every id in first..table_of_layout.size {
+    tables.has_given(table_of_layout[id])
+      and earlier.is_free(table_of_layout[id])
+      and every other in first..id { are_apart(table_of_layout[other], table_of_layout[id]) }
+  }
+}
+
+// The earlier tables still hold their layouts.
+proof fn tables_are_kept(
+  before: Registry,
+  tables: Tables,
+  layouts: [List<Id>],
+  numbers: [Number],
+  method_counts: [u32],
+) {
+  require tables.keeps(before.tables), before.hierarchy.layouts.list().is_prefix_of(layouts)
+  require before.numbering.numbers.is_prefix_of(numbers),
+    before.loaded.method_counts.is_prefix_of(method_counts)
+  claim every id, table in before.table_of_layout {
+    tables.holds(table, layouts[id], numbers, method_counts)
+  } by {
+    still_holds(
+      before.tables,
+      tables,
+      table,
+      before.hierarchy.layouts.list()[id],
+      before.numbering.numbers,
+      numbers,
+      before.loaded.method_counts,
+      method_counts,
+    )
+  }
+}
+
 // Whether a class's layout has the interface with this name.
 spec fn Registry.lists(self, class: Int, name: Text) -> Bool {
   any id in @hierarchy.layout_of(class) { @interface_names().get(id) == name }

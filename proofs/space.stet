@@ -73,3 +73,31 @@ proof fn is_placed(
     if has_slot(before, slot) { has_slot(after, slot) }
   }
 }
+
+// Whether a trial is under way that began with the earlier space.
+pub spec fn Space.can_go_back_to(self, earlier: Space) -> Bool {
+  trial = @trial else return false
+  earlier.trial is none
+    and trial.word_count == earlier.taken.size <= @taken.size
+    and trial.shape_resumes_at == earlier.shape_resumes_at
+    and trial.widest == earlier.widest
+    and (every at, word in earlier.taken { word == trial.word_before(@taken, at) })
+    and (every mask: u32 {
+      earlier.resume_at.get(mask) == place_before(@resume_at, trial.resume_at, mask)
+    })
+    and every likeness: (u32, Int) {
+      earlier.furthest.get(likeness) == place_before(@furthest, trial.furthest, likeness)
+    }
+}
+
+spec fn Trial.word_before(self, taken: [u64], at: Size) -> u64? {
+  if @taken.has(at) { @taken[at] } else { taken.get(at) }
+}
+
+spec fn place_before<K: Key + Copy + Owned>(
+  places: Map<K, Size>,
+  saved: Map<K, Size?>,
+  key: K,
+) -> Size? {
+  if saved.has(key) { saved[key] } else { places.get(key) }
+}
