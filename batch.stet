@@ -209,6 +209,8 @@ fn Loaded.record(
     interfaces.map(each => each.name),
     interfaces.map(each => each.extends),
   )
+
+  // The same goes for the classes.
   proof same_cycles(
     @classes.list(),
     batch.parents.list(),

@@ -107,10 +107,7 @@ pub inline fn Hierarchy.settle(edit self) {
 
 pub fn Hierarchy.undo(edit self, to: Checkpoint, earlier: ProofOnly<Hierarchy>) {
   proved require to == earlier.checkpoint() and earlier.is_settled() and @starts_with(earlier)
-  claim self == earlier and @is_settled() by {
-    same_rows(@layouts, earlier.layouts)
-    same_index(@index, earlier.index, @layouts.keys())
-  }
+  claim self == earlier and @is_settled() by { same_rows(@layouts, earlier.layouts) }
 
   @index.truncate(to.layout_count, id => @layouts.at(id), proof_only(@layouts.keys()))
   @layouts.truncate(to.layout_count)

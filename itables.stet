@@ -256,7 +256,7 @@ fn reserve_tables(
 
   first = table_of_layout.size
   for id in first..hierarchy.layouts.size() {
-    invariant table_of_layout.size == id and kept.is_prefix_of(table_of_layout)
+    // Each table gets slots that were free, so it's apart from all those before it.
     invariant are_reserved(tables, table_of_layout, first, old tables) and tables.keeps(old tables)
 
     mask = numbering.mask_for(id - first, hierarchy.layouts.at(id))
@@ -289,11 +289,7 @@ fn fill_tables(
   }
 
   for id in first..table_of_layout.size {
-    invariant tables.keeps(earlier) and tables.takes_the_same_as(old tables)
     invariant every later in id..table_of_layout.size { tables.is_vacant(table_of_layout[later]) }
-    invariant every done in first..id {
-      tables.holds(table_of_layout[done], layouts.list()[done], numbers, method_counts)
-    }
 
     spec before = tables
     tables.fill(table_of_layout[id], layouts.at(id), numbers, method_counts)

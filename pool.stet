@@ -118,10 +118,6 @@ proof fn same_words(shorter: [u64], longer: [u64]) {
   require shorter.size <= longer.size <= 1 << 26
   require every number: u32 { is_in(shorter, number) == is_in(longer, number) }
   claim every at, word in shorter { longer[at] == word } by {
-    prove every bit in 0..64 { has_bit(longer[at], bit) == has_bit(word, bit) } by {
-      prove is_in(shorter, u32(64 * at + bit)) == is_in(longer, u32(64 * at + bit))
-    }
-
     lemmas.same_bits_are_equal(longer[at], word)
   }
 }

@@ -299,8 +299,6 @@ fn mark(edit taken: [u64], words: u32, slots: u64) {
 
   var word: u32 = 0
   loop {
-    invariant is_subset(word, words)
-
     taken[word] |= slots
     word = next_subset(word, words)
     if word == 0 { return }

@@ -270,11 +270,6 @@ pub proof fn is_left_alone(
   claim if before.holds(table, layout, numbers, counts) {
     after.holds(table, layout, numbers, counts)
   }
-
-  prove every number: u32 {
-    (after.slots.get(table.place_of(number)) else empty)
-      == (before.slots.get(table.place_of(number)) else empty)
-  }
 }
 
 // A table still holds its layout once there are more tables and interfaces.

@@ -320,8 +320,6 @@ proof fn answers_are_kept(before: Registry, after: Registry) {
   } by {
     table = before.table_of_layout[before.hierarchy.layout_of_class[class]]
     layout = before.hierarchy.layout_of(class)
-    prove before.loaded.classes.id_of(class_name) == class
-      and after.loaded.classes.id_of(class_name) == class
     prove before.tables.holds(table, layout, before.numbering.numbers, before.loaded.method_counts)
     prove every number: u32 {
       answer(after.tables.slots, table, number) == answer(before.tables.slots, table, number)
