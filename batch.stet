@@ -210,7 +210,7 @@ fn Loaded.record(
     interfaces.map(each => each.extends),
   )
 
-  // The same goes for the classes.
+  // Ids and names give the same cycles among the classes too.
   proof same_cycles(
     @classes.list(),
     batch.parents.list(),

@@ -159,6 +159,8 @@ pub fn Registry.load(
     }
   }
 
+  // Whether a load fits is only known once its tables have their places. So each step up to there
+  // can be undone, and the array isn't touched until after that.
   loaded_before = @loaded.checkpoint()
   hierarchy_before = @hierarchy.checkpoint()
   numbering_before = @numbering.checkpoint()
