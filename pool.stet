@@ -1,5 +1,4 @@
 // Hands out interface numbers, each to one interface.
-import lemmas
 import ./masks
 
 pub type Pool {
@@ -118,6 +117,11 @@ proof fn same_words(shorter: [u64], longer: [u64]) {
   require shorter.size <= longer.size <= 1 << 26
   require every number: u32 { is_in(shorter, number) == is_in(longer, number) }
   claim every at, word in shorter { longer[at] == word } by {
-    lemmas.same_bits_are_equal(longer[at], word)
+    same_bits_are_equal(longer[at], word)
   }
+}
+
+proof fn same_bits_are_equal(a: u64, b: u64) {
+  require every bit in 0..64 { has_bit(a, bit) == has_bit(b, bit) }
+  claim a == b
 }
