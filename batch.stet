@@ -7,7 +7,8 @@
 part proofs/batch
 
 import ./declarations {
-  ClassDeclaration, InterfaceDeclaration, Kind, Reason, Refusal, are_known, is_circle, is_circular,
+  ClassDeclaration, InterfaceDeclaration, Kind, Reason, Refusal, are_known, block_size,
+  have_sound_methods, is_circle, is_circular,
 }
 import ./index { Id, are_distinct }
 import ./names { Names, same_names }
@@ -56,8 +57,8 @@ pub spec fn Loaded.accepts(
   all_classes = @classes.list() + new_classes
   are_distinct(all_interfaces)
     and are_distinct(all_classes)
-    and (@method_counts + interfaces.map(declared => declared.method_count)).sum()
-      <= u32.max_value()
+    and have_sound_methods(interfaces, classes)
+    and @method_counts.sum() + interfaces.sum(declared => block_size(declared)) <= u32.max_value()
     and are_known(all_interfaces, interfaces.map(declared => declared.extends))
     and are_known(all_classes, classes.map(declared => declared.extends))
     and are_known(all_interfaces, classes.map(declared => declared.implements))
@@ -73,6 +74,13 @@ pub spec fn are_ids_of(names: [Text], rows: [List<Id>], wanted: [List<Text>]) ->
   rows.size == wanted.size and every at, ids in rows { is_ids_of(names, ids, wanted[at]) }
 }
 
+// Whether the counts from `first` on are those of these interfaces.
+pub spec fn are_counts_of(counts: [u32], first: Int, interfaces: [InterfaceDeclaration]) -> Bool {
+  first >= 0
+    and counts.size == first + interfaces.size
+    and every at, declared in interfaces { counts[first + at] == block_size(declared) }
+}
+
 // Whether this has just the earlier declarations and then these.
 pub spec fn Loaded.has_all(
   self,
@@ -81,7 +89,7 @@ pub spec fn Loaded.has_all(
   classes: [ClassDeclaration],
 ) -> Bool {
   @interfaces.list() == earlier.interfaces.list() + interfaces.map(declared => declared.name)
-    and @method_counts == earlier.method_counts + interfaces.map(declared => declared.method_count)
+    and are_counts_of(@method_counts, earlier.method_counts.size, interfaces)
     and @classes.list() == earlier.classes.list() + classes.map(declared => declared.name)
     and earlier.interfaces.list().size <= @interface_parents.list().size
     and are_ids_of(
@@ -198,6 +206,7 @@ fn Loaded.record(
 
   first_interface = @interfaces.size()
   prefetch_names(interfaces.first_items(prefetch_limit), classes.first_items(prefetch_limit))
+  check_method_lists(interfaces, classes)
   @name_interfaces(interfaces)
   name_classes(edit @classes, classes)
   interfaces_look_ahead = link_interfaces(edit @interface_parents, @interfaces, interfaces)
@@ -223,13 +232,40 @@ fn Loaded.record(
   batch.order = parents_first(:class, @classes, batch.parents, 0, classes_look_ahead)
 }
 
+inline fn check_method_lists(interfaces: [InterfaceDeclaration], classes: [ClassDeclaration])
+    fails Refusal {
+  claim succeeds == have_sound_methods(interfaces, classes)
+  claim if fails refused { refused.reason is not :too_large(_) }
+
+  for declared in interfaces {
+    if declared.methods.is_empty() { continue }
+    if declared.method_count > 0 { fail refusal(:interface, declared.name, :count_and_names) }
+    check_distinct(:interface, declared.name, declared.methods.map(method => method.name))
+  }
+
+  for declared in classes {
+    if not declared.methods.is_empty() { check_distinct(:class, declared.name, declared.methods) }
+  }
+}
+
+fn check_distinct(kind: Kind, name: Str, methods: [Text]) fails Refusal {
+  claim succeeds == are_distinct(methods)
+  claim if fails refused { refused.reason is :duplicate_method(_) }
+
+  var seen = Set<Str>()
+  seen.reserve(methods.size)
+  for method in methods {
+    if not seen.add(method) { fail refusal(kind, name, :duplicate_method(method)) }
+  }
+}
+
 inline fn Loaded.name_interfaces(edit self, interfaces: [InterfaceDeclaration]) fails Refusal {
   spec before = old @interfaces.list()
-  spec counts = old @method_counts + interfaces.map(declared => declared.method_count)
+  spec total = old @method_total + interfaces.sum(declared => block_size(declared))
   proved require @is_whole()
   claim succeeds
     == (are_distinct(before + interfaces.map(declared => declared.name))
-      and counts.sum() <= u32.max_value())
+      and total <= u32.max_value())
   claim if fails refused { refused.reason is not :too_large(_) }
   claim if succeeds { @method_total == @method_counts.sum() }
   claim identical(@classes, old @classes) and identical(@interface_parents, old @interface_parents)
@@ -237,7 +273,7 @@ inline fn Loaded.name_interfaces(edit self, interfaces: [InterfaceDeclaration]) 
     and (old @method_counts).is_prefix_of(@method_counts)
   claim if succeeds {
     @interfaces.list() == before + interfaces.map(declared => declared.name)
-      and @method_counts == old @method_counts + interfaces.map(declared => declared.method_count)
+      and are_counts_of(@method_counts, before.size, interfaces)
       and @interfaces.can_settle_at(before.size + interfaces.size)
   }
 
@@ -246,11 +282,10 @@ inline fn Loaded.name_interfaces(edit self, interfaces: [InterfaceDeclaration]) 
     invariant @interfaces.list() == before + interfaces[..at].map(each => each.name)
     invariant @method_total == @method_counts.sum()
 
-    prove counts == @method_counts + [declared.method_count] + counts[before.size + at + 1..]
     if not @interfaces.add(declared.name) { fail refusal(:interface, declared.name, :duplicate) }
-    @method_counts.push(declared.method_count)
-    @method_total = @method_total.checked_add(declared.method_count)
+    @method_total = u32.of(@method_total + block_size(declared))
       else fail refusal(:interface, declared.name, :too_many_methods)
+    @method_counts.push(u32(block_size(declared)))
   }
 }
 

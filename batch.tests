@@ -1,3 +1,5 @@
+import ./declarations { MethodDeclaration }
+
 fn interface(name: Str, extends: List<Text> = [], method_count: u32 = 0) -> InterfaceDeclaration {
   InterfaceDeclaration { name, extends, method_count }
 }
@@ -65,5 +67,29 @@ test "the methods of all interfaces have to fit in a position" {
   most = interface("I", method_count: u32.max_value() - 5)
   expect verdict([most], []) == "accepted"
   expect verdict([most, interface("J", method_count: 1)], [])
+    == "interface J brings the total of methods above 4294967295"
+}
+
+fn listing(name: Str, methods: [Str], method_count: u32 = 0) -> InterfaceDeclaration {
+  InterfaceDeclaration {
+    name,
+    method_count,
+    methods: methods.map(method => MethodDeclaration { name: method }),
+  }
+}
+
+test "a declaration can't list a method twice, or have both a count and names" {
+  twice = ClassDeclaration { name: "A", methods: ["get", "set", "get"] }
+  expect verdict([], [twice]) == "class A lists the method get twice"
+  expect verdict([listing("I", ["get", "get"])], []) == "interface I lists the method get twice"
+  expect verdict([listing("I", ["get", "set"], 2)], [])
+    == "interface I has both a count of methods and their names"
+  expect verdict([listing("I", ["get", "Get", ""]), listing("J", ["get"])], []) == "accepted"
+}
+
+test "named methods count toward the total" {
+  most = interface("I", method_count: u32.max_value() - 6)
+  expect verdict([most, listing("J", ["get"])], []) == "accepted"
+  expect verdict([most, listing("J", ["get", "set"])], [])
     == "interface J brings the total of methods above 4294967295"
 }

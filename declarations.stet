@@ -1,13 +1,30 @@
 // What a runtime loads, and why a load can be refused.
+import ./index { are_distinct }
 
+// Give either a count or a list of the methods that it adds, without those of the interfaces that
+// it extends. A listed method's offset in the interface's block is its index in the list.
 pub data InterfaceDeclaration {
   name: Text,
-  // The methods that it adds. Those of the interfaces that it extends aren't counted.
   method_count: u32 = 0,
   extends: List<Text> = [],
+  methods: List<MethodDeclaration> = [],
 }
 
-pub data ClassDeclaration { name: Text, extends: List<Text> = [], implements: List<Text> = [] }
+// A method with no default body is required.
+pub data MethodDeclaration { name: Text, has_default: Bool = false }
+
+pub data ClassDeclaration {
+  name: Text,
+  extends: List<Text> = [],
+  implements: List<Text> = [],
+  // The methods that it defines, whether or not an interface lists them.
+  methods: List<Text> = [],
+}
+
+// How many positions an interface takes. In a sound declaration, one of these terms is 0.
+pub inline fn block_size(declared: InterfaceDeclaration) -> Int {
+  declared.method_count + declared.methods.size
+}
 
 pub type Kind = class | interface
 
@@ -22,6 +39,9 @@ pub type Reason =
   | circular(List<Text>)
   // A position is a u32, so all the interfaces together can have at most 2^32 - 1 methods.
   | too_many_methods
+  | duplicate_method(Text)
+  // An interface has both a list of methods and a count above zero.
+  | count_and_names
   // The load has no other fault, but would leave the array with more slots than this limit.
   | too_large(Size)
 
@@ -33,6 +53,8 @@ Refusal is Shown {
       :unknown_interface(other) => "names an unknown interface, {other}"
       :circular(path) => "inherits from itself: {path.join(" -> ")} -> {@name}"
       :too_many_methods => "brings the total of methods above {u32.max_value()}"
+      :duplicate_method(method) => "lists the method {method} twice"
+      :count_and_names => "has both a count of methods and their names"
       :too_large(limit) => "would take the tables past their slot limit of {limit}"
     }
 
@@ -57,4 +79,15 @@ pub spec fn are_known(names: [Text], lists: [List<Text>]) -> Bool {
   every list in lists {
     every name in list { names.has(name) }
   }
+}
+
+// Whether no declaration lists a method twice, and no interface has both a count and names.
+pub spec fn have_sound_methods(
+  interfaces: [InterfaceDeclaration],
+  classes: [ClassDeclaration],
+) -> Bool {
+  (every declared in interfaces {
+    (declared.method_count == 0 or declared.methods.is_empty())
+      and are_distinct(declared.methods.map(method => method.name))
+  }) and every declared in classes { are_distinct(declared.methods) }
 }

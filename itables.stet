@@ -18,6 +18,7 @@ import ./tables {
 }
 
 pub type InterfaceDeclaration = declarations.InterfaceDeclaration
+pub type MethodDeclaration = declarations.MethodDeclaration
 pub type ClassDeclaration = declarations.ClassDeclaration
 pub type Refusal = declarations.Refusal
 pub type Reason = declarations.Reason
@@ -111,7 +112,7 @@ pub fn Registry.load(
         == (old self).interface_names() + interfaces.map(declared => declared.name)
       and every declared in interfaces {
         @parents_of(declared.name) == declared.extends
-          and @method_count_of(declared.name) == declared.method_count
+          and @method_count_of(declared.name) == declared.method_count + declared.methods.size
       }
   }
 

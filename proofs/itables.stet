@@ -292,7 +292,7 @@ proof fn interfaces_are_recorded(
   require after.loaded.has_all(before.loaded, interfaces, classes)
   claim every at, declared in interfaces {
     after.parents_of(declared.name) == declared.extends
-      and after.method_count_of(declared.name) == declared.method_count
+      and after.method_count_of(declared.name) == declared.method_count + declared.methods.size
   } by {
     id = before.interface_names().size + at
     prove after.interface_names()[id] == declared.name
