@@ -11,6 +11,7 @@ import ./declarations {
   have_sound_methods, is_circle, is_circular,
 }
 import ./index { Id, are_distinct }
+import ./methods { Methods }
 import ./names { Names, same_names }
 import ./order
 import ./rows { Rows, same_rows }
@@ -22,6 +23,7 @@ pub data Loaded {
   method_total: u32 = 0,
   interface_parents: Rows = Rows.new(),
   classes: Names = Names.new(),
+  methods: Methods = Methods {},
 }
 
 // What holds between loads.
@@ -130,13 +132,19 @@ pub fn Batch.clear(edit self) {
   @order.clear()
 }
 
-pub type Checkpoint { interface_count: Size, class_count: Size, method_total: u32 }
+pub type Checkpoint {
+  interface_count: Size,
+  class_count: Size,
+  method_total: u32,
+  methods: methods.Checkpoint,
+}
 
 pub inline fn Loaded.checkpoint(self) -> Checkpoint {
   Checkpoint {
     interface_count: @interfaces.size(),
     class_count: @classes.size(),
     method_total: @method_total,
+    methods: @methods.checkpoint(),
   }
 }
 
@@ -146,6 +154,7 @@ pub inline fn Loaded.keep(edit self) {
 
   @interfaces.keep()
   @classes.keep()
+  @methods.keep()
 }
 
 pub fn Loaded.undo(edit self, to: Checkpoint, earlier: ProofOnly<Loaded>) {
@@ -157,6 +166,7 @@ pub fn Loaded.undo(edit self, to: Checkpoint, earlier: ProofOnly<Loaded>) {
   @method_total = to.method_total
   @interface_parents.truncate(to.interface_count)
   @classes.truncate(to.class_count)
+  @methods.undo(to.methods)
 }
 
 // Records these declarations and fills an empty batch, or else changes nothing. If it succeeds,
@@ -230,6 +240,7 @@ fn Loaded.record(
     :interface, @interfaces, @interface_parents, first_interface, interfaces_look_ahead,
   )
   batch.order = parents_first(:class, @classes, batch.parents, 0, classes_look_ahead)
+  @methods.add(interfaces)
 }
 
 inline fn check_method_lists(interfaces: [InterfaceDeclaration], classes: [ClassDeclaration])
@@ -248,13 +259,13 @@ inline fn check_method_lists(interfaces: [InterfaceDeclaration], classes: [Class
   }
 }
 
-fn check_distinct(kind: Kind, name: Str, methods: [Text]) fails Refusal {
-  claim succeeds == are_distinct(methods)
+fn check_distinct(kind: Kind, name: Str, listed: [Text]) fails Refusal {
+  claim succeeds == are_distinct(listed)
   claim if fails refused { refused.reason is :duplicate_method(_) }
 
   var seen = Set<Str>()
-  seen.reserve(methods.size)
-  for method in methods {
+  seen.reserve(listed.size)
+  for method in listed {
     if not seen.add(method) { fail refusal(kind, name, :duplicate_method(method)) }
   }
 }

@@ -7,6 +7,7 @@ pub module
 
 part meaning, proofs/itables
 
+import ./ancestry
 import ./batch { Batch, Loaded, is_ids_of, same_loaded }
 import ./declarations
 import ./hierarchy { Hierarchy, NoRoom, is_closed, is_layout_for, stays_whole }
@@ -34,6 +35,9 @@ pub type Interface { pub readonly number: Number }
 
 Class is Equal
 Interface is Equal
+
+// To call a method, test for this interface and add the offset to the position that the test gives.
+pub data Method { interface: Interface, offset: u32 }
 
 // The part of a class's method table that holds one interface's methods.
 pub data Block { interface_name: Text, position: u32, method_count: u32 }
@@ -325,6 +329,19 @@ pub fn Registry.class(self, name: Str) -> Class? {
 pub fn Registry.interface(self, name: Str) -> Interface? {
   id = try @loaded.interfaces.find(name)
   Interface { number: @numbering.numbers[id] }
+}
+
+// Finds a method in the interface's own list, or else in that of the nearest one that it extends.
+pub fn Registry.method(self, interface_name: Str, method_name: Str) -> Method? {
+  start = try @loaded.interfaces.find(interface_name)
+  name = try @loaded.methods.names.find(method_name)
+  for id in ancestry.lineage(@loaded.interface_parents, start) {
+    if @loaded.methods.listed.at(id).find(name) is some(offset) {
+      return Method { interface: Interface { number: @numbering.numbers[id] }, offset: u32(offset) }
+    }
+  }
+
+  none
 }
 
 // Tests whether a class supports an interface. If it does, this returns the position of the

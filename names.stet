@@ -148,6 +148,14 @@ pub fn Names.add(edit self, name: Str) -> Bool {
   true
 }
 
+// Returns a name's id, and adds the name if it's new. This makes its own room.
+pub fn Names.intern(edit self, name: Str) -> Id {
+  if @find(name) is some(id) { return id }
+  @make_room(1)
+  _ = @add(name)
+  Id(@size() - 1)
+}
+
 // Adding names begins with `make_room`, and ends with `keep` or `truncate`.
 pub inline fn Names.make_room(edit self, more: Size) {
   claim @list() == (old self).list()

@@ -34,3 +34,17 @@ test "names that were chosen to collide are still found, and can be taken out ag
   names.truncate(90)
   expect names == before and names.find(rivals[95]) is none
 }
+
+test "interning gives each name one id, and can be undone" (kept: List<u8>, undone: List<u8>) {
+  var names = Names.new(), plain = Set<u8>()
+  for n in kept {
+    plain.add(n)
+    expect Int(names.intern("{n}")) == plain.position(n)
+  }
+
+  names.keep()
+  before = copy names
+  for n in undone { _ = names.intern("{n}") }
+  names.truncate(before.size())
+  expect names == before
+}

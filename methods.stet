@@ -1,0 +1,33 @@
+// Keeps the methods that each declaration names.
+import ./declarations { InterfaceDeclaration }
+import ./index { Id }
+import ./names { Names }
+import ./rows { Rows }
+
+// Each name is spelled once, and the rows have its id.
+pub data Methods {
+  names: Names = Names.new(),
+  // A row for each interface, which is empty if it only has a count.
+  listed: Rows = Rows.new(),
+}
+
+pub type Checkpoint { name_count: Size, interface_count: Size }
+
+pub inline fn Methods.checkpoint(self) -> Checkpoint {
+  Checkpoint { name_count: @names.size(), interface_count: @listed.size() }
+}
+
+// Records a load's methods. Then call `keep` or `undo`.
+pub inline fn Methods.add(edit self, interfaces: [InterfaceDeclaration]) {
+  for declared in interfaces {
+    for method in declared.methods { @listed.push(@names.intern(method.name)) }
+    @listed.end_row()
+  }
+}
+
+pub inline fn Methods.keep(edit self) { @names.keep() }
+
+pub fn Methods.undo(edit self, to: Checkpoint) {
+  @names.truncate(to.name_count)
+  @listed.truncate(to.interface_count)
+}
