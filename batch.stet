@@ -23,6 +23,7 @@ pub data Loaded {
   method_total: u32 = 0,
   interface_parents: Rows = Rows.new(),
   classes: Names = Names.new(),
+  class_parents: Rows = Rows.new(),
   methods: Methods = Methods {},
 }
 
@@ -166,6 +167,7 @@ pub fn Loaded.undo(edit self, to: Checkpoint, earlier: ProofOnly<Loaded>) {
   @method_total = to.method_total
   @interface_parents.truncate(to.interface_count)
   @classes.truncate(to.class_count)
+  @class_parents.truncate(to.class_count)
   @methods.undo(to.methods)
 }
 
@@ -240,7 +242,8 @@ fn Loaded.record(
     :interface, @interfaces, @interface_parents, first_interface, interfaces_look_ahead,
   )
   batch.order = parents_first(:class, @classes, batch.parents, 0, classes_look_ahead)
-  @methods.add(interfaces)
+  for at in 0..classes.size { @class_parents.add_row(batch.parents.at(at)) }
+  @methods.add(interfaces, classes)
 }
 
 inline fn check_method_lists(interfaces: [InterfaceDeclaration], classes: [ClassDeclaration])

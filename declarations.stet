@@ -28,6 +28,9 @@ pub inline fn block_size(declared: InterfaceDeclaration) -> Int {
 
 pub type Kind = class | interface
 
+// The class or interface that supplies a method's body, and the method's index in that one's list.
+pub data Body { kind: Kind, name: Text, index: u32 }
+
 // Names the declaration that's at fault.
 pub data Refusal { kind: Kind, name: Text, reason: Reason }
 

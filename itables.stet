@@ -9,6 +9,7 @@ part meaning, proofs/itables
 
 import ./ancestry
 import ./batch { Batch, Loaded, is_ids_of, same_loaded }
+import ./bodies
 import ./declarations
 import ./hierarchy { Hierarchy, NoRoom, is_closed, is_layout_for, stays_whole }
 import ./index { Id }
@@ -24,6 +25,7 @@ pub type ClassDeclaration = declarations.ClassDeclaration
 pub type Refusal = declarations.Refusal
 pub type Reason = declarations.Reason
 pub type Kind = declarations.Kind
+pub type Body = declarations.Body
 pub type Number = tables.Number
 pub type Slot = tables.Slot
 pub type Table = tables.Table
@@ -41,6 +43,9 @@ pub data Method { interface: Interface, offset: u32 }
 
 // The part of a class's method table that holds one interface's methods.
 pub data Block { interface_name: Text, position: u32, method_count: u32 }
+
+// A named position in a class's method table. It has no body if its method is missing or ambiguous.
+pub data NamedPosition { position: u32, interface_name: Text, method_name: Text, body: Body? }
 
 pub type Registry {
   loaded: Loaded,
@@ -385,6 +390,31 @@ pub fn Registry.blocks(self, class: Class) -> List<Block> {
 
   proof blocks_match_tests(self, class.id, blocks)
   blocks
+}
+
+// Says which body to put at each position of a class's method table, in order. The positions of an
+// interface that only has a count are left out.
+pub fn Registry.named_positions(self, class: Class) -> List<NamedPosition> {
+  layout = @hierarchy.layouts.at(@hierarchy.layout_of_class[class.id])
+  wanted = bodies.names_in(@loaded, layout)
+  choices = bodies.choose(@loaded, class.id, layout, wanted)
+  var positions = List<NamedPosition>(), start: u32 = 0
+  positions.reserve(wanted.size)
+  for id in layout {
+    for offset, name in @loaded.methods.listed.at(id) {
+      choice = choices[wanted.position(name) else panic("each listed name was wanted")]
+      positions.push(NamedPosition {
+        position: u32(start + offset),
+        interface_name: @loaded.interfaces.at(id),
+        method_name: @loaded.methods.names.at(name),
+        body: if choice is :one(source) { source.body(@loaded) } else { none },
+      })
+    }
+
+    start += @loaded.method_counts[id]
+  }
+
+  positions
 }
 
 // The flat array, for a runtime that emits the test as machine code. A load may move it.

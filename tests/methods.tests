@@ -1,6 +1,7 @@
 // Tries named methods on a small library of collections.
 import itables {
-  ClassDeclaration, InterfaceDeclaration, Method, MethodDeclaration, Refusal, Registry,
+  Body, ClassDeclaration, InterfaceDeclaration, Method, NamedPosition, MethodDeclaration, Refusal,
+  Registry,
 }
 
 fn required(name: Str) -> MethodDeclaration { MethodDeclaration { name } }
@@ -87,4 +88,99 @@ test "a load that's too large leaves none of its methods behind" {
   ) fails Refusal { reason: :too_large(2), .. }
 
   expect registry == collections(slot_limit: 2)
+}
+
+fn positions(registry: Registry, class_name: Str) -> List<NamedPosition> {
+  registry.named_positions(registry.class(class_name) else panic("no {class_name}"))
+}
+
+// Writes a body as "List 1", for the one at index 1 of List's list.
+fn text_of(body: Body?) -> Text { body.map(each => "{each.name} {each.index}") else "none" }
+
+fn all_bodies(registry: Registry, class_name: Str) -> List<Text> {
+  positions(registry, class_name).map(each => text_of(each.body))
+}
+
+fn bodies_for(registry: Registry, class_name: Str, method_name: Str) -> List<Text> {
+  positions(registry, class_name)
+    .filter(each => each.method_name == method_name)
+    .map(each => text_of(each.body))
+}
+
+test "each position has its interface, its method and its body" {
+  rows = positions(collections(), "List").map(each => {
+    (each.position, each.interface_name, each.method_name, each.body)
+  })
+
+  expect rows == [
+    (0, "Sequence", "get", Body { kind: :class, name: "List", index: 1 }),
+    (1, "Sequence", "set", Body { kind: :class, name: "List", index: 2 }),
+    (2, "Sized", "size", Body { kind: :class, name: "List", index: 0 }),
+    (3, "Sized", "is_empty", Body { kind: :interface, name: "Sized", index: 1 }),
+  ]
+}
+
+// Adds the declarations that several tests share.
+fn more_collections() -> Registry {
+  var registry = collections()
+  registry.load(
+    [
+      interface("Stream", ["Sized"], [with_default("is_empty")]),
+      interface("Strict", ["Sized"], [required("is_empty")]),
+      interface("Check", [], [required("is_empty")]),
+      interface("Bag", [], [with_default("is_empty")]),
+    ],
+    [
+      class("Stack", ["List"], defines: ["push", "get"]),
+      class("Left", ["List"], defines: ["sort"]),
+      class("Right", ["List"], defines: ["get", "sort"]),
+    ],
+  )
+
+  registry
+}
+
+test "a later class overrides a method, and leaves its parent's positions alone" {
+  registry = more_collections()
+  expect all_bodies(registry, "Stack") == ["Stack 1", "List 2", "List 0", "Sized 1"]
+  expect positions(registry, "List") == positions(collections(), "List")
+}
+
+test "a default gives way to one that extends it, but not to an unrelated requirement" {
+  var registry = more_collections()
+  registry.load(classes: [
+    class("Pipe", implements: ["Sized", "Stream"], defines: ["size"]),
+    class("Box", implements: ["Sized", "Check"], defines: ["size"]),
+  ])
+
+  expect bodies_for(registry, "Pipe", "is_empty") == ["Stream 0", "Stream 0"]
+  expect bodies_for(registry, "Box", "is_empty") == ["Sized 1", "Sized 1"]
+}
+
+test "an ancestor's body comes before any default" {
+  var registry = more_collections()
+  registry.load(classes: [
+    class("Base", defines: ["is_empty"]),
+    class("Tube", ["Base"], ["Stream", "Bag"], ["size"]),
+  ])
+
+  expect bodies_for(registry, "Tube", "is_empty") == ["Base 0", "Base 0", "Base 0"]
+}
+
+test "an override in either parent wins over the body that both inherit" {
+  var registry = more_collections()
+  registry.load(classes: [class("Join", each(["Left", "Right"], ["Right", "Left"]))])
+  expect all_bodies(registry, "Join") == ["Right 0", "List 2", "List 0", "Sized 1"]
+}
+
+test "an interface with only a count takes room, but its positions aren't listed" {
+  var registry = collections()
+  registry.load(
+    [InterfaceDeclaration { name: "Old", method_count: 3 }],
+    [class("Mixed", implements: ["Old", "Sized"], defines: ["size"])],
+  )
+
+  mixed = registry.class("Mixed") else panic("no Mixed")
+  expect registry.find(mixed, registry.interface("Sized") else panic("no Sized")) == 3
+  expect registry.named_positions(mixed).map(each => each.position) == [3, 4]
 }
