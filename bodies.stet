@@ -4,7 +4,8 @@
 // they're worked out from the declarations, for one class at a time.
 import ./ancestry { lineage, unhidden }
 import ./batch { Loaded }
-import ./declarations { Body, Kind }
+import ./declarations { Body, Kind, Reason, Refusal }
+import ./hierarchy { Hierarchy }
 import ./index { Id }
 
 // A body, whose class or interface is known by its id.
@@ -65,4 +66,58 @@ pub fn Source.body(self, loaded: Loaded) -> Body {
   }
 
   Body { kind: @kind, name, index: @index }
+}
+
+// Refuses a load if one of its classes isn't abstract, and has a missing or ambiguous method.
+pub fn check(loaded: Loaded, hierarchy: Hierarchy, first_class: Size) fails Refusal {
+  for at in first_class..loaded.classes.size() {
+    if loaded.methods.is_abstract[at] { continue }
+    class = Id(at)
+    layout = hierarchy.layouts.at(hierarchy.layout_of_class[class])
+    wanted = names_in_doubt(loaded, hierarchy, class)
+    for wanted_at, choice in choose(loaded, class, layout, wanted) {
+      name = wanted.key_at(wanted_at)
+      method = loaded.methods.names.at(name)
+      reason: Reason = match choice {
+        :one(_) => continue
+        :missing => :missing_method(method, loaded.interfaces.at(requirer(loaded, layout, name)))
+        :ambiguous(first, second) =>
+          :ambiguous_method(method, first.body(loaded), second.body(loaded))
+      }
+
+      fail Refusal { kind: :class, name: loaded.classes.at(class), reason }
+    }
+  }
+}
+
+// The names that could be missing or ambiguous in a class. An override can't spoil a body, so under
+// a complete ancestor, that's only those of the interfaces that were added since.
+fn names_in_doubt(loaded: Loaded, hierarchy: Hierarchy, class: Id) -> Set<Id> {
+  inherited = if complete_ancestor(loaded, class) is some(ancestor) {
+    hierarchy.layouts.at(hierarchy.layout_of_class[ancestor]).size
+  } else {
+    0
+  }
+
+  var names = names_in(loaded, hierarchy.layouts.at(hierarchy.layout_of_class[class])[inherited..])
+  for name in loaded.methods.defined.at(class) { names.swap_remove(name) }
+  names
+}
+
+// The nearest ancestor that isn't abstract, if each class on the way to it has just one parent. It
+// has all of its bodies, or else this load will be refused for it.
+fn complete_ancestor(loaded: Loaded, class: Id) -> Id? {
+  var child = class
+  while loaded.class_parents.at(child) is [parent] {
+    if not loaded.methods.is_abstract[parent] { return parent }
+    child = parent
+  }
+
+  none
+}
+
+// An interface that lists a missing method and isn't hidden, so it has no default for it.
+fn requirer(loaded: Loaded, layout: [Id], name: Id) -> Id {
+  found = unhidden(loaded.interface_parents, loaded.methods.listed, Set.of(layout), Set.of([name]))
+  found.first()?.owner else panic("one of the class's interfaces lists the name")
 }

@@ -19,6 +19,8 @@ pub data ClassDeclaration {
   implements: List<Text> = [],
   // The methods that it defines, whether or not an interface lists them.
   methods: List<Text> = [],
+  // An abstract class loads even if some of its methods are missing or ambiguous.
+  is_abstract: Bool = false,
 }
 
 // How many positions an interface takes. In a sound declaration, one of these terms is 0.
@@ -45,8 +47,13 @@ pub type Reason =
   | duplicate_method(Text)
   // An interface has both a list of methods and a count above zero.
   | count_and_names
-  // The load has no other fault, but would leave the array with more slots than this limit.
+  // The load has none of the faults above, but would leave the array with more slots than this
+  // limit.
   | too_large(Size)
+  // These two are judged last. The interface is one that requires the method, and the bodies are
+  // two of its candidates.
+  | missing_method(method: Text, interface: Text)
+  | ambiguous_method(method: Text, first: Body, second: Body)
 
 Refusal is Shown {
   fn text(self) -> Text {
@@ -59,6 +66,9 @@ Refusal is Shown {
       :duplicate_method(method) => "lists the method {method} twice"
       :count_and_names => "has both a count of methods and their names"
       :too_large(limit) => "would take the tables past their slot limit of {limit}"
+      :missing_method(method, interface) => "is missing the method {method} of {interface}"
+      :ambiguous_method(method, first, second) =>
+        "could take the method {method} from {first.name} or {second.name}"
     }
 
     "{@kind.name} {@name} {problem}"

@@ -169,12 +169,13 @@ pub fn Registry.load(
     }
   }
 
-  // Whether a load fits is only known once its tables have their places. So each step up to there
-  // can be undone, and the array isn't touched until after that.
+  // Whether a load fits is only known once its tables have their places, and its methods are judged
+  // after that. So each step up to there can be undone, and the array isn't touched until then.
   loaded_before = @loaded.checkpoint()
   hierarchy_before = @hierarchy.checkpoint()
   numbering_before = @numbering.checkpoint()
   first_layout = @table_of_layout.size
+  first_class = @loaded.classes.size()
 
   @loaded.add(edit @batch, interfaces, classes)
   proof stays_whole(
@@ -183,14 +184,15 @@ pub fn Registry.load(
     @loaded.interface_parents.list(),
   )
   spec checked = @batch
-  @tables.begin_load()
+  has_named_methods = @loaded.methods.listed.id_count() > 0
+  @tables.begin_load(may_be_refused: has_named_methods or @tables.slot_limit is not none)
   {
     @hierarchy.add(@batch, @loaded.interface_parents, @tables.slot_limit)
     @batch.clear()
     @numbering.add(interfaces.size, @hierarchy.layouts, first_layout)
     reserve_tables(edit @tables, edit @table_of_layout, edit @numbering, @hierarchy, classes.size)
-  } catch no_room {
-    limit = @tables.slot_limit else panic("only a limit leaves no room")
+    if has_named_methods { bodies.check(@loaded, @hierarchy, first_class) }
+  } catch fault {
     @loaded.undo(loaded_before, proof_only(old @loaded))
     @batch.clear()
     @hierarchy.undo(hierarchy_before, proof_only(old @hierarchy))
@@ -209,7 +211,13 @@ pub fn Registry.load(
       answers_are_kept(old self, self)
     }
 
-    fail Refusal { kind: :class, name: classes[no_room.class].name, reason: :too_large(limit) }
+    match fault {
+      Refusal(refusal) => fail refusal
+      NoRoom(no_room) => {
+        limit = @tables.slot_limit else panic("only a limit leaves no room")
+        fail Refusal { kind: :class, name: classes[no_room.class].name, reason: :too_large(limit) }
+      }
+    }
   }
 
   @loaded.keep()

@@ -12,6 +12,7 @@ pub data Methods {
   has_default: List<List<Bool>> = [],
   // A row for each class.
   defined: Rows = Rows.new(),
+  is_abstract: List<Bool> = [],
 }
 
 pub type Checkpoint { name_count: Size, interface_count: Size, class_count: Size }
@@ -39,6 +40,7 @@ pub inline fn Methods.add(
   for declared in classes {
     for name in declared.methods { @defined.push(@names.intern(name)) }
     @defined.end_row()
+    @is_abstract.push(declared.is_abstract)
   }
 }
 
@@ -49,4 +51,5 @@ pub fn Methods.undo(edit self, to: Checkpoint) {
   @listed.truncate(to.interface_count)
   @has_default.truncate(to.interface_count)
   @defined.truncate(to.class_count)
+  @is_abstract.truncate(to.class_count)
 }

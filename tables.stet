@@ -120,13 +120,12 @@ pub fn Tables.new(slot_limit: Size? = none) -> Tables {
 }
 
 // Comes before a load reserves anything. Then call `keep` or `undo`, before filling any table.
-pub inline fn Tables.begin_load(edit self) {
+pub inline fn Tables.begin_load(edit self, may_be_refused: Bool) {
   proved require not @is_on_trial()
   claim @takes_the_same_as(old self) and @slots == old @slots
-  claim @slot_limit is none or @can_go_back_to(old self)
+  claim if may_be_refused { @can_go_back_to(old self) }
 
-  // With no limit there's never anything to undo.
-  if @slot_limit is not none { @space.begin_trial() }
+  if may_be_refused { @space.begin_trial() }
 }
 
 pub inline fn Tables.keep(edit self) {

@@ -184,3 +184,101 @@ test "an interface with only a count takes room, but its positions aren't listed
   expect registry.find(mixed, registry.interface("Sized") else panic("no Sized")) == 3
   expect registry.named_positions(mixed).map(each => each.position) == [3, 4]
 }
+
+// Tries a load, and checks that a refusal changes nothing.
+fn verdict(
+  edit registry: Registry,
+  classes: [ClassDeclaration],
+  interfaces: [InterfaceDeclaration] = [],
+) -> Text {
+  before = copy registry
+  registry.load(interfaces, classes) catch refusal {
+    expect registry == before
+    return "{refusal}"
+  }
+
+  "accepted"
+}
+
+test "an interface that requires a method again takes away its default" {
+  var registry = more_collections()
+  jar = class("Jar", implements: each(["Strict"], ["Sized", "Strict"]), defines: ["size"])
+  expect verdict(edit registry, [jar]) == "class Jar is missing the method is_empty of Strict"
+  expect verdict(edit registry, [class("Jar", ["List"], ["Strict"])])
+    == "class Jar is missing the method is_empty of Strict"
+}
+
+test "two unrelated defaults are ambiguous" {
+  var registry = more_collections()
+  sack = class("Sack", implements: ["Sized", "Bag"], defines: ["size"])
+  expect registry.load(classes: [sack]) fails Refusal {
+    kind: :class,
+    name: "Sack",
+    reason: :ambiguous_method(
+      "is_empty",
+      Body { kind: :interface, name: "Sized", index: 1 },
+      Body { kind: :interface, name: "Bag", index: 0 },
+    ),
+  }
+}
+
+test "overrides in two parents are ambiguous, unless the class has its own" {
+  var registry = more_collections()
+  expect verdict(edit registry, [class("Clash", ["Stack", "Right"])])
+    == "class Clash could take the method get from Stack or Right"
+  expect verdict(edit registry, [class("Clash", ["Stack", "Right"], defines: ["get"])])
+    == "accepted"
+  expect bodies_for(registry, "Clash", "get") == ["Clash 0"]
+}
+
+test "bodies that didn't matter in a parent are ambiguous once an interface lists them" {
+  var registry = more_collections()
+  registry.load(
+    [interface("Sortable", [], [with_default("sort")])],
+    [class("Join", ["Left", "Right"])],
+  )
+  expect verdict(edit registry, [class("Sorted", ["Join"], ["Sortable"])])
+    == "class Sorted could take the method sort from Left or Right"
+}
+
+fn abstract(declared: ClassDeclaration) -> ClassDeclaration {
+  ClassDeclaration { ..declared, is_abstract: true }
+}
+
+test "an abstract class has no body for an ambiguous method, and nor has its child" {
+  var registry = more_collections()
+  registry.load(classes: [abstract(class("Clash", ["Stack", "Right"]))])
+  expect all_bodies(registry, "Clash") == ["none", "List 2", "List 0", "Sized 1"]
+  expect verdict(edit registry, [class("Child", ["Clash"])])
+    == "class Child could take the method get from Stack or Right"
+}
+
+test "a class has to define what its abstract parent left out, or the whole load is refused" {
+  var registry = collections(each(none, 100))
+  registry.load(classes: [abstract(class("Shape", implements: ["Sequence"], defines: ["get"]))])
+  expect all_bodies(registry, "Shape") == ["Shape 0", "none", "none", "Sized 1"]
+
+  var untried = copy registry
+  hashable = interface("Hashable", [], [required("hash")])
+  key = class("Key", implements: ["Hashable"], defines: ["hash"])
+  expect verdict(edit registry, [key, class("Half", ["Shape"], defines: ["size"])], [hashable])
+    == "class Half is missing the method set of Sequence"
+  expect registry.interface("Hashable") is none
+  expect registry.class("Key") is none and registry.class("Half") is none
+
+  whole = class("Whole", ["Shape"], defines: ["set", "size"])
+  registry.load([hashable], [whole, key])
+  untried.load([hashable], [whole, key])
+  expect registry == untried
+  expect all_bodies(registry, "Whole") == ["Shape 0", "Whole 0", "Whole 1", "Sized 1"]
+}
+
+test "missing methods are judged last" {
+  var full = collections(slot_limit: 2), unlimited = collections()
+  stub = class("Stub", implements: ["Sequence"])
+  expect verdict(edit full, [stub]) == "class Stub is missing the method get of Sequence"
+  expect verdict(edit full, [class("Tiny", implements: ["Sized"])])
+    == "class Tiny would take the tables past their slot limit of 2"
+  expect verdict(edit unlimited, [stub, class("Hen", ["Egg"]), class("Egg", ["Hen"])])
+    == "class Hen inherits from itself: Hen -> Egg -> Hen"
+}
