@@ -117,9 +117,13 @@ fn Plain.draw_load(edit self, edit rng: random.Rng) -> Module {
     name: Text = "N{id}"
     @classes[name] = ClassDeclaration {
       name,
-      extends: pick(edit rng, "N", id, 3),
+      extends: if id > 0 and rng.chance(0.5) {
+        ["N{rng.below(id)}"]
+      } else {
+        pick(edit rng, "N", id, 3)
+      },
       implements: pick(edit rng, "N", @interfaces.size, 2),
-      methods: draw_methods(edit rng),
+      methods: if rng.chance(0.5) { draw_methods(edit rng) } else { [] },
       is_abstract: rng.chance(0.35),
     }
 
@@ -189,7 +193,7 @@ test "drawn loads get the plain version's bodies and refusals" (seed: u32) {
   var rng = random.new(seed), plain = Plain {}
   slot_limit: Size? = if rng.chance(0.7) { none } else { rng.below(60) }
   var registry = Registry.new(slot_limit), counted = Registry.new(slot_limit)
-  for _ in 0..10 {
+  for _ in 0..16 {
     var grown = copy plain, grown_counted = copy counted
     load = grown.draw_load(edit rng)
     before = copy registry
