@@ -1,17 +1,17 @@
 // Checks the declarations of one load, and replaces the names in them with ids.
 //
-// Every refusal comes from here, unless it's for a load's size. Declarations are recorded as
-// they're checked, so that each name is looked up in just one place, and a refusal takes them out
-// again.
+// Every refusal comes from here, unless it's for a load's size or a method's body. Declarations are
+// recorded as they're checked, so that each name is looked up in just one place, and a refusal
+// takes them out again.
 
 part proofs/batch
 
 import ./declarations {
   ClassDeclaration, InterfaceDeclaration, Kind, Reason, Refusal, are_known, block_size,
-  have_sound_methods, is_circle, is_circular,
+  have_sound_methods, is_circle, is_circular, is_unsound,
 }
 import ./index { Id, are_distinct }
-import ./methods { Methods }
+import ./methods { Methods, same_methods }
 import ./names { Names, same_names }
 import ./order
 import ./rows { Rows, same_rows }
@@ -29,7 +29,11 @@ pub data Loaded {
 
 // What holds between loads.
 pub spec fn Loaded.is_whole(self) -> Bool {
-  @interfaces.is_settled() and @classes.is_settled() and @has_every_interface()
+  @interfaces.is_settled()
+    and @classes.is_settled()
+    and @methods.names.is_settled()
+    and @has_every_interface()
+    and @has_every_class()
 }
 
 pub spec fn Loaded.starts_with(self, earlier: Loaded) -> Bool {
@@ -37,6 +41,8 @@ pub spec fn Loaded.starts_with(self, earlier: Loaded) -> Bool {
     and earlier.method_counts.is_prefix_of(@method_counts)
     and earlier.interface_parents.list().is_prefix_of(@interface_parents.list())
     and earlier.classes.list().is_prefix_of(@classes.list())
+    and earlier.class_parents.list().is_prefix_of(@class_parents.list())
+    and @methods.starts_with(earlier.methods)
 }
 
 pub spec fn Loaded.has_the_same_as(self, other: Loaded) -> Bool {
@@ -45,6 +51,8 @@ pub spec fn Loaded.has_the_same_as(self, other: Loaded) -> Bool {
     and @method_total == other.method_total
     and @interface_parents.list() == other.interface_parents.list()
     and @classes.list() == other.classes.list()
+    and @class_parents.list() == other.class_parents.list()
+    and @methods.has_the_same_as(other.methods)
 }
 
 // Whether a load is sound: no name is repeated or unknown, the methods fit, and nothing is
@@ -100,6 +108,13 @@ pub spec fn Loaded.has_all(
       @interface_parents.list()[earlier.interfaces.list().size..],
       interfaces.map(declared => declared.extends),
     )
+    and earlier.classes.list().size <= @class_parents.list().size
+    and are_ids_of(
+      @classes.list(),
+      @class_parents.list()[earlier.classes.list().size..],
+      classes.map(declared => declared.extends),
+    )
+    and @methods.has_all(earlier.methods, interfaces, classes)
 }
 
 // The classes of a load that has passed the checks.
@@ -168,7 +183,7 @@ pub fn Loaded.undo(edit self, to: Checkpoint, earlier: ProofOnly<Loaded>) {
   @interface_parents.truncate(to.interface_count)
   @classes.truncate(to.class_count)
   @class_parents.truncate(to.class_count)
-  @methods.undo(to.methods)
+  @methods.undo(to.methods, proof_only(earlier.methods))
 }
 
 // Records these declarations and fills an empty batch, or else changes nothing. If it succeeds,
@@ -184,7 +199,7 @@ pub fn Loaded.add(
     @is_whole() and @has_the_same_as(old self) and batch.is_empty()
   }
 
-  claim if fails refused { refused.reason is not :too_large(_) }
+  claim if fails refused { is_unsound(refused.reason) }
 
   // Each earlier name keeps its id.
   claim @starts_with(old self)
@@ -210,7 +225,7 @@ fn Loaded.record(
 ) fails Refusal {
   proved require @is_whole() and batch.is_empty()
   claim @starts_with(old self)
-  claim if fails refused { refused.reason is not :too_large(_) }
+  claim if fails refused { is_unsound(refused.reason) }
   claim succeeds == (old self).accepts(interfaces, classes)
   claim if succeeds {
     @can_settle() and @has_all(old self, interfaces, classes) and batch.is_for(self, classes)
@@ -242,14 +257,25 @@ fn Loaded.record(
     :interface, @interfaces, @interface_parents, first_interface, interfaces_look_ahead,
   )
   batch.order = parents_first(:class, @classes, batch.parents, 0, classes_look_ahead)
-  for at in 0..classes.size { @class_parents.add_row(batch.parents.at(at)) }
+  add_rows(edit @class_parents, batch.parents)
   @methods.add(interfaces, classes)
+}
+
+inline fn add_rows(edit rows: Rows, more: Rows) {
+  proved require rows.pending().is_empty()
+  claim rows.list() == (old rows).list() + more.list() and rows.pending().is_empty()
+
+  for at in 0..more.size() {
+    invariant rows.list() == (old rows).list() + more.list()[..at] and rows.pending().is_empty()
+
+    rows.add_row(more.at(at))
+  }
 }
 
 inline fn check_method_lists(interfaces: [InterfaceDeclaration], classes: [ClassDeclaration])
     fails Refusal {
   claim succeeds == have_sound_methods(interfaces, classes)
-  claim if fails refused { refused.reason is not :too_large(_) }
+  claim if fails refused { is_unsound(refused.reason) }
 
   for declared in interfaces {
     if declared.methods.is_empty() { continue }
@@ -280,9 +306,10 @@ inline fn Loaded.name_interfaces(edit self, interfaces: [InterfaceDeclaration]) 
   claim succeeds
     == (are_distinct(before + interfaces.map(declared => declared.name))
       and total <= u32.max_value())
-  claim if fails refused { refused.reason is not :too_large(_) }
+  claim if fails refused { is_unsound(refused.reason) }
   claim if succeeds { @method_total == @method_counts.sum() }
   claim identical(@classes, old @classes) and identical(@interface_parents, old @interface_parents)
+  claim identical(@class_parents, old @class_parents) and identical(@methods, old @methods)
   claim before.is_prefix_of(@interfaces.list())
     and (old @method_counts).is_prefix_of(@method_counts)
   claim if succeeds {
@@ -295,6 +322,8 @@ inline fn Loaded.name_interfaces(edit self, interfaces: [InterfaceDeclaration]) 
   for at, declared in interfaces {
     invariant @interfaces.list() == before + interfaces[..at].map(each => each.name)
     invariant @method_total == @method_counts.sum()
+    invariant @method_total == old @method_total + interfaces[..at].sum(each => block_size(each))
+    invariant are_counts_of(@method_counts, before.size, interfaces[..at])
 
     if not @interfaces.add(declared.name) { fail refusal(:interface, declared.name, :duplicate) }
     @method_total = u32.of(@method_total + block_size(declared))
@@ -307,7 +336,7 @@ inline fn name_classes(edit names: Names, classes: [ClassDeclaration]) fails Ref
   spec before = (old names).list()
   proved require names.is_settled()
   claim succeeds == are_distinct(before + classes.map(declared => declared.name))
-  claim if fails refused { refused.reason is not :too_large(_) }
+  claim if fails refused { is_unsound(refused.reason) }
   claim before.is_prefix_of(names.list())
   claim if succeeds {
     names.list() == before + classes.map(declared => declared.name)
@@ -333,7 +362,7 @@ inline fn link_interfaces(
   proved require parents.pending().is_empty()
   claim before.is_prefix_of(parents.list())
   claim succeeds == are_known(names.list(), extends)
-  claim if fails refused { refused.reason is not :too_large(_) }
+  claim if fails refused { is_unsound(refused.reason) }
   claim if succeeds {
     are_ids_of(names.list(), parents.list()[before.size..], extends)
       and parents.pending().is_empty()
@@ -372,7 +401,7 @@ inline fn Batch.link_classes(
   proved require @is_empty()
   claim succeeds
     == (are_known(class_names.list(), extends) and are_known(interface_names.list(), implements))
-  claim if fails refused { refused.reason is not :too_large(_) }
+  claim if fails refused { is_unsound(refused.reason) }
   claim if succeeds {
     are_ids_of(class_names.list(), @parents.list(), extends)
       and are_ids_of(interface_names.list(), @interfaces.list(), implements)
@@ -480,7 +509,7 @@ inline fn parents_first(
   }
 
   claim fails == order.has_cycle(lists, first_id)
-  claim if fails refused { refused.reason is not :too_large(_) }
+  claim if fails refused { is_unsound(refused.reason) }
   claim if succeeds { order.is_order_for(lists, first_id, result) }
 
   // There can only be a cycle if something extends itself, or what's declared after it.

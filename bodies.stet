@@ -70,6 +70,10 @@ pub fn Source.body(self, loaded: Loaded) -> Body {
 
 // Refuses a load if one of its classes isn't abstract, and has a missing or ambiguous method.
 pub fn check(loaded: Loaded, hierarchy: Hierarchy, first_class: Size) fails Refusal {
+  claim if fails refused {
+    refused.reason is :missing_method(_, _) | :ambiguous_method(_, _, _)
+  }
+
   for at in first_class..loaded.classes.size() {
     if loaded.methods.is_abstract[at] { continue }
     class = Id(at)

@@ -104,3 +104,8 @@ pub spec fn have_sound_methods(
       and are_distinct(declared.methods.map(method => method.name))
   }) and every declared in classes { are_distinct(declared.methods) }
 }
+
+// Whether a fault is one that's found before any class is laid out.
+pub spec fn is_unsound(reason: Reason) -> Bool {
+  reason is not (:too_large(_) | :missing_method(_, _) | :ambiguous_method(_, _, _))
+}

@@ -10,7 +10,7 @@ part meaning, proofs/itables
 import ./ancestry
 import ./batch { Batch, Loaded, is_ids_of, same_loaded }
 import ./bodies
-import ./declarations
+import ./declarations { is_unsound }
 import ./hierarchy { Hierarchy, NoRoom, is_closed, is_layout_for, stays_whole }
 import ./index { Id }
 import ./numbering { Numbering }
@@ -92,11 +92,11 @@ pub fn Registry.load(
   interfaces: [InterfaceDeclaration] = [],
   classes: [ClassDeclaration] = [],
 ) fails Refusal {
-  // A load that isn't sound, such as one that's circular, is refused for some fault other than its
-  // size. A sound one can only be refused as too large, and with no limit it's accepted.
+  // A load that isn't sound, such as one that's circular, is refused for that. A sound one can only
+  // be refused as too large, which takes a limit, or for a method that's missing or ambiguous.
   claim if succeeds { (old @loaded).accepts(interfaces, classes) }
   claim if fails refusal {
-    (refusal.reason is :too_large(_)) == (old @loaded).accepts(interfaces, classes)
+    is_unsound(refusal.reason) != (old @loaded).accepts(interfaces, classes)
   }
 
   claim if fails refusal {

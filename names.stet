@@ -150,6 +150,10 @@ pub fn Names.add(edit self, name: Str) -> Bool {
 
 // Returns a name's id, and adds the name if it's new. This makes its own room.
 pub fn Names.intern(edit self, name: Str) -> Id {
+  claim (old self).list().is_prefix_of(@list())
+  claim result < @list().size and @list()[result] == name
+  claim if (old self).can_settle_at((old self).list().size) { @can_settle_at(@list().size) }
+
   if @find(name) is some(id) { return id }
   @make_room(1)
   _ = @add(name)
@@ -159,7 +163,7 @@ pub fn Names.intern(edit self, name: Str) -> Id {
 // Adding names begins with `make_room`, and ends with `keep` or `truncate`.
 pub inline fn Names.make_room(edit self, more: Size) {
   claim @list() == (old self).list()
-  claim if (old self).is_settled() { @can_settle_at(@list().size + more) }
+  claim if (old self).can_settle_at(@list().size) { @can_settle_at(@list().size + more) }
 
   @index.make_room(more, id => @spellings.at(id), proof_only(@spellings.keys()))
 }

@@ -4,7 +4,9 @@ part of batch
 pub spec fn Loaded.can_settle(self) -> Bool {
   @interfaces.can_settle_at(@interfaces.list().size)
     and @classes.can_settle_at(@classes.list().size)
+    and @methods.names.can_settle_at(@methods.names.list().size)
     and @has_every_interface()
+    and @has_every_class()
 }
 
 spec fn Loaded.has_every_interface(self) -> Bool {
@@ -13,7 +15,19 @@ spec fn Loaded.has_every_interface(self) -> Bool {
     and @method_total == @method_counts.sum()
     and @interface_parents.list().size == count
     and @interface_parents.pending().is_empty()
+    and @methods.listed.list().size == count
     and every parents in @interface_parents.list() {
+      every id in parents { id < count }
+    }
+}
+
+spec fn Loaded.has_every_class(self) -> Bool {
+  count = @classes.list().size
+  @class_parents.list().size == count
+    and @class_parents.pending().is_empty()
+    and @methods.defined.list().size == count
+    and @methods.is_whole()
+    and every parents in @class_parents.list() {
       every id in parents { id < count }
     }
 }
@@ -25,6 +39,8 @@ pub proof fn same_loaded(a: Loaded, b: Loaded) {
   same_names(a.interfaces, b.interfaces)
   same_names(a.classes, b.classes)
   same_rows(a.interface_parents, b.interface_parents)
+  same_rows(a.class_parents, b.class_parents)
+  same_methods(a.methods, b.methods)
 }
 
 proof fn same_cycles(all: [Text], rows: [List<Id>], names: [Text], extends: [List<Text>]) {
