@@ -2,11 +2,12 @@
 //
 // Nothing here is stored. A class can inherit thousands of bodies from a one-line declaration, so
 // they're worked out from the declarations, for one class at a time.
-import ./ancestry { lineage, unhidden }
+import ./ancestry { Listing, lineage, unhidden }
 import ./batch { Loaded }
 import ./declarations { Body, Kind, Reason, Refusal }
 import ./hierarchy { Hierarchy }
-import ./index { Id }
+import ./index { Id, are_distinct }
+import ./rules { Program, program_of }
 
 // A body, whose class or interface is known by its id.
 pub data Source { kind: Kind, owner: Id, index: u32 }
@@ -21,38 +22,98 @@ fn Choice.with_candidate(self, candidate: Source) -> Choice {
   }
 }
 
-// Makes a choice for each of the wanted names. `layout` has the class's interfaces.
-pub fn choose(loaded: Loaded, class: Id, layout: [Id], wanted: Set<Id>) -> List<Choice> {
+// Whether a choice is the right one for these candidates.
+pub spec fn Choice.is_for(self, is_candidate: fn(Source) -> Bool) -> Bool {
+  match self {
+    :missing => every source: Source { not is_candidate(source) }
+    :one(only) => every source: Source { is_candidate(source) == (source == only) }
+    :ambiguous(first, second) => first != second and is_candidate(first) and is_candidate(second)
+  }
+}
+
+// Makes a choice for each of the wanted names.
+pub fn choose(loaded: Loaded, hierarchy: Hierarchy, class: Id, wanted: Set<Id>) -> List<Choice> {
+  spec program = program_of(loaded, hierarchy)
+  spec names = wanted.keys()
+  claim result.size == wanted.size
+  claim every at, choice in result {
+    choice.is_for(source => is_candidate_at(program, class, names, at, source))
+  }
+
   var choices = List.filled(wanted.size, Choice.missing)
   if wanted.is_empty() { return choices }
 
   classes = lineage(loaded.class_parents, class)
-  for listing in unhidden(loaded.class_parents, loaded.methods.defined, classes, wanted) {
-    edit choice = choices[listing.wanted_at]
-    choice =
-      choice.with_candidate(Source { kind: :class, owner: listing.owner, index: listing.index })
+  definitions = unhidden(loaded.class_parents, loaded.methods.defined, classes, wanted)
+  add_candidates(edit choices, :class, definitions)
+  prove every at, name in names, source: Source {
+    has_source(definitions, :class, at, source) == program.is_class_candidate(class, name, source)
   }
 
-  is_defined = choices.map(choice => choice is not :missing)
-  if not is_defined.has(false) { return choices }
+  if not choices.has(:missing) { return choices }
 
   // An interface that requires a method still hides the defaults of those that it extends.
-  for listing in unhidden(loaded.interface_parents, loaded.methods.listed, Set.of(layout), wanted) {
-    if is_defined[listing.wanted_at]
-        or not loaded.methods.has_default[listing.owner][listing.index] {
-      continue
+  interfaces = Set.of(hierarchy.layout(class))
+  listings = unhidden(loaded.interface_parents, loaded.methods.listed, interfaces, wanted)
+  prove every at, name in names, source: Source {
+    has_source(listings, :interface, at, source) == program.is_last_listing(class, name, source)
+  }
+
+  defaults = listings.filter(listing => {
+    choices[listing.wanted_at] is :missing
+      and loaded.methods.has_default[listing.owner][listing.index]
+  })
+
+  prove every at, name in names, source: Source {
+    has_source(defaults, :interface, at, source)
+      == (choices[at] is :missing and program.is_candidate(class, name, source))
+  }
+
+  add_candidates(edit choices, :interface, defaults)
+  choices
+}
+
+spec fn is_candidate_at(program: Program, class: Id, names: [Id], at: Int, source: Source) -> Bool {
+  0 <= at < names.size and program.is_candidate(class, names[at], source)
+}
+
+spec fn has_source(listings: [Listing], kind: Kind, at: Int, source: Source) -> Bool {
+  0 <= at <= u32.max_value()
+    and source.kind == kind
+    and listings.has(Listing { wanted_at: u32(at), owner: source.owner, index: source.index })
+}
+
+fn add_candidates(edit choices: [Choice], kind: Kind, listings: [Listing]) {
+  proved require are_distinct(listings)
+  claim every at, choice in choices {
+    if (old choices)[at] is :missing {
+      choice.is_for(source => has_source(listings, kind, at, source))
+    } else {
+      choice == (old choices)[at] or any listing in listings { listing.wanted_at == at }
+    }
+  }
+
+  for done, listing in listings {
+    invariant every at, choice in choices {
+      if (old choices)[at] is :missing {
+        choice.is_for(source => has_source(listings[..done], kind, at, source))
+      } else {
+        choice == (old choices)[at] or any each in listings { each.wanted_at == at }
+      }
     }
 
     edit choice = choices[listing.wanted_at]
-    choice =
-      choice.with_candidate(Source { kind: :interface, owner: listing.owner, index: listing.index })
+    choice = choice.with_candidate(Source { kind, owner: listing.owner, index: listing.index })
   }
-
-  choices
 }
 
 // The names that these interfaces list.
 pub fn names_in(loaded: Loaded, interfaces: [Id]) -> Set<Id> {
+  spec listed = loaded.methods.listed.list()
+  claim every name: Id {
+    result.has(name) == any id in interfaces { id < listed.size and listed[id].has(name) }
+  }
+
   var names = Set<Id>()
   names.reserve(interfaces.sum(id => loaded.methods.listed.at(id).size))
   for id in interfaces { names.extend(loaded.methods.listed.at(id)) }
@@ -77,14 +138,16 @@ pub fn check(loaded: Loaded, hierarchy: Hierarchy, first_class: Size) fails Refu
   for at in first_class..loaded.classes.size() {
     if loaded.methods.is_abstract[at] { continue }
     class = Id(at)
-    layout = hierarchy.layouts.at(hierarchy.layout_of_class[class])
     wanted = names_in_doubt(loaded, hierarchy, class)
-    for wanted_at, choice in choose(loaded, class, layout, wanted) {
+    for wanted_at, choice in choose(loaded, hierarchy, class, wanted) {
       name = wanted.key_at(wanted_at)
       method = loaded.methods.names.at(name)
       reason: Reason = match choice {
         :one(_) => continue
-        :missing => :missing_method(method, loaded.interfaces.at(requirer(loaded, layout, name)))
+        :missing => :missing_method(
+          method,
+          loaded.interfaces.at(requirer(loaded, hierarchy.layout(class), name)),
+        )
         :ambiguous(first, second) =>
           :ambiguous_method(method, first.body(loaded), second.body(loaded))
       }
@@ -98,12 +161,12 @@ pub fn check(loaded: Loaded, hierarchy: Hierarchy, first_class: Size) fails Refu
 // a complete ancestor, that's only those of the interfaces that were added since.
 fn names_in_doubt(loaded: Loaded, hierarchy: Hierarchy, class: Id) -> Set<Id> {
   inherited = if complete_ancestor(loaded, class) is some(ancestor) {
-    hierarchy.layouts.at(hierarchy.layout_of_class[ancestor]).size
+    hierarchy.layout(ancestor).size
   } else {
     0
   }
 
-  var names = names_in(loaded, hierarchy.layouts.at(hierarchy.layout_of_class[class])[inherited..])
+  var names = names_in(loaded, hierarchy.layout(class)[inherited..])
   for name in loaded.methods.defined.at(class) { names.swap_remove(name) }
   names
 }

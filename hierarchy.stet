@@ -87,6 +87,8 @@ pub fn Hierarchy.new() -> Hierarchy {
   Hierarchy {}
 }
 
+pub inline fn Hierarchy.layout(self, class: Id) -> [Id] { @layouts.at(@layout_of_class[class]) }
+
 pub type Checkpoint { layout_count: Size, class_count: Size, flag_count: Size }
 
 pub inline fn Hierarchy.checkpoint(self) -> Checkpoint {

@@ -18,8 +18,6 @@ fn hierarchy_of(classes: [ClassDeclaration]) -> Hierarchy {
   hierarchy
 }
 
-fn Hierarchy.layout(self, class: Int) -> [Id] { @layouts.at(@layout_of_class[class]) }
-
 test "an interface that's reached by two routes is listed once" {
   hierarchy = hierarchy_of([ClassDeclaration { name: "A", implements: ["Bottom", "Bottom"] }])
   expect hierarchy.layout(0) == [3, 1, 2, 0]

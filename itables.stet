@@ -5,16 +5,17 @@
 
 pub module
 
-part meaning, proofs/itables
+part meaning, proofs/itables, proofs/positions
 
 import ./ancestry
 import ./batch { Batch, Loaded, is_ids_of, same_loaded }
-import ./bodies
+import ./bodies { Choice, Source }
 import ./declarations { is_unsound }
 import ./hierarchy { Hierarchy, NoRoom, is_closed, is_layout_for, stays_whole }
 import ./index { Id }
 import ./numbering { Numbering }
 import ./rows { Rows }
+import ./rules { Program, bodies_are_kept, body_is_declared, program_of }
 import ./tables {
   Tables, answer, are_apart, foreign_class, is_left_alone, position_at, still_holds,
 }
@@ -125,6 +126,11 @@ pub fn Registry.load(
       }
   }
 
+  claim if succeeds {
+    (every declared in interfaces { @has_methods_of(declared) })
+      and every declared in classes { @has_class(declared) }
+  }
+
   // A test succeeds exactly when the class declares or inherits the interface.
   claim if succeeds {
     every class in classes, name: Text {
@@ -146,10 +152,16 @@ pub fn Registry.load(
     @position_of(class, name) == (old self).position_of(class, name)
   }
 
+  // An earlier class runs the same bodies.
+  claim every class in (old self).class_names(), method: Text, body: Body {
+    @runs(class, method, body) == (old self).runs(class, method, body)
+  }
+
   // An earlier interface keeps its parents and its methods.
   claim every name in (old self).interface_names() {
     @parents_of(name) == (old self).parents_of(name)
       and @method_count_of(name) == (old self).method_count_of(name)
+      and @methods_of(name) == (old self).methods_of(name)
   }
 
   // No interface is renumbered or forgotten.
@@ -209,6 +221,7 @@ pub fn Registry.load(
       )
       interfaces_are_kept(old self, self)
       answers_are_kept(old self, self)
+      same_bodies_run(old self, self)
     }
 
     match fault {
@@ -245,6 +258,8 @@ pub fn Registry.load(
     interfaces_are_kept(old self, self)
     tests_are_exact(self, checked, classes)
     answers_are_kept(old self, self)
+    methods_are_recorded(old self, self, interfaces, classes)
+    same_bodies_run(old self, self)
   }
 }
 
@@ -385,7 +400,7 @@ pub fn Registry.blocks(self, class: Class) -> List<Block> {
     if @class(name) == class { @is_method_table(name, result) }
   }
 
-  layout = @hierarchy.layouts.at(@hierarchy.layout_of_class[class.id])
+  layout = @hierarchy.layout(class.id)
   var blocks = List<Block>(), position: u32 = 0
   blocks.reserve(layout.size)
   for at, id in layout {
@@ -403,25 +418,41 @@ pub fn Registry.blocks(self, class: Class) -> List<Block> {
 // Says which body to put at each position of a class's method table, in order. The positions of an
 // interface that only has a count are left out.
 pub fn Registry.named_positions(self, class: Class) -> List<NamedPosition> {
-  layout = @hierarchy.layouts.at(@hierarchy.layout_of_class[class.id])
+  // Each named position has exactly the body that the rules choose.
+  claim every name: Text {
+    if @class(name) == class { @are_named_positions(name, result) }
+  }
+
+  layout = @hierarchy.layout(class.id)
   wanted = bodies.names_in(@loaded, layout)
-  choices = bodies.choose(@loaded, class.id, layout, wanted)
+  choices = bodies.choose(@loaded, @hierarchy, class.id, wanted)
   var positions = List<NamedPosition>(), start: u32 = 0
   positions.reserve(wanted.size)
-  for id in layout {
+  for at, id in layout {
+    invariant start == position_at(layout, @loaded.method_counts, at)
+    invariant @has_positions_before(class.id, positions, at, 0)
+
     for offset, name in @loaded.methods.listed.at(id) {
+      invariant @has_positions_before(class.id, positions, at, offset)
+
       choice = choices[wanted.position(name) else panic("each listed name was wanted")]
-      positions.push(NamedPosition {
+      next = NamedPosition {
         position: u32(start + offset),
         interface_name: @loaded.interfaces.at(id),
         method_name: @loaded.methods.names.at(name),
         body: if choice is :one(source) { source.body(@loaded) } else { none },
-      })
+      }
+
+      proof choice_gives_body(self, class.id, name, choice, next.body)
+      proof one_more_position(self, class.id, positions, at, offset, next)
+      positions.push(next)
     }
 
+    proof one_more_block(self, class.id, positions, at)
     start += @loaded.method_counts[id]
   }
 
+  proof positions_are_complete(self, class.id, positions)
   positions
 }
 

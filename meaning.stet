@@ -74,3 +74,62 @@ pub spec fn Registry.is_method_table(self, class_name: Text, blocks: [Block]) ->
       not @passes(class_name, name) or any block in blocks { block.interface_name == name }
     }
 }
+
+// What's been loaded, as rules.stet sees it.
+spec fn Registry.program(self) -> Program { program_of(@loaded, @hierarchy) }
+
+// Whether the program has an interface's methods as they were declared.
+pub spec fn Registry.has_methods_of(self, declared: InterfaceDeclaration) -> Bool {
+  @loaded.interfaces.id_of(declared.name) is some(id)
+    and @loaded.methods.has_interface(id, declared)
+}
+
+// The same for a class's methods, its parents and whether it's abstract.
+pub spec fn Registry.has_class(self, declared: ClassDeclaration) -> Bool {
+  @loaded.classes.id_of(declared.name) is some(id)
+    and @loaded.methods.has_class(id, declared)
+    and is_ids_of(@class_names(), @loaded.class_parents.list()[id], declared.extends)
+}
+
+// The names that an interface lists, in order.
+pub spec fn Registry.methods_of(self, interface_name: Text) -> List<Text> {
+  id = @loaded.interfaces.id_of(interface_name) else return []
+  @loaded.methods.listed.list()[id].map(name => @loaded.methods.names.list().get(name) else "")
+}
+
+// Whether the rules choose this body for a class's method.
+pub spec fn Registry.runs(self, class_name: Text, method_name: Text, body: Body) -> Bool {
+  opaque
+
+  owners = if body.kind == :class { @loaded.classes } else { @loaded.interfaces }
+  class = @loaded.classes.id_of(class_name) else return false
+  name = @loaded.methods.names.id_of(method_name) else return false
+  owner = owners.id_of(body.name) else return false
+  @program()
+    .is_body(Id(class), Id(name), Source { kind: body.kind, owner: Id(owner), index: body.index })
+}
+
+// Whether a call would reach this position for this method, and it has the body that the rules
+// choose.
+pub spec fn Registry.is_named_position(self, class_name: Text, each: NamedPosition) -> Bool {
+  @position_of(class_name, each.interface_name) is some(start)
+    and @methods_of(each.interface_name).get(each.position - start) == each.method_name
+    and every body: Body {
+      (each.body == body) == @runs(class_name, each.method_name, body)
+    }
+}
+
+// Whether these are all of a class's named positions, in order.
+pub spec fn Registry.are_named_positions(self, class_name: Text, all: [NamedPosition]) -> Bool {
+  (every each in all { @is_named_position(class_name, each) })
+    and (every at in 1..all.size { all[at - 1].position < all[at].position })
+    and every name: Text {
+      if @position_of(class_name, name) is some(start) {
+        every offset in 0..@methods_of(name).size {
+          any each in all {
+            each.position == start + offset and each.interface_name == name
+          }
+        }
+      }
+    }
+}

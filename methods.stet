@@ -3,7 +3,7 @@ import ./batch { is_ids_of }
 import ./declarations { ClassDeclaration, InterfaceDeclaration }
 import ./index { Id }
 import ./names { Names, same_names }
-import ./rows { Rows, same_rows }
+import ./rows { Rows, are_below, same_rows }
 
 // Each name is spelled once, and the rows have its id.
 pub data Methods {
@@ -21,6 +21,8 @@ pub spec fn Methods.is_whole(self) -> Bool {
     and @defined.pending().is_empty()
     and @has_default.size == @listed.list().size
     and @is_abstract.size == @defined.list().size
+    and are_below(@listed.list(), @names.list().size)
+    and are_below(@defined.list(), @names.list().size)
 }
 
 pub spec fn Methods.starts_with(self, earlier: Methods) -> Bool {

@@ -73,7 +73,7 @@ pub fn Names.new() -> Names {
 
 // The names, in the order of their ids.
 pub spec fn Names.list(self) -> List<Text> {
-  claim are_distinct(result)
+  claim are_distinct(result) and result.size <= 1 << 32
 
   @spellings.list()
 }

@@ -23,6 +23,12 @@ pub spec fn Rows.keys(self) -> Keys<List<Id>> { Keys { all: @list() } }
 // The ids that are in no row yet.
 pub spec fn Rows.pending(self) -> [Id] { @ids[@bounds[@bounds.size - 1]..] }
 
+pub spec fn are_below(rows: [[Id]], end: Int) -> Bool {
+  every ids in rows {
+    every id in ids { id < end }
+  }
+}
+
 pub fn Rows.new() -> Rows {
   claim result.list().is_empty() and result.pending().is_empty()
 

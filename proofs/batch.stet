@@ -16,6 +16,7 @@ spec fn Loaded.has_every_interface(self) -> Bool {
     and @interface_parents.list().size == count
     and @interface_parents.pending().is_empty()
     and @methods.listed.list().size == count
+    and (every id, names in @methods.listed.list() { names.size <= @method_counts[id] })
     and every parents in @interface_parents.list() {
       every id in parents { id < count }
     }

@@ -304,6 +304,7 @@ proof fn interfaces_are_kept(before: Registry, after: Registry) {
   claim every id, name in before.interface_names() {
     after.parents_of(name) == before.parents_of(name)
       and after.method_count_of(name) == before.method_count_of(name)
+      and after.methods_of(name) == before.methods_of(name)
   } by {
     prove before.loaded.interfaces.id_of(name) == id and after.loaded.interfaces.id_of(name) == id
   }

@@ -1,0 +1,175 @@
+// Carries what's known of methods' ids and bodies over to names and positions.
+part of itables
+
+proof fn methods_are_recorded(
+  before: Registry,
+  after: Registry,
+  interfaces: [InterfaceDeclaration],
+  classes: [ClassDeclaration],
+) {
+  require after.loaded.has_all(before.loaded, interfaces, classes)
+  claim every at, declared in interfaces { after.has_methods_of(declared) } by {
+    prove after.interface_names()[before.interface_names().size + at] == declared.name
+  }
+
+  claim every at, declared in classes { after.has_class(declared) } by {
+    prove after.class_names()[before.class_names().size + at] == declared.name
+  }
+}
+
+proof fn same_bodies_run(before: Registry, after: Registry) {
+  require after.loaded.starts_with(before.loaded)
+  require before.hierarchy.layout_of_class.is_prefix_of(after.hierarchy.layout_of_class),
+    before.hierarchy.layouts.list().is_prefix_of(after.hierarchy.layouts.list())
+  claim every class, class_name in before.class_names(), method: Text, body: Body {
+    after.runs(class_name, method, body) == before.runs(class_name, method, body)
+  } by {
+    prove before.program().is_linked()
+    prove after.program().starts_with(before.program())
+    prove before.loaded.classes.id_of(class_name) == class
+      and after.loaded.classes.id_of(class_name) == class
+    unfold before.runs(class_name, method, body)
+    unfold after.runs(class_name, method, body)
+    owners = if body.kind == :class { after.loaded.classes } else { after.loaded.interfaces }
+    if after.loaded.methods.names.id_of(method) is some(name)
+        and owners.id_of(body.name) is some(owner) {
+      bodies_are_kept(before.program(), after.program(), Id(class), Id(name))
+      body_is_declared(before.program(), Id(class), Id(name), Source {
+        kind: body.kind,
+        owner: Id(owner),
+        index: body.index,
+      })
+    }
+  }
+}
+
+spec fn Registry.is_body_of(self, source: Source, body: Body) -> Bool {
+  names = if source.kind == :class { @class_names() } else { @interface_names() }
+  body.kind == source.kind and body.index == source.index and names.get(source.owner) == body.name
+}
+
+spec fn Registry.is_chosen(self, class: Id, name: Id, given: Body?) -> Bool {
+  class < @class_names().size and name < @loaded.methods.names.list().size and every body: Body {
+    (given == body) == @runs(@class_names()[class], @loaded.methods.names.list()[name], body)
+  }
+}
+
+proof fn choice_gives_body(registry: Registry, class: Id, name: Id, choice: Choice, given: Body?) {
+  spec program = registry.program()
+
+  require class < registry.class_names().size, name < registry.loaded.methods.names.list().size
+  require every source: Source {
+    program.is_body(class, name, source) == (choice == :one(source))
+  }
+
+  require if choice is :one(source) {
+    given is some(body) and registry.is_body_of(source, body)
+  } else {
+    given is none
+  }
+
+  claim registry.is_chosen(class, name, given)
+
+  class_name = registry.class_names()[class]
+  method = registry.loaded.methods.names.list()[name]
+  prove registry.loaded.classes.id_of(class_name) == class
+    and registry.loaded.methods.names.id_of(method) == name
+  prove every body: Body { (given == body) == registry.runs(class_name, method, body) } by {
+    unfold registry.runs(class_name, method, body)
+  }
+}
+
+// Whether these are the named positions that come before an offset in the layout's block at `at`.
+spec fn Registry.has_positions_before(
+  self,
+  class: Id,
+  all: [NamedPosition],
+  at: Int,
+  offset: Int,
+) -> Bool {
+  opaque
+
+  layout = @hierarchy.layout_of(class)
+  class < @class_names().size
+    and 0 <= at <= layout.size
+    and (every each in all {
+      @is_named_position(@class_names()[class], each)
+        and each.position < position_at(layout, @loaded.method_counts, at) + offset
+    })
+    and (every later in 1..all.size { all[later - 1].position < all[later].position })
+    and (every block in 0..at { @has_block(layout, all, block, @listed_count(layout[block])) })
+    and (at == layout.size or @has_block(layout, all, at, offset))
+}
+
+spec fn Registry.listed_count(self, interface: Id) -> Int {
+  (@loaded.methods.listed.list().get(interface) else []).size
+}
+
+spec fn Registry.has_block(self, layout: [Id], all: [NamedPosition], at: Int, count: Int) -> Bool {
+  0 <= at < layout.size and every offset in 0..count {
+    any each in all {
+      each.position == position_at(layout, @loaded.method_counts, at) + offset
+        and @interface_names().get(layout[at]) == each.interface_name
+    }
+  }
+}
+
+proof fn one_more_position(
+  registry: Registry,
+  class: Id,
+  all: [NamedPosition],
+  at: Int,
+  offset: Int,
+  next: NamedPosition,
+) {
+  spec layout = registry.hierarchy.layout_of(class)
+  spec listed = registry.loaded.methods.listed.list()
+
+  require registry.has_positions_before(class, all, at, offset)
+  require 0 <= at < layout.size, layout[at] < listed.size, 0 <= offset < listed[layout[at]].size
+  require next.position == position_at(layout, registry.loaded.method_counts, at) + offset
+  require registry.interface_names().get(layout[at]) == next.interface_name
+  require registry.loaded.methods.names.list().get(listed[layout[at]][offset]) == next.method_name
+  require registry.is_chosen(class, listed[layout[at]][offset], next.body)
+
+  claim registry.has_positions_before(class, all + [next], at, offset + 1)
+
+  unfold registry.has_positions_before(class, all, at, offset)
+  unfold registry.has_positions_before(class, all + [next], at, offset + 1)
+  test_follows_layout(registry, class)
+  prove registry.loaded.interfaces.id_of(next.interface_name) == layout[at]
+  prove registry.is_named_position(registry.class_names()[class], next)
+  prove every block in 0..at {
+    registry.has_block(layout, all + [next], block, registry.listed_count(layout[block]))
+  }
+
+  prove registry.has_block(layout, all + [next], at, offset + 1)
+}
+
+proof fn one_more_block(registry: Registry, class: Id, all: [NamedPosition], at: Int) {
+  spec layout = registry.hierarchy.layout_of(class)
+
+  require 0 <= at < layout.size, layout[at] < registry.interface_names().size
+  require registry.has_positions_before(class, all, at, registry.listed_count(layout[at]))
+
+  claim registry.has_positions_before(class, all, at + 1, 0)
+
+  unfold registry.has_positions_before(class, all, at, registry.listed_count(layout[at]))
+  unfold registry.has_positions_before(class, all, at + 1, 0)
+}
+
+proof fn positions_are_complete(registry: Registry, class: Id, all: [NamedPosition]) {
+  spec layout = registry.hierarchy.layout_of(class)
+
+  require class < registry.class_names().size,
+    registry.has_positions_before(class, all, layout.size, 0)
+
+  claim registry.are_named_positions(registry.class_names()[class], all)
+
+  unfold registry.has_positions_before(class, all, layout.size, 0)
+  test_follows_layout(registry, class)
+  prove every at, id in layout {
+    registry.methods_of(registry.interface_names()[id]).size == registry.listed_count(id)
+      and registry.has_block(layout, all, at, registry.listed_count(id))
+  }
+}
