@@ -2,12 +2,12 @@
 //
 // Nothing here is stored. A class can inherit thousands of bodies from a one-line declaration, so
 // they're worked out from the declarations, for one class at a time.
-import ./ancestry { Listing, lineage, unhidden }
+import ./ancestry { Listing, descends, has_at, lineage, lists_name, unhidden }
 import ./batch { Loaded }
 import ./declarations { Body, Kind, Reason, Refusal }
 import ./hierarchy { Hierarchy }
 import ./index { Id, are_distinct }
-import ./rules { Program, program_of }
+import ./rules { Program, keeps_a_body, one_more_parent, own_body_runs, program_of }
 
 // A body, whose class or interface is known by its id.
 pub data Source { kind: Kind, owner: Id, index: u32 }
@@ -131,51 +131,127 @@ pub fn Source.body(self, loaded: Loaded) -> Body {
 
 // Refuses a load if one of its classes isn't abstract, and has a missing or ambiguous method.
 pub fn check(loaded: Loaded, hierarchy: Hierarchy, first_class: Size) fails Refusal {
+  spec program = program_of(loaded, hierarchy)
+  proved require program.is_sound() and program.class_parents.size == loaded.classes.list().size
+  claim if succeeds {
+    every class: Id { class < first_class or program.adds_no_fault(class) }
+  }
+
   claim if fails refused {
-    refused.reason is :missing_method(_, _) | :ambiguous_method(_, _, _)
+    refused.kind == :class
+      and refused.reason is :missing_method(_, _) | :ambiguous_method(_, _, _)
+      and any class in first_class..loaded.classes.list().size {
+        loaded.classes.list()[class] == refused.name and program.is_faulty(Id(class))
+      }
   }
 
   for at in first_class..loaded.classes.size() {
-    if loaded.methods.is_abstract[at] { continue }
-    class = Id(at)
-    wanted = names_in_doubt(loaded, hierarchy, class)
-    for wanted_at, choice in choose(loaded, hierarchy, class, wanted) {
-      name = wanted.key_at(wanted_at)
-      method = loaded.methods.names.at(name)
-      reason: Reason = match choice {
-        :one(_) => continue
-        :missing => :missing_method(
-          method,
-          loaded.interfaces.at(requirer(loaded, hierarchy.layout(class), name)),
-        )
-        :ambiguous(first, second) =>
-          :ambiguous_method(method, first.body(loaded), second.body(loaded))
-      }
+    invariant every class: Id {
+      class < first_class or class >= at or program.adds_no_fault(class)
+    }
 
+    class = Id(at)
+    if loaded.methods.is_abstract[class] { continue }
+    if fault_in(loaded, hierarchy, class) is some(reason) {
       fail Refusal { kind: :class, name: loaded.classes.at(class), reason }
     }
   }
 }
 
-// The names that could be missing or ambiguous in a class. An override can't spoil a body, so under
-// a complete ancestor, that's only those of the interfaces that were added since.
-fn names_in_doubt(loaded: Loaded, hierarchy: Hierarchy, class: Id) -> Set<Id> {
-  inherited = if complete_ancestor(loaded, class) is some(ancestor) {
-    hierarchy.layout(ancestor).size
+// Finds a method with no body. It may pass over one whose fault is inherited from a class that
+// isn't abstract, since the load will be refused for that class.
+fn fault_in(loaded: Loaded, hierarchy: Hierarchy, class: Id) -> Reason? {
+  spec program = program_of(loaded, hierarchy)
+  proved require program.is_sound() and program.is_concrete(class)
+  claim if result is some(reason) {
+    reason is :missing_method(_, _) | :ambiguous_method(_, _, _) and program.is_faulty(class)
   } else {
-    0
+    program.adds_no_fault(class)
   }
 
+  wanted = names_in_doubt(loaded, hierarchy, class)
+  for at, choice in choose(loaded, hierarchy, class, wanted) {
+    invariant every name in wanted.keys()[..at] { program.has_body(class, name) }
+
+    name = wanted.key_at(at)
+    prove if choice is :one(source) {
+      program.is_body(class, name, source)
+    } else {
+      not program.has_body(class, name)
+    }
+
+    match choice {
+      :one(_) => {}
+      :missing => {
+        interface = loaded.interfaces.at(requirer(loaded, hierarchy.layout(class), name))
+        return :missing_method(loaded.methods.names.at(name), interface)
+      }
+
+      :ambiguous(first, second) => {
+        method = loaded.methods.names.at(name)
+        return :ambiguous_method(method, first.body(loaded), second.body(loaded))
+      }
+    }
+  }
+
+  none
+}
+
+// The names that could be missing or ambiguous in a class. An override can't spoil a body, so under
+// a concrete ancestor, that's only those of the interfaces that were added since.
+fn names_in_doubt(loaded: Loaded, hierarchy: Hierarchy, class: Id) -> Set<Id> {
+  spec program = program_of(loaded, hierarchy)
+  proved require program.is_sound()
+  claim every name in result { program.needs(class, name) }
+  claim program.adds_no_fault(class) or any name in result { not program.has_body(class, name) }
+
+  ancestor = concrete_ancestor(loaded, class, proof_only(hierarchy))
+  inherited = if ancestor is some(id) { hierarchy.layout(id).size } else { 0 }
   var names = names_in(loaded, hierarchy.layout(class)[inherited..])
+  spec added = names
+  prove every name in added { program.needs(class, name) } by {
+    prove every id in program.layout(class) {
+      lists_name(program.listed, id, name) == program.listed[id].has(name)
+    } by {
+      if program.listed[id].find(name) is some(index) {
+        prove has_at(program.listed, id, u32(index), name)
+      }
+    }
+  }
+
   for name in loaded.methods.defined.at(class) { names.swap_remove(name) }
+  prove every name: Id {
+    if added.has(name) and not names.has(name) { program.has_body(class, name) }
+  } by {
+    own_body_runs(program, class, name)
+  }
+
+  prove every name: Id {
+    if program.needs(class, name) and not added.has(name) {
+      ancestor is some(id) and (program.has_body(class, name) or program.is_faulty(id))
+    }
+  } by {
+    if ancestor is some(id) { keeps_a_body(program, class, id, name) }
+  }
+
   names
 }
 
-// The nearest ancestor that isn't abstract, if each class on the way to it has just one parent. It
-// has all of its bodies, or else this load will be refused for it.
-fn complete_ancestor(loaded: Loaded, class: Id) -> Id? {
+// The nearest ancestor that isn't abstract, if each class on the way to it has just one parent.
+fn concrete_ancestor(loaded: Loaded, class: Id, hierarchy: ProofOnly<Hierarchy>) -> Id? {
+  spec program = program_of(loaded, hierarchy)
+  proved require program.is_sound()
+  claim if result is some(ancestor) {
+    program.is_concrete(ancestor)
+      and descends(program.class_parents, class, ancestor)
+      and program.only_overrides(class, ancestor)
+  }
+
   var child = class
   while loaded.class_parents.at(child) is [parent] {
+    invariant program.only_overrides(class, child)
+
+    proof one_more_parent(program, class, child, parent)
     if not loaded.methods.is_abstract[parent] { return parent }
     child = parent
   }

@@ -12,10 +12,12 @@ import ./batch { Batch, Loaded, is_ids_of, same_loaded }
 import ./bodies { Choice, Source }
 import ./declarations { is_unsound }
 import ./hierarchy { Hierarchy, NoRoom, is_closed, is_layout_for, stays_whole }
-import ./index { Id }
+import ./index { Id, are_distinct }
 import ./numbering { Numbering }
 import ./rows { Rows }
-import ./rules { Program, bodies_are_kept, body_is_declared, program_of }
+import ./rules {
+  Program, bodies_are_kept, body_is_declared, program_of, stays_faultless, stays_sound,
+}
 import ./tables {
   Tables, answer, are_apart, foreign_class, is_left_alone, position_at, still_holds,
 }
@@ -70,6 +72,9 @@ pub type Registry {
     @numbering.numbers,
     @loaded.method_counts,
   )
+  // In a class that isn't abstract, every named position has a body.
+  claim program_of(@loaded, @hierarchy).is_sound()
+    and program_of(@loaded, @hierarchy).has_no_faults()
 
 // With a limit, a load is refused if it would leave the array with more slots than that.
 pub fn Registry.new(slot_limit: Size? = none) -> Registry {
@@ -200,10 +205,12 @@ pub fn Registry.load(
   @tables.begin_load(may_be_refused: has_named_methods or @tables.slot_limit is not none)
   {
     @hierarchy.add(@batch, @loaded.interface_parents, @tables.slot_limit)
+    proof is_sound_so_far(old self, @loaded, @hierarchy, checked, interfaces, classes)
     @batch.clear()
     @numbering.add(interfaces.size, @hierarchy.layouts, first_layout)
     reserve_tables(edit @tables, edit @table_of_layout, edit @numbering, @hierarchy, classes.size)
     if has_named_methods { bodies.check(@loaded, @hierarchy, first_class) }
+    proof stays_faultless((old self).program(), program_of(@loaded, @hierarchy), checked.order)
   } catch fault {
     @loaded.undo(loaded_before, proof_only(old @loaded))
     @batch.clear()

@@ -173,3 +173,69 @@ proof fn positions_are_complete(registry: Registry, class: Id, all: [NamedPositi
       and registry.has_block(layout, all, at, registry.listed_count(id))
   }
 }
+
+// Once a load's classes are laid out, they're fit to have their methods judged.
+proof fn is_sound_so_far(
+  before: Registry,
+  loaded: Loaded,
+  hierarchy: Hierarchy,
+  batch: Batch,
+  interfaces: [InterfaceDeclaration],
+  classes: [ClassDeclaration],
+) {
+  spec first = before.class_names().size
+  spec program = program_of(loaded, hierarchy)
+
+  require loaded.can_settle(),
+    loaded.starts_with(before.loaded),
+    loaded.has_all(before.loaded, interfaces, classes)
+  require batch.is_for(loaded, classes),
+    every declared in classes { are_distinct(declared.methods) }
+  require hierarchy.starts_with(before.hierarchy),
+    hierarchy.is_whole(loaded.interface_parents.list())
+  require hierarchy.layout_of_class.size == loaded.classes.list().size
+  require every at, parents in batch.parents.list() {
+    is_layout_for(
+      hierarchy.layout_of(first + at),
+      hierarchy.layouts_of(parents),
+      batch.interfaces.list()[at],
+      loaded.interface_parents.list(),
+    )
+  }
+
+  claim program.is_sound()
+    and program.starts_with(before.program())
+    and program.has_order(first, batch.order)
+
+  prove program.is_linked()
+  prove program.starts_with(before.program())
+  prove every at, parents in batch.parents.list() {
+    program.class_parents[first..][at] == parents
+  } by {
+    prove is_ids_of(loaded.classes.list(), parents, classes[at].extends)
+    prove is_ids_of(loaded.classes.list(), program.class_parents[first..][at], classes[at].extends)
+  }
+
+  prove program.class_parents[first..] == batch.parents.list()
+  prove program.has_order(first, batch.order)
+  prove every at, names in program.defined[first..] { are_distinct(names) } by {
+    prove loaded.methods.has_class(first + at, classes[at])
+  }
+
+  prove every class in first..program.class_parents.size {
+    if program.class_parents[class] is [parent] {
+      program.layout(parent).is_prefix_of(program.layouts[class])
+    }
+  } by {
+    parents = batch.parents.list()[class - first]
+    prove parents == program.class_parents[class]
+    unfold is_layout_for(
+      hierarchy.layout_of(class),
+      hierarchy.layouts_of(parents),
+      batch.interfaces.list()[class - first],
+      loaded.interface_parents.list(),
+    )
+  }
+
+  stays_sound(before.program(), program, batch.order)
+}

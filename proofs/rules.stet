@@ -10,6 +10,7 @@ pub spec fn Program.is_linked(self) -> Bool {
     and @layouts.size == classes
     and @listed.size == interfaces
     and @has_default.size == interfaces
+    and (every names in @listed { names.size <= 1 << 32 })
     and are_below(@class_parents, classes)
     and are_below(@layouts, interfaces)
     and are_below(@interface_parents, interfaces)
@@ -97,5 +98,316 @@ pub proof fn body_is_declared(program: Program, class: Id, name: Id, source: Sou
       source.index,
       name,
     )
+  }
+}
+
+// What holds of any program that can load, even before its methods are judged.
+pub spec fn Program.is_sound(self) -> Bool {
+  opaque
+
+  claim if result { @is_linked() }
+
+  @is_linked()
+    and (every class: Id { not descends(@class_parents, class, class) })
+    and (every names in @defined { are_distinct(names) and names.size <= 1 << 32 })
+    and every class, parents in @class_parents {
+      if parents is [parent] { @layout(parent).is_prefix_of(@layouts[class]) }
+    }
+}
+
+pub spec fn Program.has_no_faults(self) -> Bool {
+  opaque
+
+  every class: Id { not @is_faulty(class) }
+}
+
+// Whether the classes from `first` on were laid out in this order.
+pub spec fn Program.has_order(self, first: Int, turns: [u32]) -> Bool {
+  0 <= first <= @class_parents.size
+    and are_below(@class_parents[..first], first)
+    and order.is_order_for(@class_parents[first..], first, turns)
+}
+
+spec fn rank(first: Int, turns: [u32], class: Id) -> Int {
+  claim result >= 0
+
+  if class < first { return 0 }
+  1
+    + if turns.is_empty() {
+      class - first
+    } else {
+      turns.find_where(at => first + at == class) else 0
+    }
+}
+
+proof fn ancestors_come_first(program: Program, first: Int, turns: [u32], class: Id) {
+  spec parents = program.class_parents
+
+  require program.has_order(first, turns), class >= first
+
+  claim every other: Id {
+    if descends(parents, class, other) { rank(first, turns, other) < rank(first, turns, class) }
+  }
+
+  prove every child: Id, parent: Id {
+    if has_parent(parents, child, parent) {
+      parent < first or rank(first, turns, parent) < rank(first, turns, child)
+    }
+  } by {
+    if child < first {
+      prove parents[..first][child] == parents[child]
+    } else {
+      prove parents[first..][child - first] == parents[child]
+    }
+  }
+
+  by_descent(parents, class, other => rank(first, turns, other) < rank(first, turns, class))
+}
+
+pub proof fn stays_sound(before: Program, after: Program, turns: [u32]) {
+  spec first = before.class_parents.size
+
+  require before.is_sound(),
+    after.is_linked(),
+    after.starts_with(before),
+    after.has_order(first, turns)
+  require every names in after.defined[first..] { are_distinct(names) }
+  require every class in first..after.class_parents.size {
+    if after.class_parents[class] is [parent] {
+      after.layout(parent).is_prefix_of(after.layouts[class])
+    }
+  }
+
+  claim after.is_sound()
+
+  unfold before.is_sound()
+  unfold after.is_sound()
+  ancestors_are_kept(before.class_parents, after.class_parents)
+  prove every class: Id { not descends(after.class_parents, class, class) } by {
+    if class >= first { ancestors_come_first(after, first, turns, class) }
+  }
+
+  prove every class, names in after.defined { are_distinct(names) and names.size <= 1 << 32 } by {
+    if class >= first { prove after.defined[first..][class - first] == names }
+    pigeonhole_in_range(names, id => Int(id), 0, 1 << 32)
+  }
+}
+
+// Whether a class has no fault but those that it inherits from a class that's faulty too.
+pub spec fn Program.adds_no_fault(self, class: Id) -> Bool {
+  opaque
+
+  not @is_faulty(class)
+    or any other: Id { descends(@class_parents, class, other) and @is_faulty(other) }
+}
+
+pub proof fn stays_faultless(before: Program, after: Program, turns: [u32]) {
+  spec first = before.class_parents.size
+
+  require before.is_linked(),
+    before.has_no_faults(),
+    after.starts_with(before),
+    after.has_order(first, turns)
+  require every class: Id { class < first or after.adds_no_fault(class) }
+
+  claim after.has_no_faults()
+
+  unfold before.has_no_faults()
+  unfold after.has_no_faults()
+  prove every class: Id { class >= first or not after.is_faulty(class) } by {
+    if class < first {
+      prove not before.is_faulty(class)
+      prove every name: Id { not after.needs(class, name) or after.has_body(class, name) } by {
+        bodies_are_kept(before, after, class, name)
+      }
+    }
+  }
+
+  prove every class: Id { not after.is_faulty(class) } by {
+    is_faultless(after, first, turns, class)
+  }
+}
+
+proof fn is_faultless(program: Program, first: Int, turns: [u32], class: Id) {
+  require program.has_order(first, turns)
+  require every each: Id {
+    if each < first { not program.is_faulty(each) } else { program.adds_no_fault(each) }
+  }
+
+  decreases rank(first, turns, class)
+  claim not program.is_faulty(class)
+
+  if class >= first {
+    unfold program.adds_no_fault(class)
+    ancestors_come_first(program, first, turns, class)
+    prove every other: Id {
+      if descends(program.class_parents, class, other) { not program.is_faulty(other) }
+    } by {
+      is_faultless(program, first, turns, other)
+    }
+  }
+}
+
+spec fn Program.has_one_definition(self, class: Id, name: Id) -> Bool {
+  any only: Source {
+    @is_class_candidate(class, name, only) and every source: Source {
+      source == only or not @is_class_candidate(class, name, source)
+    }
+  }
+}
+
+// Whether a class has just what it inherits from an ancestor, apart from overrides and more
+// interfaces.
+pub spec fn Program.only_overrides(self, class: Id, ancestor: Id) -> Bool {
+  opaque
+
+  claim if result {
+    @is_or_descends(class, ancestor) and @layout(ancestor).is_prefix_of(@layout(class))
+  }
+
+  @is_or_descends(class, ancestor)
+    and @layout(ancestor).is_prefix_of(@layout(class))
+    and every name: Id {
+      @has_one_definition(class, name) or every source: Source {
+        @is_class_candidate(class, name, source) == @is_class_candidate(ancestor, name, source)
+      }
+    }
+}
+
+// A class's own definition hides every other.
+pub proof fn own_body_runs(program: Program, class: Id, name: Id) {
+  require program.is_sound()
+  claim if lists_name(program.defined, class, name) {
+    program.has_one_definition(class, name) and program.has_body(class, name)
+  }
+
+  unfold program.is_sound()
+  prove every other: Id {
+    not (descends(program.class_parents, class, other)
+      and descends(program.class_parents, other, class))
+  } by {
+    if descends(program.class_parents, class, other) {
+      descent_is_transitive(program.class_parents, class, other)
+    }
+  }
+
+  prove every index: u32 {
+    if has_at(program.defined, class, index, name) {
+      program.has_one_definition(class, name) and program.has_body(class, name)
+    }
+  } by {
+    own = Source { kind: :class, owner: class, index }
+    prove every source: Source {
+      program.is_class_candidate(class, name, source) == (source == own)
+    }
+
+    prove program.is_class_candidate(class, name, own)
+    prove program.is_body(class, name, own)
+  }
+}
+
+proof fn descent_is_transitive(parents: [[Id]], from: Id, middle: Id) {
+  require descends(parents, from, middle)
+  claim every to: Id {
+    if descends(parents, middle, to) { descends(parents, from, to) }
+  }
+
+  prove every child: Id, parent: Id {
+    if has_parent(parents, child, parent) and descends(parents, from, child) {
+      descends(parents, from, parent)
+    }
+  } by {
+    reaches_parents(parents, from, child)
+  }
+
+  by_descent(parents, middle, to => descends(parents, from, to))
+}
+
+proof fn inherits_from_one(program: Program, child: Id, parent: Id) {
+  spec parents = program.class_parents
+
+  require child < parents.size, parents[child] == [parent]
+
+  claim every other: Id {
+    descends(parents, child, other) == program.is_or_descends(parent, other)
+  }
+
+  reaches_parents(parents, child, child)
+  prove has_parent(parents, child, parent)
+  descent_is_transitive(parents, child, parent)
+  prove every each: Id, next: Id {
+    if has_parent(parents, each, next) and program.is_or_descends(parent, each) {
+      descends(parents, parent, next)
+    }
+  } by {
+    reaches_parents(parents, parent, each)
+  }
+
+  by_descent(parents, child, other => program.is_or_descends(parent, other))
+}
+
+pub proof fn one_more_parent(program: Program, class: Id, child: Id, parent: Id) {
+  require program.is_sound(), program.only_overrides(class, child)
+  require child < program.class_parents.size, program.class_parents[child] == [parent]
+  claim program.only_overrides(class, parent) and descends(program.class_parents, class, parent)
+
+  unfold program.only_overrides(class, child)
+  unfold program.only_overrides(class, parent)
+  inherits_from_one(program, child, parent)
+  reaches_parents(program.class_parents, class, child)
+  prove has_parent(program.class_parents, child, parent)
+  prove program.layout(parent).is_prefix_of(program.layout(child)) by { unfold program.is_sound() }
+  prove every name: Id {
+    program.has_one_definition(class, name) or every source: Source {
+      program.is_class_candidate(class, name, source)
+        == program.is_class_candidate(parent, name, source)
+    }
+  } by {
+    if lists_name(program.defined, child, name) {
+      own_body_runs(program, child, name)
+    } else {
+      prove every source: Source {
+        program.is_class_candidate(child, name, source)
+          == program.is_class_candidate(parent, name, source)
+      }
+    }
+  }
+}
+
+// A name keeps a body, unless one of the interfaces that were added lists it.
+pub proof fn keeps_a_body(program: Program, class: Id, ancestor: Id, name: Id) {
+  spec inherited = program.layout(ancestor)
+
+  require program.only_overrides(class, ancestor), program.needs(class, name)
+  require every id in program.layout(class)[inherited.size..] {
+    not lists_name(program.listed, id, name)
+  }
+
+  claim program.needs(ancestor, name)
+  claim if program.has_body(ancestor, name) { program.has_body(class, name) }
+
+  unfold program.only_overrides(class, ancestor)
+  prove program.layout(class) == inherited + program.layout(class)[inherited.size..]
+  if program.has_one_definition(class, name) {
+    prove every source: Source {
+      program.is_candidate(class, name, source) == program.is_class_candidate(class, name, source)
+    }
+
+    prove every source: Source {
+      program.is_body(class, name, source) == program.is_class_candidate(class, name, source)
+    }
+  } else {
+    prove every source: Source {
+      program.is_last_listing(class, name, source)
+        == program.is_last_listing(ancestor, name, source)
+    }
+
+    prove every source: Source {
+      program.is_candidate(class, name, source) == program.is_candidate(ancestor, name, source)
+    }
+
+    prove every source: Source {
+      program.is_body(class, name, source) == program.is_body(ancestor, name, source)
+    }
   }
 }
