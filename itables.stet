@@ -7,7 +7,7 @@ pub module
 
 part meaning, proofs/itables, proofs/positions
 
-import ./ancestry
+import ./ancestry { by_descent, descends, has_parent, reaches_parents }
 import ./batch { Batch, Loaded, is_ids_of, same_loaded }
 import ./bodies { Choice, Source }
 import ./declarations { is_unsound }
@@ -16,7 +16,8 @@ import ./index { Id, are_distinct }
 import ./numbering { Numbering }
 import ./rows { Rows }
 import ./rules {
-  Program, bodies_are_kept, body_is_declared, program_of, stays_faultless, stays_sound,
+  Program, bodies_are_kept, body_is_declared, concrete_has_body, program_of, stays_faultless,
+  stays_sound,
 }
 import ./tables {
   Tables, answer, are_apart, foreign_class, is_left_alone, position_at, still_holds,
@@ -110,6 +111,18 @@ pub fn Registry.load(
       @slot_limit() == limit
         and refusal.kind == :class
         and any class in classes { class.name == refusal.name }
+    }
+  }
+
+  // It takes a named method, and a class that isn't abstract, to be refused for a body.
+  claim if fails refusal {
+    if refusal.reason is :missing_method(_, _) | :ambiguous_method(_, _, _) {
+      refusal.kind == :class
+        and (any class in classes { class.name == refusal.name and not class.is_abstract })
+        and ((any declared in interfaces { not declared.methods.is_empty() })
+          or any name in (old self).interface_names() {
+            not (old self).methods_of(name).is_empty()
+          })
     }
   }
 
@@ -209,6 +222,7 @@ pub fn Registry.load(
     @batch.clear()
     @numbering.add(interfaces.size, @hierarchy.layouts, first_layout)
     reserve_tables(edit @tables, edit @table_of_layout, edit @numbering, @hierarchy, classes.size)
+    proof faults_need_names(old self, @loaded, @hierarchy, interfaces, classes)
     if has_named_methods { bodies.check(@loaded, @hierarchy, first_class) }
     proof stays_faultless((old self).program(), program_of(@loaded, @hierarchy), checked.order)
   } catch fault {
@@ -368,12 +382,36 @@ pub fn Registry.interface(self, name: Str) -> Interface? {
 
 // Finds a method in the interface's own list, or else in that of the nearest one that it extends.
 pub fn Registry.method(self, interface_name: Str, method_name: Str) -> Method? {
+  claim if result is some(method) {
+    any name in @interface_names() {
+      @interface(name) == method.interface
+        and @methods_of(name).get(method.offset) == method_name
+        and @is_or_extends(interface_name, name)
+        and (name == interface_name or not @methods_of(interface_name).has(method_name))
+    }
+  } else {
+    every name in @interface_names() {
+      not (@is_or_extends(interface_name, name) and @methods_of(name).has(method_name))
+    }
+  }
+
+  proof extends_by_ids(self, interface_name)
+  proof lists_by_ids(self, method_name)
   start = try @loaded.interfaces.find(interface_name)
   name = try @loaded.methods.names.find(method_name)
-  for id in ancestry.lineage(@loaded.interface_parents, start) {
+  family = ancestry.lineage(@loaded.interface_parents, start)
+  for at in 0..family.size {
+    invariant every id in family.keys()[..at] { not @loaded.methods.listed.list()[id].has(name) }
+
+    id = family.key_at(at)
     if @loaded.methods.listed.at(id).find(name) is some(offset) {
       return Method { interface: Interface { number: @numbering.numbers[id] }, offset: u32(offset) }
     }
+  }
+
+  prove every id in family { not @loaded.methods.listed.list()[id].has(name) }
+  prove every id, each in @interface_names() {
+    @is_or_extends(interface_name, each) == family.has(Id(id))
   }
 
   none
@@ -430,6 +468,9 @@ pub fn Registry.named_positions(self, class: Class) -> List<NamedPosition> {
     if @class(name) == class { @are_named_positions(name, result) }
   }
 
+  // Only an abstract class can have a position with no body.
+  claim not @program().is_concrete(class.id) or every each in result { each.body is not none }
+
   layout = @hierarchy.layout(class.id)
   wanted = bodies.names_in(@loaded, layout)
   choices = bodies.choose(@loaded, @hierarchy, class.id, wanted)
@@ -450,6 +491,7 @@ pub fn Registry.named_positions(self, class: Class) -> List<NamedPosition> {
         body: if choice is :one(source) { source.body(@loaded) } else { none },
       }
 
+      proof concrete_has_body(@program(), class.id, id, offset)
       proof choice_gives_body(self, class.id, name, choice, next.body)
       proof one_more_position(self, class.id, positions, at, offset, next)
       positions.push(next)

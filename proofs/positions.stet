@@ -239,3 +239,106 @@ proof fn is_sound_so_far(
 
   stays_sound(before.program(), program, batch.order)
 }
+
+proof fn faults_need_names(
+  before: Registry,
+  loaded: Loaded,
+  hierarchy: Hierarchy,
+  interfaces: [InterfaceDeclaration],
+  classes: [ClassDeclaration],
+) {
+  spec first = before.class_names().size
+  spec program = program_of(loaded, hierarchy)
+
+  require loaded.starts_with(before.loaded), loaded.has_all(before.loaded, interfaces, classes)
+
+  claim every class in first..loaded.classes.list().size {
+    if program.is_faulty(Id(class)) {
+      (any declared in classes {
+        declared.name == loaded.classes.list()[class] and not declared.is_abstract
+      })
+        and ((any declared in interfaces { not declared.methods.is_empty() })
+          or any name in before.interface_names() { not before.methods_of(name).is_empty() })
+    }
+  } by {
+    prove loaded.methods.has_class(class, classes[class - first])
+    known = before.interface_names()
+    if program.listed.find_where(names => not names.is_empty()) is some(id) {
+      if id < known.size {
+        prove not before.methods_of(known[id]).is_empty()
+      } else {
+        prove loaded.methods.has_interface(id, interfaces[id - known.size])
+      }
+    }
+  }
+}
+
+// Names and ids agree about what an interface extends.
+proof fn extends_by_ids(registry: Registry, from: Text) {
+  spec names = registry.interface_names()
+  spec parents = registry.loaded.interface_parents.list()
+  claim every id, name in names {
+    registry.is_or_extends(from, name)
+      == (registry.loaded.interfaces.id_of(from) is some(start)
+        and (start == id or descends(parents, Id(start), Id(id))))
+  } by {
+    is_itself(registry, from)
+    prove every line: Line {
+      if registry.is_line(line, from, name) {
+        registry.loaded.interfaces.id_of(from) is some(start)
+          and (start == id or descends(parents, Id(start), Id(id)))
+      }
+    } by {
+      if registry.loaded.interfaces.id_of(from) is some(start) {
+        line_descends(registry, line, Id(start), name, line.names.size - 1)
+      } else {
+        prove registry.parents_of(line.names[0]).is_empty()
+        prove line.names.size == 1 or registry.parents_of(line.names[1 - 1]).has(line.names[1])
+      }
+    }
+
+    if registry.loaded.interfaces.id_of(from) is some(start) {
+      prove every child: Id, parent: Id {
+        if has_parent(parents, child, parent) and registry.is_or_extends(from, names[child]) {
+          parent < names.size and registry.is_or_extends(from, names[parent])
+        }
+      } by {
+        one_more_step(registry, from, child, parent)
+      }
+
+      by_descent(parents, Id(start), to => registry.is_or_extends(from, names.get(to) else ""))
+    }
+  }
+}
+
+proof fn line_descends(registry: Registry, line: Line, start: Id, to: Text, step: Int) {
+  spec names = registry.interface_names()
+  spec parents = registry.loaded.interface_parents.list()
+
+  require start < names.size, registry.is_line(line, names[start], to), 0 <= step < line.names.size
+  decreases step
+
+  claim registry.loaded.interfaces.id_of(line.names[step]) is some(id)
+    and (id == start or descends(parents, start, Id(id)))
+
+  if step > 0 {
+    line_descends(registry, line, start, to, step - 1)
+    if registry.loaded.interfaces.id_of(line.names[step - 1]) is some(child) {
+      reaches_parents(parents, start, Id(child))
+      prove any parent in parents[child] { names[parent] == line.names[step] }
+    }
+  }
+}
+
+proof fn lists_by_ids(registry: Registry, method: Text) {
+  spec methods = registry.loaded.methods
+  claim every id, name in registry.interface_names() {
+    registry.methods_of(name).has(method)
+      == (methods.names.id_of(method) is some(wanted) and methods.listed.list()[id].has(Id(wanted)))
+  } by {
+    prove registry.loaded.interfaces.id_of(name) == id
+    prove every at, each in methods.listed.list()[id] {
+      registry.methods_of(name)[at] == methods.names.list()[each]
+    }
+  }
+}

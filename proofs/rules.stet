@@ -411,3 +411,13 @@ pub proof fn keeps_a_body(program: Program, class: Id, ancestor: Id, name: Id) {
     }
   }
 }
+
+pub proof fn concrete_has_body(program: Program, class: Id, interface: Id, offset: Int) {
+  require program.is_linked(), program.has_no_faults(), program.layout(class).has(interface)
+  require 0 <= offset < program.listed[interface].size
+  claim if program.is_concrete(class) { program.has_body(class, program.listed[interface][offset]) }
+
+  unfold program.has_no_faults()
+  prove has_at(program.listed, interface, u32(offset), program.listed[interface][offset])
+  prove not program.is_faulty(class)
+}
