@@ -77,8 +77,6 @@ pub fn unhidden(parents: Rows, lists: Rows, family: Set<Id>, wanted: Set<Id>) ->
   groups = grouped_listings(lists, family, wanted)
   links = parents_within(parents, family)
   parent_lists = List.filled_by(links.size(), member => links.at(member))
-  prove parent_lists == links.list()
-  proof pigeonhole_in_range(family.keys(), id => Int(id), 0, 1 << 32)
   found = without_hidden(parent_lists, groups)
   proof hides_the_same(parents.list(), lists.list(), family, wanted.keys(), parent_lists, groups)
   renamed(found, family)
@@ -116,7 +114,6 @@ fn parents_within(parents: Rows, family: Set<Id>) -> Rows {
 
   var links = Rows.new()
   for member in 0..family.size {
-    invariant are_links(parents.list(), family.keys(), links.list(), member)
     invariant links.pending().is_empty()
 
     spec before = links.list()
@@ -151,7 +148,6 @@ fn grouped_listings(lists: Rows, family: Set<Id>, wanted: Set<Id>) -> List<List<
     }
 
     for index, name in lists.at(family.key_at(member)) {
-      invariant are_grouped(groups)
       invariant every listing: Listing {
         is_among(groups, listing)
           == (is_real(all, members, names, listing)
@@ -195,14 +191,9 @@ fn without_hidden(parent_lists: [[Id]], groups: [List<Listing>]) -> List<Listing
   var found = List<Listing>()
   for nth, group in groups {
     invariant are_distinct(found)
-    invariant every listing: Listing {
-      found.has(listing)
-        == (survives(parent_lists, groups, listing) and listing.wanted_at / group_size < nth)
-    }
 
     hidden = hidden_names(parent_lists, turns, group)
     for at, listing in group {
-      invariant are_distinct(found)
       invariant every each: Listing {
         found.has(each)
           == (survives(parent_lists, groups, each)
@@ -234,13 +225,7 @@ inline fn listed_names(member_count: Size, group: [Listing]) -> List<u64> {
   }
 
   var listed = List.filled(member_count, u64(0))
-  for at, listing in group {
-    invariant every member, names in listed, bit in 0..group_size {
-      has_bit(names, bit)
-        == any each in group[..at] { each.owner == member and each.wanted_at % group_size == bit }
-    }
-
-    proof sets_one_bit(listed.get(listing.owner) else 0, listing.wanted_at % group_size)
+  for listing in group {
     listed[listing.owner] |= u64(1) << (listing.wanted_at % group_size)
   }
 
@@ -261,6 +246,7 @@ fn hidden_names(parent_lists: [[Id]], turns: [u32], group: [Listing]) -> List<u6
   listed = listed_names(turns.size, group)
   var hidden = List.filled(turns.size, u64(0))
   for turn, member in reverse turns {
+    // A bit is only ever set for a name that a descendant lists.
     invariant are_hidden(parent_lists, group, hidden)
     invariant every later in turn..turns.size {
       has_passed_on(parent_lists, listed, hidden, turns[later])
@@ -269,7 +255,6 @@ fn hidden_names(parent_lists: [[Id]], turns: [u32], group: [Listing]) -> List<u6
     spec before = hidden
     pass_on(edit hidden, parent_lists[member], listed[member] | hidden[member])
     proof still_hidden(parent_lists, group, listed, before, hidden, member)
-    proof one_more_turn(parent_lists, turns, turn, listed, before, hidden)
   }
 
   proof all_are_hidden(parent_lists, group, listed, hidden)
@@ -282,7 +267,6 @@ inline fn pass_on(edit hidden: [u64], parents: [Id], names: u64) {
   for at, parent in parents {
     invariant is_passed_on(old hidden, hidden, parents[..at], names)
 
-    proof joins_bits(hidden.get(parent) else 0, names)
     hidden[parent] |= names
   }
 }

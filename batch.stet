@@ -321,9 +321,7 @@ inline fn Loaded.name_interfaces(edit self, interfaces: [InterfaceDeclaration]) 
   @interfaces.make_room(interfaces.size)
   for at, declared in interfaces {
     invariant @interfaces.list() == before + interfaces[..at].map(each => each.name)
-    invariant @method_total == @method_counts.sum()
     invariant @method_total == old @method_total + interfaces[..at].sum(each => block_size(each))
-    invariant are_counts_of(@method_counts, before.size, interfaces[..at])
 
     if not @interfaces.add(declared.name) { fail refusal(:interface, declared.name, :duplicate) }
     @method_total = u32.of(@method_total + block_size(declared))

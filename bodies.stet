@@ -146,10 +146,6 @@ pub fn check(loaded: Loaded, hierarchy: Hierarchy, first_class: Size) fails Refu
   }
 
   for at in first_class..loaded.classes.size() {
-    invariant every class: Id {
-      class < first_class or class >= at or program.adds_no_fault(class)
-    }
-
     class = Id(at)
     if loaded.methods.is_abstract[class] { continue }
     if fault_in(loaded, hierarchy, class) is some(reason) {
@@ -174,12 +170,6 @@ fn fault_in(loaded: Loaded, hierarchy: Hierarchy, class: Id) -> Reason? {
     invariant every name in wanted.keys()[..at] { program.has_body(class, name) }
 
     name = wanted.key_at(at)
-    prove if choice is :one(source) {
-      program.is_body(class, name, source)
-    } else {
-      not program.has_body(class, name)
-    }
-
     match choice {
       :one(_) => {}
       :missing => {
@@ -198,7 +188,7 @@ fn fault_in(loaded: Loaded, hierarchy: Hierarchy, class: Id) -> Reason? {
 }
 
 // The names that could be missing or ambiguous in a class. An override can't spoil a body, so under
-// a concrete ancestor, that's only those of the interfaces that were added since.
+// an ancestor that isn't abstract, that's only those of the interfaces that were added since.
 fn names_in_doubt(loaded: Loaded, hierarchy: Hierarchy, class: Id) -> Set<Id> {
   spec program = program_of(loaded, hierarchy)
   proved require program.is_sound()
@@ -249,6 +239,7 @@ fn concrete_ancestor(loaded: Loaded, class: Id, hierarchy: ProofOnly<Hierarchy>)
 
   var child = class
   while loaded.class_parents.at(child) is [parent] {
+    // With one parent, a class either defines a name itself or has that parent's candidates.
     invariant program.only_overrides(class, child)
 
     proof one_more_parent(program, class, child, parent)

@@ -477,9 +477,6 @@ pub fn Registry.named_positions(self, class: Class) -> List<NamedPosition> {
   var positions = List<NamedPosition>(), start: u32 = 0
   positions.reserve(wanted.size)
   for at, id in layout {
-    invariant start == position_at(layout, @loaded.method_counts, at)
-    invariant @has_positions_before(class.id, positions, at, 0)
-
     for offset, name in @loaded.methods.listed.at(id) {
       invariant @has_positions_before(class.id, positions, at, offset)
 
@@ -497,7 +494,6 @@ pub fn Registry.named_positions(self, class: Class) -> List<NamedPosition> {
       positions.push(next)
     }
 
-    proof one_more_block(self, class.id, positions, at)
     start += @loaded.method_counts[id]
   }
 

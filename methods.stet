@@ -125,11 +125,7 @@ inline fn add_row(edit rows: Rows, edit names: Names, spellings: [Text]) {
   claim rows.list().size == before.size + 1
     and is_ids_of(names.list(), rows.list()[before.size], spellings)
 
-  for at, spelling in spellings {
-    invariant rows.list() == before and is_ids_of(names.list(), rows.pending(), spellings[..at])
-
-    rows.push(names.intern(spelling))
-  }
+  for spelling in spellings { rows.push(names.intern(spelling)) }
 
   rows.end_row()
 }

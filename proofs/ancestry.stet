@@ -64,7 +64,6 @@ proof fn descends_the_same(parents: [[Id]], members: [Id], links: [[Id]], from: 
       parent < members.size and descends(parents, members[from], members[parent])
     }
   } by {
-    prove has_parent(parents, members[child], members[parent])
     reaches_parents(parents, members[from], members[child])
   }
 
@@ -158,17 +157,6 @@ proof fn hides_the_same(
   }
 }
 
-proof fn sets_one_bit(word: u64, at: Int) {
-  require 0 <= at < 64
-  claim every bit in 0..64 {
-    has_bit(word | (u64(1) << at), bit) == (has_bit(word, bit) or bit == at)
-  }
-}
-
-proof fn joins_bits(a: u64, b: u64) {
-  claim every bit in 0..64 { has_bit(a | b, bit) == (has_bit(a, bit) or has_bit(b, bit)) }
-}
-
 spec fn is_hidden_bit(links: [[Id]], group: [Listing], member: Id, bit: Int) -> Bool {
   any listing in group {
     listing.wanted_at % group_size == bit and descends(links, listing.owner, member)
@@ -224,7 +212,6 @@ proof fn still_hidden(
   require is_passed_on(before, after, links[child], listed[child] | before[child])
   claim are_hidden(links, group, after)
 
-  joins_bits(listed[child], before[child])
   prove every listing in group, parent: Id {
     if has_parent(links, child, parent)
         and (child == listing.owner or descends(links, listing.owner, child)) {
@@ -233,28 +220,6 @@ proof fn still_hidden(
   } by {
     reaches_parents(links, listing.owner, child)
   }
-}
-
-proof fn one_more_turn(
-  links: [[Id]],
-  turns: [u32],
-  turn: Int,
-  listed: [u64],
-  before: [u64],
-  after: [u64],
-) {
-  spec child = turns[turn]
-
-  require 0 <= turn < turns.size,
-    turns.size == listed.size == before.size,
-    order.has_parents_first(links, 0, turns)
-  require is_passed_on(before, after, links[child], listed[child] | before[child])
-  require every later in turn + 1..turns.size { has_passed_on(links, listed, before, turns[later]) }
-
-  claim every later in turn..turns.size { has_passed_on(links, listed, after, turns[later]) }
-
-  joins_bits(listed[child], before[child])
-  prove every later in turn..turns.size { not links[child].has(turns[later]) }
 }
 
 proof fn all_are_hidden(links: [[Id]], group: [Listing], listed: [u64], hidden: [u64]) {
@@ -270,14 +235,6 @@ proof fn all_are_hidden(links: [[Id]], group: [Listing], listed: [u64], hidden: 
   } by {
     bit = Int(listing.wanted_at % group_size)
     prove listing.owner >= listed.size or has_bit(listed[listing.owner], bit)
-    prove every child: Id, parent: Id {
-      if has_parent(links, child, parent)
-          and (child == listing.owner or has_bit(hidden[child], bit)) {
-        parent < hidden.size and has_bit(hidden[parent], bit)
-      }
-    } by {
-      prove has_passed_on(links, listed, hidden, child)
-    }
 
     by_descent(links, listing.owner, id => id < hidden.size and has_bit(hidden[id], bit))
   }

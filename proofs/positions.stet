@@ -69,14 +69,6 @@ proof fn choice_gives_body(registry: Registry, class: Id, name: Id, choice: Choi
   }
 
   claim registry.is_chosen(class, name, given)
-
-  class_name = registry.class_names()[class]
-  method = registry.loaded.methods.names.list()[name]
-  prove registry.loaded.classes.id_of(class_name) == class
-    and registry.loaded.methods.names.id_of(method) == name
-  prove every body: Body { (given == body) == registry.runs(class_name, method, body) } by {
-    unfold registry.runs(class_name, method, body)
-  }
 }
 
 // Whether these are the named positions that come before an offset in the layout's block at `at`.
@@ -134,28 +126,10 @@ proof fn one_more_position(
 
   claim registry.has_positions_before(class, all + [next], at, offset + 1)
 
-  unfold registry.has_positions_before(class, all, at, offset)
-  unfold registry.has_positions_before(class, all + [next], at, offset + 1)
   test_follows_layout(registry, class)
-  prove registry.loaded.interfaces.id_of(next.interface_name) == layout[at]
   prove registry.is_named_position(registry.class_names()[class], next)
-  prove every block in 0..at {
-    registry.has_block(layout, all + [next], block, registry.listed_count(layout[block]))
-  }
 
   prove registry.has_block(layout, all + [next], at, offset + 1)
-}
-
-proof fn one_more_block(registry: Registry, class: Id, all: [NamedPosition], at: Int) {
-  spec layout = registry.hierarchy.layout_of(class)
-
-  require 0 <= at < layout.size, layout[at] < registry.interface_names().size
-  require registry.has_positions_before(class, all, at, registry.listed_count(layout[at]))
-
-  claim registry.has_positions_before(class, all, at + 1, 0)
-
-  unfold registry.has_positions_before(class, all, at, registry.listed_count(layout[at]))
-  unfold registry.has_positions_before(class, all, at + 1, 0)
 }
 
 proof fn positions_are_complete(registry: Registry, class: Id, all: [NamedPosition]) {
@@ -168,10 +142,6 @@ proof fn positions_are_complete(registry: Registry, class: Id, all: [NamedPositi
 
   unfold registry.has_positions_before(class, all, layout.size, 0)
   test_follows_layout(registry, class)
-  prove every at, id in layout {
-    registry.methods_of(registry.interface_names()[id]).size == registry.listed_count(id)
-      and registry.has_block(layout, all, at, registry.listed_count(id))
-  }
 }
 
 // Once a load's classes are laid out, they're fit to have their methods judged.
@@ -291,9 +261,6 @@ proof fn extends_by_ids(registry: Registry, from: Text) {
     } by {
       if registry.loaded.interfaces.id_of(from) is some(start) {
         line_descends(registry, line, Id(start), name, line.names.size - 1)
-      } else {
-        prove registry.parents_of(line.names[0]).is_empty()
-        prove line.names.size == 1 or registry.parents_of(line.names[1 - 1]).has(line.names[1])
       }
     }
 

@@ -43,16 +43,7 @@ proof fn ancestors_are_kept(before: [[Id]], after: [[Id]]) {
       reaches_parents(before, from, child)
     }
 
-    prove every child: Id, parent: Id {
-      if has_parent(after, child, parent) and (child == from or descends(after, from, child)) {
-        descends(after, from, parent)
-      }
-    } by {
-      reaches_parents(after, from, child)
-    }
-
     by_descent(after, from, id => id < before.size and descends(before, from, id))
-    by_descent(before, from, id => descends(after, from, id))
   }
 }
 
@@ -65,27 +56,9 @@ pub proof fn bodies_are_kept(before: Program, after: Program, class: Id, name: I
 
   ancestors_are_kept(before.class_parents, after.class_parents)
   ancestors_are_kept(before.interface_parents, after.interface_parents)
-  prove after.layout(class) == before.layout(class)
-  prove every id in before.layout(class) {
-    lists_name(after.listed, id, name) == lists_name(before.listed, id, name)
-  }
-
-  prove every id: Id {
-    if id < before.defined.size {
-      lists_name(after.defined, id, name) == lists_name(before.defined, id, name)
-    }
-  }
 
   prove every source: Source {
     after.is_class_candidate(class, name, source) == before.is_class_candidate(class, name, source)
-  }
-
-  prove every source: Source {
-    after.is_last_listing(class, name, source) == before.is_last_listing(class, name, source)
-  }
-
-  prove every source: Source {
-    after.is_candidate(class, name, source) == before.is_candidate(class, name, source)
   }
 }
 
@@ -128,16 +101,13 @@ pub spec fn Program.has_order(self, first: Int, turns: [u32]) -> Bool {
     and order.is_order_for(@class_parents[first..], first, turns)
 }
 
+// Earlier loads come first, and then this one's classes by their turns.
 spec fn rank(first: Int, turns: [u32], class: Id) -> Int {
   claim result >= 0
 
   if class < first { return 0 }
-  1
-    + if turns.is_empty() {
-      class - first
-    } else {
-      turns.find_where(at => first + at == class) else 0
-    }
+  if turns.is_empty() { return 1 + class - first }
+  1 + (turns.find_where(at => first + at == class) else 0)
 }
 
 proof fn ancestors_come_first(program: Program, first: Int, turns: [u32], class: Id) {
@@ -147,18 +117,6 @@ proof fn ancestors_come_first(program: Program, first: Int, turns: [u32], class:
 
   claim every other: Id {
     if descends(parents, class, other) { rank(first, turns, other) < rank(first, turns, class) }
-  }
-
-  prove every child: Id, parent: Id {
-    if has_parent(parents, child, parent) {
-      parent < first or rank(first, turns, parent) < rank(first, turns, child)
-    }
-  } by {
-    if child < first {
-      prove parents[..first][child] == parents[child]
-    } else {
-      prove parents[first..][child - first] == parents[child]
-    }
   }
 
   by_descent(parents, class, other => rank(first, turns, other) < rank(first, turns, class))
@@ -180,8 +138,6 @@ pub proof fn stays_sound(before: Program, after: Program, turns: [u32]) {
 
   claim after.is_sound()
 
-  unfold before.is_sound()
-  unfold after.is_sound()
   ancestors_are_kept(before.class_parents, after.class_parents)
   prove every class: Id { not descends(after.class_parents, class, class) } by {
     if class >= first { ancestors_come_first(after, first, turns, class) }
@@ -212,11 +168,8 @@ pub proof fn stays_faultless(before: Program, after: Program, turns: [u32]) {
 
   claim after.has_no_faults()
 
-  unfold before.has_no_faults()
-  unfold after.has_no_faults()
   prove every class: Id { class >= first or not after.is_faulty(class) } by {
     if class < first {
-      prove not before.is_faulty(class)
       prove every name: Id { not after.needs(class, name) or after.has_body(class, name) } by {
         bodies_are_kept(before, after, class, name)
       }
@@ -238,7 +191,6 @@ proof fn is_faultless(program: Program, first: Int, turns: [u32], class: Id) {
   claim not program.is_faulty(class)
 
   if class >= first {
-    unfold program.adds_no_fault(class)
     ancestors_come_first(program, first, turns, class)
     prove every other: Id {
       if descends(program.class_parents, class, other) { not program.is_faulty(other) }
@@ -333,7 +285,6 @@ proof fn inherits_from_one(program: Program, child: Id, parent: Id) {
   }
 
   reaches_parents(parents, child, child)
-  prove has_parent(parents, child, parent)
   descent_is_transitive(parents, child, parent)
   prove every each: Id, next: Id {
     if has_parent(parents, each, next) and program.is_or_descends(parent, each) {
@@ -351,26 +302,15 @@ pub proof fn one_more_parent(program: Program, class: Id, child: Id, parent: Id)
   require child < program.class_parents.size, program.class_parents[child] == [parent]
   claim program.only_overrides(class, parent) and descends(program.class_parents, class, parent)
 
-  unfold program.only_overrides(class, child)
-  unfold program.only_overrides(class, parent)
   inherits_from_one(program, child, parent)
   reaches_parents(program.class_parents, class, child)
-  prove has_parent(program.class_parents, child, parent)
-  prove program.layout(parent).is_prefix_of(program.layout(child)) by { unfold program.is_sound() }
   prove every name: Id {
     program.has_one_definition(class, name) or every source: Source {
       program.is_class_candidate(class, name, source)
         == program.is_class_candidate(parent, name, source)
     }
   } by {
-    if lists_name(program.defined, child, name) {
-      own_body_runs(program, child, name)
-    } else {
-      prove every source: Source {
-        program.is_class_candidate(child, name, source)
-          == program.is_class_candidate(parent, name, source)
-      }
-    }
+    if lists_name(program.defined, child, name) { own_body_runs(program, child, name) }
   }
 }
 
@@ -385,39 +325,10 @@ pub proof fn keeps_a_body(program: Program, class: Id, ancestor: Id, name: Id) {
 
   claim program.needs(ancestor, name)
   claim if program.has_body(ancestor, name) { program.has_body(class, name) }
-
-  unfold program.only_overrides(class, ancestor)
-  prove program.layout(class) == inherited + program.layout(class)[inherited.size..]
-  if program.has_one_definition(class, name) {
-    prove every source: Source {
-      program.is_candidate(class, name, source) == program.is_class_candidate(class, name, source)
-    }
-
-    prove every source: Source {
-      program.is_body(class, name, source) == program.is_class_candidate(class, name, source)
-    }
-  } else {
-    prove every source: Source {
-      program.is_last_listing(class, name, source)
-        == program.is_last_listing(ancestor, name, source)
-    }
-
-    prove every source: Source {
-      program.is_candidate(class, name, source) == program.is_candidate(ancestor, name, source)
-    }
-
-    prove every source: Source {
-      program.is_body(class, name, source) == program.is_body(ancestor, name, source)
-    }
-  }
 }
 
 pub proof fn concrete_has_body(program: Program, class: Id, interface: Id, offset: Int) {
   require program.is_linked(), program.has_no_faults(), program.layout(class).has(interface)
   require 0 <= offset < program.listed[interface].size
   claim if program.is_concrete(class) { program.has_body(class, program.listed[interface][offset]) }
-
-  unfold program.has_no_faults()
-  prove has_at(program.listed, interface, u32(offset), program.listed[interface][offset])
-  prove not program.is_faulty(class)
 }
