@@ -78,6 +78,9 @@ test "the nearest interface that lists a method is the one that's given" {
   for name in ["Strict", "Both", "Counted"] {
     expect registry.method(name, "is_empty") == method_at(registry, "Strict", 0)
   }
+
+  registry.load([interface("Tied", ["Sized", "Strict"], [])])
+  expect registry.method("Tied", "is_empty") == method_at(registry, "Sized", 1)
 }
 
 test "a load that's too large leaves none of its methods behind" {
