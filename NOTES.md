@@ -40,8 +40,8 @@ None.
 - An abstract class's methods are inherited like any other's.
 - A refusal for a missing or ambiguous method names just one faulty class and method of the load.
   For a missing one, it names an interface that requires the method and wasn't dropped.
-- If an interface doesn't list a method and several that it extends do, `method` gives the one that's
-  fewest steps away, and then the one that's named first. In any class they all lead to one body.
+- If an interface doesn't list a method and several that it extends do, `method` gives the one
+  that's fewest steps away, and then the one that's named first. They all lead to the same body.
 - A class may have several parents.
 - A `Class` or an `Interface` from another registry isn't caught, since that would take a second
   comparison in every test.
