@@ -1,7 +1,11 @@
 # Notes
 
 ## Open questions about the spec
-None.
+- What should happen to a repeat that differs from what's loaded? The ticket on loading a script
+  again knows a repeat by its name alone, and accepts it. But if List came back with another
+  interface, its test would either fail (against rule 1) or change its answer (against rule 4).
+  Other ancestors or methods would break rules 2, 5, 11 or 12 in the same way. Those rules come
+  first, so such a repeat is still refused as declared twice. "Other rules" says what has to agree.
 
 ## Rules that must always hold
 1. A test succeeds exactly when the class declares or inherits the interface.
@@ -28,10 +32,25 @@ None.
 12. In a class that isn't abstract, every named position has a body. A load is refused for a missing
     or ambiguous method exactly when it would break this, and has no other fault.
 13. Names change no number, table or position. Those are as with the same counts.
+14. Running a script again, however often, leaves the registry no larger. A repeat takes no slots
+    and doesn't count again towards the limit on methods.
+15. A load's new declarations get the same numbers, tables, positions and bodies as if its repeats
+    had been left out.
 
 ## Other rules
 - Names may point forward only within one load. A name that's neither in that load nor in an earlier
   one is refused, and isn't kept waiting for a later load.
+- A repeat is a class or an interface whose name is already loaded as the same kind. It's refused as
+  declared twice, unless that load allows repeats and it agrees with what's loaded:
+  - It has the same ancestors, and lists the same methods in the same order.
+  - An interface has the same defaults and the same count.
+  - A class has the same interfaces, with those of its first parent first. Unless it says that it's
+    abstract, it has all its bodies.
+- A repeat may differ in any other way, such as the order of its interfaces, or naming one that it
+  inherits anyway. The first declaration is the one that's kept, with its positions.
+- A repeat that doesn't agree is refused just as if repeats weren't allowed. So it's called declared
+  twice even if it's also circular, names something unknown or lacks a body.
+- A name that's declared twice within one load is refused, even where repeats are allowed.
 - Each interface names the methods that it adds, or says how many there are. Its position is the
   index of the first of them in the class's method table, which the runtime keeps.
 - A declaration that lists a method twice is refused, and so is an interface with both names and a
