@@ -28,26 +28,45 @@ pub spec fn descends(parents: [[Id]], from: Id, to: Id) -> Bool {
   any line: Line { is_line(parents, line, from, to) }
 }
 
+// Whether one of these declarations is the other one, or descends from it.
+pub spec fn leads_to(parents: [[Id]], starts: [Id], to: Id) -> Bool {
+  any start in starts { start == to or descends(parents, start, to) }
+}
+
 // Returns a declaration and all of its ancestors, nearest first.
 pub fn lineage(parents: Rows, start: Id) -> Set<Id> {
-  spec all = parents.list()
   claim result.size > 0 and result.keys()[0] == start
-  claim every id: Id { result.has(id) == (id == start or descends(all, start, id)) }
+  claim every id: Id {
+    result.has(id) == (id == start or descends(parents.list(), start, id))
+  }
 
-  var found = Set.of([start]), next = 0
+  lineages(parents, [start])
+}
+
+// The same for several declarations at once.
+pub fn lineages(parents: Rows, starts: [Id]) -> Set<Id> {
+  spec all = parents.list()
+  claim starts.is_empty() or (result.size > 0 and result.keys()[0] == starts[0])
+  claim every id: Id { result.has(id) == leads_to(all, starts, id) }
+
+  var found = Set.of(starts), next = 0
   while next < found.size {
-    invariant found.size > 0 and found.keys()[0] == start
-    invariant every id in found { id == start or descends(all, start, id) }
+    invariant starts.is_empty() or (found.size > 0 and found.keys()[0] == starts[0])
+    invariant every start in starts { found.has(start) }
+    invariant every id in found { leads_to(all, starts, id) }
     invariant every child in found.keys()[..next], parent: Id {
       if has_parent(all, child, parent) { found.has(parent) }
     }
 
-    proof reaches_parents(all, start, found.keys()[next])
+    proof leads_to_parents(all, starts, found.keys()[next])
     found.extend(parents.at(found.key_at(next)))
     next += 1
   }
 
-  proof by_descent(all, start, id => found.has(id))
+  prove every start in starts, id: Id { not descends(all, start, id) or found.has(id) } by {
+    by_descent(all, start, each => found.has(each))
+  }
+
   found
 }
 

@@ -12,6 +12,12 @@ test "a lineage has each ancestor once, nearest first" {
   expect lineage(parents, 0).keys() == [0]
 }
 
+test "the lineages of several declarations have each of them and each ancestor once" {
+  parents = rows_of([[], [3], [1, 4], [0], [0, 0], [2]])
+  expect lineages(parents, [4, 1, 4]).keys() == [4, 1, 0, 3]
+  expect lineages(parents, []).is_empty()
+}
+
 test "a name is hidden by any descendant, even if another route leads around that one" {
   parents = rows_of([[], [0], [1], [0, 2]])
   lists = rows_of([[7, 8], [9, 7], [], [5]])

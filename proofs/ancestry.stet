@@ -36,6 +36,17 @@ pub proof fn reaches_parents(parents: [[Id]], from: Id, child: Id) {
   }
 }
 
+proof fn leads_to_parents(parents: [[Id]], starts: [Id], child: Id) {
+  require leads_to(parents, starts, child)
+  claim every parent: Id {
+    if has_parent(parents, child, parent) { leads_to(parents, starts, parent) }
+  }
+
+  if starts.first_where(start => start == child or descends(parents, start, child)) is some(start) {
+    reaches_parents(parents, start, child)
+  }
+}
+
 spec fn are_positions(members: [Id], positions: [Id], ids: [Id]) -> Bool {
   positions.size == ids.size
     and every at, position in positions { position < members.size and members[position] == ids[at] }
