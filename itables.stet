@@ -5,14 +5,15 @@
 
 pub module
 
-part meaning, proofs/itables, proofs/positions
+part meaning, repeats, proofs/itables, proofs/positions
 
-import ./ancestry { by_descent, descends, has_parent, reaches_parents }
+import ./ancestry { by_descent, descends, has_parent, lineages, reaches_parents }
 import ./batch { Batch, Loaded, is_ids_of, same_loaded }
 import ./bodies { Choice, Source }
 import ./declarations { is_unsound }
 import ./hierarchy { Hierarchy, NoRoom, is_closed, is_layout_for, stays_whole }
 import ./index { Id, are_distinct }
+import ./names { Names }
 import ./numbering { Numbering }
 import ./rows { Rows }
 import ./rules {
@@ -282,6 +283,18 @@ pub fn Registry.load(
     methods_are_recorded(old self, self, interfaces, classes)
     same_bodies_run(old self, self)
   }
+}
+
+// Loads these as `load` does, but passes over each that's already loaded. If one has other
+// ancestors, interfaces or methods than it had then, it's still refused as declared twice.
+pub fn Registry.load_allowing_repeats(
+  edit self,
+  interfaces: [InterfaceDeclaration] = [],
+  classes: [ClassDeclaration] = [],
+) fails Refusal {
+  other_interfaces = @sift_interfaces(interfaces)
+  if other_interfaces.is_empty() and classes.is_empty() { return }
+  @load(other_interfaces, classes)
 }
 
 // Finds room for each new layout's table.
