@@ -293,8 +293,9 @@ pub fn Registry.load_allowing_repeats(
   classes: [ClassDeclaration] = [],
 ) fails Refusal {
   other_interfaces = @sift_interfaces(interfaces)
-  if other_interfaces.is_empty() and classes.is_empty() { return }
-  @load(other_interfaces, classes)
+  other_classes = @sift_classes(classes)
+  if other_interfaces.is_empty() and other_classes.is_empty() { return }
+  @load(other_interfaces, other_classes)
 }
 
 // Finds room for each new layout's table.

@@ -12,6 +12,7 @@ const sequence = InterfaceDeclaration {
 }
 
 const list = ClassDeclaration { name: "List", implements: ["Sequence"], methods: ["size", "get"] }
+const stack = ClassDeclaration { name: "Stack", extends: ["List"], methods: ["push", "get"] }
 
 fn with_script(slot_limit: Size? = none) -> Registry {
   var registry = Registry.new(slot_limit)
@@ -33,6 +34,47 @@ fn verdict(
 
   expect after == registry
   "accepted"
+}
+
+test "a script can be loaded again, but only if repeats are allowed" {
+  var registry = with_script()
+  registry.load_allowing_repeats([sized, sequence], [list])
+  expect registry == with_script()
+  expect registry.load([sized, sequence], [list]) fails Refusal {
+    kind: :interface,
+    name: "Sized",
+    reason: :duplicate,
+  }
+}
+
+test "a new class may extend a repeat, and loads as if that were left out" {
+  var registry = with_script(), without_repeats = with_script()
+  registry.load_allowing_repeats([sized, sequence], [list, stack])
+  positions = registry.named_positions(registry.class("Stack") else panic("no Stack"))
+  expect positions.map(each => (each.position, each.body?.name else "none", each.body?.index))
+    == [(0, "Stack", 1), (1, "List", 0), (2, "Sized", 1)]
+
+  without_repeats.load(classes: [stack])
+  expect registry == without_repeats
+}
+
+test "a class can't be declared twice within one load, whether or not it's loaded" {
+  expect verdict(with_script(), [], [list, list]) == "class List is declared twice"
+  expect verdict(with_script(), [], [stack, stack]) == "class Stack is declared twice"
+}
+
+test "a new class that's missing a method is refused, along with the repeats" {
+  stub = ClassDeclaration { name: "Stub", implements: ["Sequence"] }
+  expect verdict(with_script(), [sized, sequence], [list, stub])
+    == "class Stub is missing the method get of Sequence"
+}
+
+test "repeats take no slots" {
+  full = with_script(slot_limit: 2)
+  tiny = ClassDeclaration { name: "Tiny", implements: ["Sized"], methods: ["size"] }
+  expect verdict(full, [sized, sequence], [list]) == "accepted"
+  expect verdict(full, [sized, sequence], [list, tiny])
+    == "class Tiny would take the tables past their slot limit of 2"
 }
 
 test "a repeat's methods don't count again" {
@@ -92,4 +134,70 @@ test "a fault in a repeated interface's own list is refused for that" {
     == "interface Sized has both a count of methods and their names"
   expect verdict(with_script(), [InterfaceDeclaration { ..sized, methods: [size, size] }])
     == "interface Sized lists the method size twice"
+}
+
+const plain = ClassDeclaration { name: "Plain" }
+const key = ClassDeclaration { name: "Key", implements: ["Hashable"] }
+const tuple = ClassDeclaration { name: "Tuple", extends: ["Stack", "Key", "Plain"] }
+const sketch = ClassDeclaration { name: "Sketch", implements: ["Sized"], is_abstract: true }
+
+fn with_more_classes() -> Registry {
+  var registry = with_script()
+  registry.load(
+    [InterfaceDeclaration { name: "Hashable", method_count: 1 }],
+    [
+      stack,
+      plain,
+      key,
+      tuple,
+      sketch,
+      ClassDeclaration { ..list, name: "Finished", is_abstract: true },
+    ],
+  )
+
+  registry
+}
+
+test "a class that comes back with other interfaces, ancestors or methods is refused" {
+  changed = each(
+    ClassDeclaration { ..list, implements: ["Sequence", "Hashable"] },
+    ClassDeclaration { ..list, implements: ["Sequence", "New"] },
+    ClassDeclaration { ..list, implements: ["Sequence", "Lost"] },
+    ClassDeclaration { ..list, implements: ["Sized"] },
+    ClassDeclaration { ..key, implements: ["Sized"] },
+    ClassDeclaration { ..stack, extends: [], implements: ["Sequence"] },
+    ClassDeclaration { ..stack, extends: ["Finished"] },
+    ClassDeclaration { ..stack, extends: ["List", "Lost"] },
+    ClassDeclaration { ..list, methods: ["size"] },
+    ClassDeclaration { ..list, methods: ["get", "size"] },
+    ClassDeclaration { ..list, methods: ["size", "get", "is_empty"] },
+    // Its first parent's interfaces wouldn't have their positions.
+    ClassDeclaration { ..tuple, extends: ["Key", "Stack", "Plain"] },
+    // It has no body for size.
+    ClassDeclaration { ..sketch, is_abstract: false },
+    // These two are circular.
+    ClassDeclaration { ..list, extends: ["Stack"] },
+    ClassDeclaration { ..plain, extends: ["Plain"] },
+  )
+
+  expect verdict(with_more_classes(), [InterfaceDeclaration { name: "New" }], [changed])
+    == "class {changed.name} is declared twice"
+}
+
+test "a class may come back with changes that leave its answers right" {
+  changed = each(
+    ClassDeclaration { ..list, implements: ["Sized", "Sequence", "Sized"] },
+    ClassDeclaration { ..stack, implements: ["Sized"] },
+    ClassDeclaration { ..tuple, extends: ["Stack", "Plain", "Key", "Key", "List"] },
+    ClassDeclaration { ..list, is_abstract: true },
+    ClassDeclaration { ..list, name: "Finished" },
+    sketch,
+  )
+
+  expect verdict(with_more_classes(), [], [changed]) == "accepted"
+}
+
+test "a repeated class that lists a method twice is refused for that" {
+  expect verdict(with_script(), [], [ClassDeclaration { ..list, methods: ["get", "get"] }])
+    == "class List lists the method get twice"
 }
