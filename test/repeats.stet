@@ -1,0 +1,51 @@
+// Checks the time that it takes to load large programs again and again.
+import itables { ClassDeclaration, InterfaceDeclaration, MethodDeclaration, Registry }
+import random
+import /bench/large_program
+import /bench/workloads { Module }
+
+const class_count = 100_000
+const interface_count = 20_000
+const repeats = 20
+const most_time = 10s
+
+// Each class extends an earlier one, and implements three interfaces that each name a method.
+fn program(parent_of: fn(Int) -> Int, first_interface_of: fn(Int) -> Int) -> Module {
+  Module {
+    interfaces: List.filled_by(interface_count, id => InterfaceDeclaration {
+      name: "I{id}",
+      methods: [MethodDeclaration { name: "m{id}" }],
+    }),
+    classes: List.filled_by(class_count, id => {
+      first = first_interface_of(id)
+      ClassDeclaration {
+        name: "C{id}",
+        extends: if id == 0 { [] } else { ["C{parent_of(id)}"] },
+        implements: List.filled_by(3, at => "I{first + at}"),
+        methods: List.filled_by(3, at => "m{first + at}"),
+      }
+    }),
+  }
+}
+
+fn check(title: Str, load: Module) {
+  start = Clock.monotonic()
+  var registry = Registry.new()
+  registry.load(load.interfaces, load.classes)
+  first_time = Clock.monotonic() - start
+  before = copy registry
+  for _ in 0..repeats { registry.load_allowing_repeats(load.interfaces, load.classes) }
+
+  elapsed = Clock.monotonic() - start
+  Console.print("{title}: {first_time.ms()} ms, and {elapsed.ms()} ms with {repeats} repeats")
+  if registry != before { panic("loading {title} again changed the registry") }
+  if elapsed > most_time { panic("{title} took too long") }
+}
+
+fn main() {
+  check("a typical program", workloads.joined(large_program.loads(2000)))
+
+  var rng = random.new(1)
+  check("a tree", program(id => rng.below(id), id => id % (interface_count - 2)))
+  check("a chain", program(id => id - 1, id => id / 50))
+}
