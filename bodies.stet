@@ -2,12 +2,14 @@
 //
 // Nothing here is stored. A class can inherit thousands of bodies from a one-line declaration, so
 // they're worked out from the declarations, for one class at a time.
-import ./ancestry { Listing, descends, has_at, lineage, lists_name, unhidden }
+import ./ancestry { Listing, descends, lineage, unhidden }
 import ./batch { Loaded }
 import ./declarations { Body, Kind, Reason, Refusal }
 import ./hierarchy { Hierarchy }
 import ./index { Id, are_distinct }
-import ./rules { Program, keeps_a_body, one_more_parent, own_body_runs, program_of }
+import ./rules {
+  Program, keeps_a_body, needs_what_is_listed, one_more_parent, own_body_runs, program_of,
+}
 
 // A body, whose class or interface is known by its id.
 pub data Source { kind: Kind, owner: Id, index: u32 }
@@ -129,6 +131,23 @@ pub fn Source.body(self, loaded: Loaded) -> Body {
   Body { kind: @kind, name, index: @index }
 }
 
+// Whether each of a loaded class's named positions has a body.
+pub fn are_all_there(loaded: Loaded, hierarchy: Hierarchy, class: Id) -> Bool {
+  spec program = program_of(loaded, hierarchy)
+  proved require program.is_sound() and program.has_no_faults()
+  claim result == program.has_every_body(class)
+
+  if not loaded.methods.is_abstract[class] { return true }
+  wanted = names_in(loaded, hierarchy.layout(class))
+  proof needs_what_is_listed(program, class)
+  choices = choose(loaded, hierarchy, class, wanted)
+  prove every at, name in wanted.keys() {
+    program.has_body(class, name) == (choices[at] is :one(_))
+  }
+
+  choices.all(choice => choice is :one(_))
+}
+
 // Refuses a load if one of its classes isn't abstract, and has a missing or ambiguous method.
 pub fn check(loaded: Loaded, hierarchy: Hierarchy, first_class: Size) fails Refusal {
   spec program = program_of(loaded, hierarchy)
@@ -200,13 +219,7 @@ fn names_in_doubt(loaded: Loaded, hierarchy: Hierarchy, class: Id) -> Set<Id> {
   var names = names_in(loaded, hierarchy.layout(class)[inherited..])
   spec added = names
   prove every name in added { program.needs(class, name) } by {
-    prove every id in program.layout(class) {
-      lists_name(program.listed, id, name) == program.listed[id].has(name)
-    } by {
-      if program.listed[id].find(name) is some(index) {
-        prove has_at(program.listed, id, u32(index), name)
-      }
-    }
+    needs_what_is_listed(program, class)
   }
 
   for name in loaded.methods.defined.at(class) { names.swap_remove(name) }

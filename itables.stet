@@ -5,12 +5,12 @@
 
 pub module
 
-part meaning, repeats, proofs/itables, proofs/positions
+part meaning, repeats, proofs/itables, proofs/positions, proofs/repeats
 
-import ./ancestry { by_descent, descends, has_parent, lineages, reaches_parents }
+import ./ancestry { by_descent, descends, has_parent, leads_to, lineages, reaches_parents }
 import ./batch { Batch, Loaded, is_ids_of, same_loaded }
 import ./bodies { Choice, Source }
-import ./declarations { is_unsound }
+import ./declarations { block_size, is_unsound }
 import ./hierarchy { Hierarchy, NoRoom, is_closed, is_layout_for, stays_whole }
 import ./index { Id, are_distinct }
 import ./names { Names }
@@ -292,6 +292,87 @@ pub fn Registry.load_allowing_repeats(
   interfaces: [InterfaceDeclaration] = [],
   classes: [ClassDeclaration] = [],
 ) fails Refusal {
+  spec are_allowed = (old self).allows_interfaces(interfaces) and (old self).allows_classes(classes)
+  spec new_interfaces = (old self).new_interfaces(interfaces)
+  spec new_classes = (old self).new_classes(classes)
+
+  // It's sound if its repeats agree with what's loaded, and the rest is sound by itself.
+  spec is_sound = are_allowed and (old @loaded).accepts(new_interfaces, new_classes)
+  claim if succeeds { is_sound }
+  claim if fails refusal { is_unsound(refusal.reason) != is_sound }
+
+  // With nothing new, it changes nothing, and is accepted under any limit if its repeats agree.
+  claim if new_interfaces.is_empty() and new_classes.is_empty() {
+    self == old self and succeeds == are_allowed
+  }
+
+  // Only a new class can be too large, or be refused for a body.
+  claim if fails refusal {
+    is_unsound(refusal.reason) or any class in new_classes { class.name == refusal.name }
+  }
+
+  // Just the new declarations are recorded, so after this they're all repeats.
+  claim if succeeds {
+    @class_names() == (old self).class_names() + new_classes.map(declared => declared.name)
+      and @interface_names()
+        == (old self).interface_names() + new_interfaces.map(declared => declared.name)
+      and (every declared in new_interfaces {
+        @parents_of(declared.name) == declared.extends
+          and @method_count_of(declared.name) == declared.method_count + declared.methods.size
+          and @has_methods_of(declared)
+      })
+      and every declared in new_classes { @has_class(declared) }
+  }
+
+  // A test succeeds exactly when the class declares or inherits the interface, and the interfaces
+  // of its first parent keep their positions. That goes for a repeat's latest declaration too.
+  claim if succeeds {
+    every class in classes, name: Text {
+      @passes(class.name, name) == @declares_or_inherits(class, name)
+        and if class.extends.first() is some(parent) and @passes(parent, name) {
+          @position_of(class.name, name) == @position_of(parent, name)
+        }
+    }
+  } by {
+    if (old self).class_names().has(class.name) {
+      repeat_stays_exact(old self, self, class, name)
+    } else {
+      prove new_classes.has(class)
+    }
+  }
+
+  // As with `load`, the limit holds, a refusal changes nothing, and what was loaded stays as it is.
+  claim @slot_limit() == (old self).slot_limit()
+  claim if @slot_limit() is some(limit) { @slots().size <= limit }
+  claim if fails { self == old self }
+  claim every class in (old self).class_names(), name: Text {
+    @position_of(class, name) == (old self).position_of(class, name)
+  }
+
+  claim every class in (old self).class_names(), method: Text, body: Body {
+    @runs(class, method, body) == (old self).runs(class, method, body)
+  }
+
+  claim every name in (old self).interface_names() {
+    @parents_of(name) == (old self).parents_of(name)
+      and @method_count_of(name) == (old self).method_count_of(name)
+      and @methods_of(name) == (old self).methods_of(name)
+  }
+
+  claim every name: Text {
+    if (old self).interface(name) is some(before) { @interface(name) == before }
+  }
+
+  claim every name: Text {
+    if (old self).class(name) is some(before) { @class(name) == before }
+  }
+
+  claim every name: Text, number: u32 {
+    if (old self).class(name) is some(class) {
+      @slots()[class.table.place_of(number)] == (old self).slots()[class.table.place_of(number)]
+    }
+  }
+
   other_interfaces = @sift_interfaces(interfaces)
   other_classes = @sift_classes(classes)
   if other_interfaces.is_empty() and other_classes.is_empty() { return }

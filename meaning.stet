@@ -133,3 +133,90 @@ pub spec fn Registry.are_named_positions(self, class_name: Text, all: [NamedPosi
       }
     }
 }
+
+spec fn are_loaded(names: Names, wanted: [Text]) -> Bool {
+  every name in wanted { names.list().has(name) }
+}
+
+spec fn ids_named(names: Names, wanted: [Text]) -> List<Id> {
+  claim if are_loaded(names, wanted) { is_ids_of(names.list(), result, wanted) }
+
+  wanted.map(name => Id(names.id_of(name) else 0))
+}
+
+// Whether a declaration would have the ancestors that it has, if it named these parents.
+spec fn keeps_ancestors(parents: [[Id]], id: Int, named: [Id]) -> Bool {
+  0 <= id < parents.size and every other: Id {
+    leads_to(parents, parents[id], other) == leads_to(parents, named, other)
+  }
+}
+
+// Whether an interface is loaded, and with just these ancestors and methods.
+pub spec fn Registry.agrees_on_interface(self, declared: InterfaceDeclaration) -> Bool {
+  opaque
+
+  claim if result { @interface_names().has(declared.name) }
+
+  id = @loaded.interfaces.id_of(declared.name) else return false
+  parents = ids_named(@loaded.interfaces, declared.extends)
+  are_loaded(@loaded.interfaces, declared.extends)
+    and keeps_ancestors(@loaded.interface_parents.list(), id, parents)
+    and @has_methods_of(declared)
+    and (declared.methods.is_empty() or declared.method_count == 0)
+    and @method_count_of(declared.name) == declared.method_count + declared.methods.size
+}
+
+// Whether a class is loaded, and all that the registry says of it is right for this declaration.
+pub spec fn Registry.agrees_on_class(self, declared: ClassDeclaration) -> Bool {
+  opaque
+
+  claim if result { @class_names().has(declared.name) }
+
+  id = @loaded.classes.id_of(declared.name) else return false
+  parents = ids_named(@loaded.classes, declared.extends)
+  are_loaded(@loaded.classes, declared.extends)
+    and are_loaded(@loaded.interfaces, declared.implements)
+    and keeps_ancestors(@loaded.class_parents.list(), id, parents)
+    and (every name: Text {
+      @passes(declared.name, name) == @declares_or_inherits(declared, name)
+    })
+    and (parents.is_empty()
+      or @hierarchy.layout_of(parents[0]).is_prefix_of(@hierarchy.layout_of(id)))
+    and is_ids_of(
+      @loaded.methods.names.list(),
+      @loaded.methods.defined.list()[id],
+      declared.methods,
+    )
+    and (declared.is_abstract or @program().has_every_body(Id(id)))
+}
+
+// Whether each repeat among these agrees with what's loaded, and is only declared once.
+pub spec fn Registry.allows_interfaces(self, interfaces: [InterfaceDeclaration]) -> Bool {
+  every at, declared in interfaces {
+    if @interface_names().has(declared.name) {
+      @agrees_on_interface(declared)
+        and every earlier in 0..at { interfaces[earlier].name != declared.name }
+    }
+  }
+}
+
+pub spec fn Registry.allows_classes(self, classes: [ClassDeclaration]) -> Bool {
+  every at, declared in classes {
+    if @class_names().has(declared.name) {
+      @agrees_on_class(declared)
+        and every earlier in 0..at { classes[earlier].name != declared.name }
+    }
+  }
+}
+
+// Those that aren't repeats.
+pub spec fn Registry.new_interfaces(
+  self,
+  interfaces: [InterfaceDeclaration],
+) -> List<InterfaceDeclaration> {
+  interfaces.filter(declared => not @interface_names().has(declared.name))
+}
+
+pub spec fn Registry.new_classes(self, classes: [ClassDeclaration]) -> List<ClassDeclaration> {
+  classes.filter(declared => not @class_names().has(declared.name))
+}

@@ -9,8 +9,24 @@ fn Registry.sift_interfaces(
   self,
   interfaces: [InterfaceDeclaration],
 ) -> List<InterfaceDeclaration> {
+  claim if @allows_interfaces(interfaces) {
+    result == @new_interfaces(interfaces)
+  } else {
+    any declared in result { @interface_names().has(declared.name) }
+  }
+
   var rest = List<InterfaceDeclaration>(), seen = Set<Id>()
-  for declared in interfaces {
+  for at, declared in interfaces {
+    invariant every id, name in @interface_names() {
+      seen.has(Id(id)) == any earlier in 0..at { interfaces[earlier].name == name }
+    }
+
+    invariant if @allows_interfaces(interfaces[..at]) {
+      rest == @new_interfaces(interfaces[..at])
+    } else {
+      any each in rest { @interface_names().has(each.name) }
+    }
+
     if @loaded.interfaces.find(declared.name) is some(id) and seen.add(id) {
       if @is_same_interface(id, declared) { continue }
     }
@@ -22,8 +38,24 @@ fn Registry.sift_interfaces(
 }
 
 fn Registry.sift_classes(self, classes: [ClassDeclaration]) -> List<ClassDeclaration> {
+  claim if @allows_classes(classes) {
+    result == @new_classes(classes)
+  } else {
+    any declared in result { @class_names().has(declared.name) }
+  }
+
   var rest = List<ClassDeclaration>(), seen = Set<Id>()
-  for declared in classes {
+  for at, declared in classes {
+    invariant every id, name in @class_names() {
+      seen.has(Id(id)) == any earlier in 0..at { classes[earlier].name == name }
+    }
+
+    invariant if @allows_classes(classes[..at]) {
+      rest == @new_classes(classes[..at])
+    } else {
+      any each in rest { @class_names().has(each.name) }
+    }
+
     if @class(declared.name) is some(class) and seen.add(class.id) {
       if @is_same_class(class, declared) { continue }
     }
@@ -35,45 +67,73 @@ fn Registry.sift_classes(self, classes: [ClassDeclaration]) -> List<ClassDeclara
 }
 
 fn Registry.is_same_interface(self, id: Id, declared: InterfaceDeclaration) -> Bool {
+  proved require @interface_names().get(id) == declared.name
+  claim result == @agrees_on_interface(declared) by { unfold @agrees_on_interface(declared) }
+
   parents = ids_of(@loaded.interfaces, declared.extends) else return false
   listed = @loaded.methods.listed.at(id)
   has_same_ancestors(@loaded.interface_parents, id, parents)
-    and declared.method_count == (if listed.is_empty() { @loaded.method_counts[id] } else { 0 })
+    and (declared.method_count == 0 or declared.methods.is_empty())
+    and @loaded.method_counts[id] == block_size(declared)
     and are_spelled(@loaded.methods.names, listed, declared.methods.map(method => method.name))
     and @loaded.methods.has_default[id] == declared.methods.map(method => method.has_default)
 }
 
 fn Registry.is_same_class(self, class: Class, declared: ClassDeclaration) -> Bool {
+  proved require @class_names().get(class.id) == declared.name and @is_own(class)
+  claim result == @agrees_on_class(declared) by { unfold @agrees_on_class(declared) }
+
   parents = ids_of(@loaded.classes, declared.extends) else return false
   named = ids_of(@loaded.interfaces, declared.implements) else return false
-  is_no_longer_abstract = @loaded.methods.is_abstract[class.id] and not declared.is_abstract
+  proof layout_decides_tests(self, class.id, declared, parents, named)
   has_same_ancestors(@loaded.class_parents, class.id, parents)
     and @has_same_interfaces(class, parents, named)
     and are_spelled(@loaded.methods.names, @loaded.methods.defined.at(class.id), declared.methods)
-    and (not is_no_longer_abstract or @named_positions(class).all(each => each.body is not none))
+    and (declared.is_abstract or bodies.are_all_there(@loaded, @hierarchy, class.id))
 }
 
 // Whether a class has just the interfaces that these would give it, with its first parent's first.
 // The interfaces that a class named aren't kept, so this goes by its layout.
 fn Registry.has_same_interfaces(self, class: Class, parents: [Id], named: [Id]) -> Bool {
+  proved require @is_own(class) and every parent in parents { parent < @class_names().size }
+  claim result
+    == (@has_just(class.id, parents, named)
+      and (parents.is_empty()
+        or @hierarchy.layout_of(parents[0]).is_prefix_of(@hierarchy.layout_of(class.id))))
+
+  proof table_has_layout(self, class.id)
   layout = @hierarchy.layout(class.id)
   inherited: [Id] = if parents.first() is some(first) { @hierarchy.layout(first) } else { [] }
   if layout.first_items(inherited.size) != inherited { return false }
 
   var others = lineages(@loaded.interface_parents, named)
-  for at in 1..parents.size { others.extend(@hierarchy.layout(parents[at])) }
+  for at in 1..parents.size {
+    invariant every id: Id {
+      others.has(id)
+        == (leads_to(@loaded.interface_parents.list(), named, id)
+          or any done in 1..at { @hierarchy.layout_of(parents[done]).has(id) })
+    }
+
+    others.extend(@hierarchy.layout(parents[at]))
+  }
+
   layout[inherited.size..].all(id => others.has(id))
     and others.all(id => @tables.has(class.table, @numbering.numbers[id]))
 }
 
 // Returns none if one of them isn't loaded.
 fn ids_of(names: Names, wanted: [Text]) -> List<Id>? {
+  claim (result is not none) == are_loaded(names, wanted)
+  claim if result is some(ids) { ids == ids_named(names, wanted) }
+
   var ids = List<Id>()
   for name in wanted { ids.push(try names.find(name)) }
   ids
 }
 
 fn are_spelled(names: Names, ids: [Id], spellings: [Text]) -> Bool {
+  claim result == is_ids_of(names.list(), ids, spellings)
+
   if ids.size != spellings.size { return false }
   for at, id in ids {
     if names.at(id) != spellings[at] { return false }
@@ -82,7 +142,8 @@ fn are_spelled(names: Names, ids: [Id], spellings: [Text]) -> Bool {
   true
 }
 
-// Whether a declaration would have the ancestors that it has, if it named these parents.
 fn has_same_ancestors(parents: Rows, id: Id, named: [Id]) -> Bool {
+  claim result == keeps_ancestors(parents.list(), id, named)
+
   parents.at(id) == named or lineages(parents, parents.at(id)) == lineages(parents, named)
 }

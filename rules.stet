@@ -97,3 +97,7 @@ pub spec fn Program.is_concrete(self, class: Id) -> Bool { @is_abstract.get(clas
 pub spec fn Program.is_faulty(self, class: Id) -> Bool {
   @is_concrete(class) and any name: Id { @needs(class, name) and not @has_body(class, name) }
 }
+
+pub spec fn Program.has_every_body(self, class: Id) -> Bool {
+  every name: Id { not @needs(class, name) or @has_body(class, name) }
+}

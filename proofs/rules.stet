@@ -62,6 +62,21 @@ pub proof fn bodies_are_kept(before: Program, after: Program, class: Id, name: I
   }
 }
 
+pub proof fn needs_what_is_listed(program: Program, class: Id) {
+  require program.is_linked()
+  claim every name: Id {
+    program.needs(class, name) == any id in program.layout(class) { program.listed[id].has(name) }
+  } by {
+    prove every id in program.layout(class) {
+      lists_name(program.listed, id, name) == program.listed[id].has(name)
+    } by {
+      if program.listed[id].find(name) is some(index) {
+        prove has_at(program.listed, id, u32(index), name)
+      }
+    }
+  }
+}
+
 // A body is one that its owner declared.
 pub proof fn body_is_declared(program: Program, class: Id, name: Id, source: Source) {
   claim if program.is_body(class, name, source) {

@@ -34,7 +34,9 @@ fn check(title: Str, load: Module) {
   registry.load(load.interfaces, load.classes)
   first_time = Clock.monotonic() - start
   before = copy registry
-  for _ in 0..repeats { registry.load_allowing_repeats(load.interfaces, load.classes) }
+  for _ in 0..repeats {
+    registry.load_allowing_repeats(load.interfaces, load.classes)
+  }
 
   elapsed = Clock.monotonic() - start
   Console.print("{title}: {first_time.ms()} ms, and {elapsed.ms()} ms with {repeats} repeats")
