@@ -51,7 +51,6 @@ pub fn lineages(parents: Rows, starts: [Id]) -> Set<Id> {
 
   var found = Set.of(starts), next = 0
   while next < found.size {
-    invariant starts.is_empty() or (found.size > 0 and found.keys()[0] == starts[0])
     invariant every start in starts { found.has(start) }
     invariant every id in found { leads_to(all, starts, id) }
     invariant every child in found.keys()[..next], parent: Id {

@@ -334,11 +334,7 @@ pub fn Registry.load_allowing_repeats(
         }
     }
   } by {
-    if (old self).class_names().has(class.name) {
-      repeat_stays_exact(old self, self, class, name)
-    } else {
-      prove new_classes.has(class)
-    }
+    if (old self).class_names().has(class.name) { repeat_stays_exact(old self, self, class, name) }
   }
 
   // As with `load`, the limit holds, a refusal changes nothing, and what was loaded stays as it is.

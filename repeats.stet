@@ -68,7 +68,7 @@ fn Registry.sift_classes(self, classes: [ClassDeclaration]) -> List<ClassDeclara
 
 fn Registry.is_same_interface(self, id: Id, declared: InterfaceDeclaration) -> Bool {
   proved require @interface_names().get(id) == declared.name
-  claim result == @agrees_on_interface(declared) by { unfold @agrees_on_interface(declared) }
+  claim result == @agrees_on_interface(declared)
 
   parents = ids_of(@loaded.interfaces, declared.extends) else return false
   listed = @loaded.methods.listed.at(id)
@@ -81,7 +81,7 @@ fn Registry.is_same_interface(self, id: Id, declared: InterfaceDeclaration) -> B
 
 fn Registry.is_same_class(self, class: Class, declared: ClassDeclaration) -> Bool {
   proved require @class_names().get(class.id) == declared.name and @is_own(class)
-  claim result == @agrees_on_class(declared) by { unfold @agrees_on_class(declared) }
+  claim result == @agrees_on_class(declared)
 
   parents = ids_of(@loaded.classes, declared.extends) else return false
   named = ids_of(@loaded.interfaces, declared.implements) else return false

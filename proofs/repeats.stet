@@ -29,7 +29,6 @@ proof fn table_has_layout(registry: Registry, class: Id) {
   } by {
     test_follows_layout(registry, class)
     name = registry.interface_names()[id]
-    prove registry.loaded.interfaces.id_of(name) == id
     prove registry.passes(registry.class_names()[class], name) == layout.has(Id(id))
   }
 }
@@ -72,8 +71,6 @@ proof fn extends_the_same(before: Registry, after: Registry, from: Text, to: Tex
 
   claim after.is_or_extends(from, to) == before.is_or_extends(from, to)
 
-  unfold before.is_or_extends(from, to)
-  unfold after.is_or_extends(from, to)
   prove every line: Line {
     after.is_line(line, from, to) == before.is_line(line, from, to)
   } by {
@@ -192,7 +189,6 @@ proof fn repeat_stays_exact(
     after.position_of(declared.name, name) == after.position_of(parent, name)
   }
 
-  unfold before.agrees_on_class(declared)
   prove every from in declared.implements {
     after.is_or_extends(from, name) == before.is_or_extends(from, name)
   } by {

@@ -66,14 +66,6 @@ pub proof fn needs_what_is_listed(program: Program, class: Id) {
   require program.is_linked()
   claim every name: Id {
     program.needs(class, name) == any id in program.layout(class) { program.listed[id].has(name) }
-  } by {
-    prove every id in program.layout(class) {
-      lists_name(program.listed, id, name) == program.listed[id].has(name)
-    } by {
-      if program.listed[id].find(name) is some(index) {
-        prove has_at(program.listed, id, u32(index), name)
-      }
-    }
   }
 }
 
