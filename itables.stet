@@ -306,9 +306,17 @@ pub fn Registry.load_allowing_repeats(
     self == old self and succeeds == are_allowed
   }
 
-  // Only a new class can be too large, or be refused for a body.
+  // Only a new class can be too large, which takes a limit, or be refused for a body.
   claim if fails refusal {
-    is_unsound(refusal.reason) or any class in new_classes { class.name == refusal.name }
+    is_unsound(refusal.reason)
+      or (refusal.kind == :class and any class in new_classes {
+        class.name == refusal.name
+          and if refusal.reason is :too_large(limit) {
+            @slot_limit() == limit
+          } else {
+            not class.is_abstract
+          }
+      })
   }
 
   // Just the new declarations are recorded, so after this they're all repeats.
