@@ -44,8 +44,8 @@
   declared twice, unless that load allows repeats and it agrees with what's loaded:
   - It has the same ancestors, and lists the same methods in the same order.
   - An interface has the same defaults and the same count.
-  - A class has the same interfaces, with those of its first parent first. Unless it says that it's
-    abstract, it has all its bodies.
+  - A class has the same interfaces, and its blocks begin with those of the parent that it names
+    first. Unless it says that it's abstract, it has all its bodies.
 - A repeat may differ in any other way, such as the order of its interfaces, or naming one that it
   inherits anyway. The first declaration is the one that's kept, with its positions.
 - A repeat that doesn't agree is refused just as if repeats weren't allowed. So it's called declared
