@@ -60,3 +60,61 @@ These may be deliberate, but could hurt a user. I saw each of them.
 - **An `Interface` from a copy of the registry can pass a test that it shouldn't.** Copy an empty
   registry. Load Sized, and a List that implements it, into one, and Hashable into the other. The
   first then says that List supports Hashable, with no panic. NOTES.md accepts this.
+
+## 2027-01-09, a second review, at 9a26f87
+The code is as it was for the review above, so its bugs are still open. I found no wrong answer or
+panic either. The two new bugs are about the size of the tables, and the time to build them.
+
+### What I tried
+- 120,000 drawn loads against a separate model of NOTES.md, checking each refusal's whole message:
+  its declaration, circle, method, interface and candidates. About 20,000 had an edited repeat, and
+  a fifth of those were accepted. All agreed.
+- Programs whose smallest tables are known, in several orders, as one load and as many. Also the
+  ticket's case 8 with interfaces that extend each other, and with inherited bodies.
+- 70,000 names that were made to have one hash, through loads, repeats and refusals. They took about
+  three times as long as ordinary names.
+- The last two positions that fit in a u32, limits of 0, 1, 2^32 and 2^56, an array that grows to 80
+  million slots a class at a time, and small loads after a large one. All were fine.
+- bench/main.stet before and after the ticket. A load that doesn't allow repeats is as fast.
+
+### Bugs, worst first
+1. **The first load of the ticket's case 8 can take over 10 seconds and several gigabytes.** Unlike
+   bug 1 above, this needs no repeats, and no interface has more than 14 ancestors.
+   - Input: interfaces I0 to I19999, where Ik extends I((k - 1) / 4). Classes C0 to C99999, where Ck
+     extends C((k - 1) / 2). I0 and C0 extend nothing. Each class in turn implements three
+     interfaces. For each, set x = x * 48271 mod 2147483647, starting from x = 1, and take
+     I(x mod 20000). It's one load, with no methods.
+   - Right: this and 20 repeats within 10 s, since it's 100,000 classes and 20,000 interfaces, each
+     class with a parent and a few interfaces. Tables should also stay small (rule 7).
+   - Seen: 17 s for the first load alone, and an array of 847 million slots (6.8 GB) for 22 million
+     entries. A class with 230 interfaces has 65,536 slots, though there are only 20,000 interfaces
+     in all. If Ik extends I((k - 1) / 2), it takes 37 s and 16 GB. If the interfaces extend
+     nothing, it takes 0.7 s and 138 MB.
+   - README.md warns of such tables only for numbers "that can no longer be chosen", and here all of
+     them could be. I don't know how small a single mask can make these tables.
+2. **Letting the registry choose numbers can make the array six times as large as not letting it.**
+   - Input: 64 chains of 512 classes. Class Cc.d extends Cc.(d - 1), if d > 0, and implements one
+     new interface, Ic.d. For each d in turn, and within that each c, load the class together with
+     its interface. Loading the 64 pairs of each d as one module gives the same size.
+   - Right: about 11.2 million slots. The registry gives 11,184,832 if the same interfaces load
+     first, in the same order, and so just get the lowest free numbers. SPEC.md says that numbers
+     are chosen to keep tables small, and README.md advises loading interfaces with their classes.
+   - Seen: 65,145,728 slots (521 MB, against 89 MB). A class with 495 interfaces has 32,768 slots in
+     place of 512. C27.244 adds one interface to its parent's table of 512 slots, and gets 4,096.
+     Under a limit of 20,000,000, 9,173 of the loads are refused, as too large or for a parent that
+     was. With 128 chains of 256 the array is seven times as large. With 256 chains of 32 classes
+     that each add 8 interfaces, it's three times.
+
+### For the owner to decide
+I saw each of these. They take unusual input, but README.md gives no warning of them.
+- **`method` takes time for all of an interface's ancestors, even if it lists the method itself.**
+  In a chain of 100,000 interfaces that each list one method, the load takes 30 ms. Looking each
+  method up once, on its own interface, takes 92 s. In a chain of 10,000 it takes 0.7 s.
+- **Interfaces that name all of their ancestors slow down every class that has them.** I0 to I999
+  each extend all the earlier ones, and 100,000 classes implement just I999. The load takes 25 s.
+  If each extends only the one before, which means the same, it takes 0.7 s.
+- **A refused load's memory stays with the registry.** Under a limit of 1,000, I loaded 2,000,000
+  interfaces with names of about 27 bytes, and a class with an unknown parent. That was refused, and
+  left 109 MB more in use. The same with 2,000,000 classes left another 76 MB. The registry was
+  still empty, and dropping it freed the memory. README.md says that refusals don't add up, and to
+  allow 20 MB that the allocator holds on to.
