@@ -1,6 +1,12 @@
 // Hands out interface numbers, each to one interface.
 import ./masks
 
+// How many numbers from all over the allowed range are tried for one slot.
+const far_tries = 64
+
+// The golden ratio's fraction. Steps of this part of a range spread over it most evenly.
+const golden_step: u64 = 0x9e37_79b9
+
 pub type Pool {
   // A bit for each number. It isn't a BitSet, since `undo` has to shrink it.
   used: List<u64> = [],
@@ -108,6 +114,16 @@ pub fn Pool.free_for_slot(self, slot: u32, mask: u32) -> u32? {
     number = ((others & ~mask) | slot) & @allowed_bits
     if not has_number(@used, number) { return number }
     others = (others | mask) +% (u32(1) <<% doublings)
+  }
+
+  // Those few can all be used, and if this is a table's last vacant slot, missing it widens the
+  // tables of every descendant too. The step has the lowest spare bit, so no number comes up twice.
+  spare = @allowed_bits & ~mask
+  step = (u32(golden_step >> (32 - @allowed_bits.bit_width())) | (spare & (0 -% spare))) & spare
+  for _ in 0..min(masks.slot_count(spare), far_tries) {
+    others = ((others | ~spare) +% step) & spare
+    number = (others | slot) & @allowed_bits
+    if not has_number(@used, number) { return number }
   }
 
   none

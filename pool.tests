@@ -13,3 +13,18 @@ test "the lowest free numbers are found, whatever was used or freed" (
 
   expect pool.lowest(count) == free[..count] and pool.lowest_free == free[0]
 }
+
+test "a slot's only free number is found, if the slot has few" (bits: u8, wanted: u8, latest: u8) {
+  // Of the 256 numbers, at most 64 share a slot.
+  mask = u32(bits) | 0b1_0010
+  var pool = Pool.new()
+  pool.grow_for(128)
+  for number in u32(0)..256 {
+    if number != latest { pool.use(number) }
+  }
+
+  pool.use(latest)
+  expect pool.free_for_slot(wanted & mask, mask) is none
+  pool.free(wanted)
+  expect pool.free_for_slot(wanted & mask, mask) == u32(wanted)
+}
