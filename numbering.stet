@@ -241,34 +241,50 @@ spec fn are_distinct_but_for(numbers: [Number], pool: Pool, first: Int, waiting:
   }
 }
 
+// A free number, and the slots that it would waste.
+type Offer { number: u32, wasted: Int }
+
 // Returns the free number that would waste the least space, among the few that it tries. Those are
-// the lowest, and ones that land on vacant slots of the largest table. A table's searches each
-// start where the last one stopped, so that they don't all cross the same long run of taken slots.
+// the lowest, and ones that land on vacant slots of the largest table.
 fn best_number(pool: Pool, edit plans: Plans, users: [u32]) -> u32 {
   claim not pool.is_used(result)
 
-  var best = pool.lowest_free, least = waste(best, plans, users)
-  if least == 0 { return best }
+  var best = Offer { number: pool.lowest_free, wasted: waste(pool.lowest_free, plans, users) }
+  if best.wasted == 0 { return best.number }
 
   largest =
     users.max_by(user => plans.mask(user).count_ones()) else panic("only a table can waste space")
-  (mask, last_slot) = (plans.mask(largest), plans.last_slot(largest))
+  improve(edit best, largest, pool, edit plans, users)
+  if best.wasted == 0 { return best.number }
+
+  // A parent's table may be nearly full when its child's is half empty, so it gets a search too.
+  blocking = users.first_where(user => plans.collides(user, best.number)) else panic("it collides")
+  if blocking != largest { improve(edit best, blocking, pool, edit plans, users) }
+  best.number
+}
+
+// Tries numbers that land on vacant slots of one table. A table's searches each start where the
+// last one stopped, so that they don't all cross the same long run of taken slots.
+inline fn improve(edit best: Offer, plan: u32, pool: Pool, edit plans: Plans, users: [u32]) {
+  proved require not pool.is_used(best.number)
+  claim not pool.is_used(best.number)
+
+  (mask, last_slot) = (plans.mask(plan), plans.last_slot(plan))
   var slot = last_slot, tried = 0
-  while least > 0 and tried < slots_to_try {
+  while best.wasted > 0 and tried < slots_to_try {
     slot = masks.next_subset(slot, mask)
-    if not plans.collides(largest, slot) {
+    if not plans.collides(plan, slot) {
       tried += 1
       if pool.free_for_slot(slot, mask) is some(number) {
         wasted = waste(number, plans, users)
-        if wasted < least { (best, least) = (number, wasted) }
+        if wasted < best.wasted { best = Offer { number, wasted } }
       }
     }
 
     if slot == last_slot { break }
   }
 
-  plans.stop_at(largest, slot)
-  best
+  plans.stop_at(plan, slot)
 }
 
 // A table where a number collides will probably need another bit, which doubles its slots.
