@@ -89,6 +89,13 @@ pub fn Hierarchy.new() -> Hierarchy {
 
 pub inline fn Hierarchy.layout(self, class: Id) -> [Id] { @layouts.at(@layout_of_class[class]) }
 
+// Returns the layout that has just these interfaces, in this order.
+pub fn Hierarchy.find_layout(self, ids: [Id]) -> Id? {
+  claim if result is some(layout) { @layouts.list().get(layout) == ids }
+
+  @index.find(hash_of(ids), () => ids, id => @layouts.at(id) == ids, proof_only(@layouts.keys()))
+}
+
 pub type Checkpoint { layout_count: Size, class_count: Size, flag_count: Size }
 
 pub inline fn Hierarchy.checkpoint(self) -> Checkpoint {

@@ -221,7 +221,10 @@ pub fn Registry.load(
     @hierarchy.add(@batch, @loaded.interface_parents, @tables.slot_limit)
     proof is_sound_so_far(old self, @loaded, @hierarchy, checked, interfaces, classes)
     @batch.clear()
-    @numbering.add(interfaces.size, @hierarchy.layouts, first_layout)
+    @numbering.add(interfaces.size, @hierarchy.layouts, first_layout, ids => {
+      @table_of_layout.get(try @hierarchy.find_layout(ids))?.mask
+    })
+
     reserve_tables(edit @tables, edit @table_of_layout, edit @numbering, @hierarchy, classes.size)
     proof faults_need_names(old self, @loaded, @hierarchy, interfaces, classes)
     if has_named_methods { bodies.check(@loaded, @hierarchy, first_class) }

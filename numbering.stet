@@ -82,13 +82,20 @@ pub fn Numbering.undo(edit self, to: Checkpoint, earlier: ProofOnly<Numbering>) 
 }
 
 // Numbers the next `count` interfaces to suit the layouts from `first_layout` on. Then call
-// `mask_for` on each of those layouts, and `end_load`.
-pub inline fn Numbering.add(edit self, count: Size, layouts: Rows, first_layout: Size) {
+// `mask_for` on each of those layouts, and `end_load`. `loaded_mask` gives the mask of an earlier
+// load's table that has just these interfaces, if there is one.
+pub inline fn Numbering.add(
+  edit self,
+  count: Size,
+  layouts: Rows,
+  first_layout: Size,
+  loaded_mask: fn([Id]) -> u32?,
+) {
   claim @numbers.size == old @numbers.size + count and @starts_with(old self)
   claim if (old self).has_no_users() { @has_no_users() }
 
   if count > 0 {
-    @plan(count, layouts, first_layout)
+    @plan(count, layouts, first_layout, loaded_mask)
     @choose(count)
     if @is_order_better(count, layouts, first_layout) {
       // An interface that's in no plan gets the lowest free number.
@@ -120,7 +127,13 @@ pub inline fn Numbering.end_load(edit self) {
   @scratch.order.clear()
 }
 
-fn Numbering.plan(edit self, count: Size, layouts: Rows, first_layout: Size) {
+fn Numbering.plan(
+  edit self,
+  count: Size,
+  layouts: Rows,
+  first_layout: Size,
+  loaded_mask: fn([Id]) -> u32?,
+) {
   claim if (old self).has_no_users() { are_empty_from(@scratch.users, count) }
 
   edit scratch = @scratch
@@ -136,7 +149,16 @@ fn Numbering.plan(edit self, count: Size, layouts: Rows, first_layout: Size) {
       }
     }
 
-    scratch.plans.add(scratch.numbers, layout.size)
+    // The older numbers are often a parent's, and were chosen to suit its mask. The greedy search
+    // may miss that mask, and then each descendant's numbers would suit a different one.
+    var mask = masks.separating_mask(scratch.numbers)
+    if masks.slot_count(mask) >= 2 * layout.size
+        and loaded_mask(layout[..scratch.numbers.size]) is some(inherited)
+        and inherited.count_ones() < mask.count_ones() {
+      mask = inherited
+    }
+
+    scratch.plans.add(mask, scratch.numbers, layout.size)
   }
 }
 

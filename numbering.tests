@@ -8,7 +8,7 @@ fn rows_of(layouts: [List<Id>]) -> Rows {
 
 fn Numbering.masks_for(edit self, count: Size, layouts: [List<Id>]) -> List<u32> {
   var found = List<u32>()
-  @add(count, rows_of(layouts), 0)
+  @add(count, rows_of(layouts), 0, _ => none)
   for at, layout in layouts { found.push(@mask_for(at, layout)) }
   @end_load()
   found
@@ -83,7 +83,7 @@ test "a load that's undone leaves no trace" (rounds: List<Round>) {
     before = copy numbering
     checkpoint = numbering.checkpoint()
     layouts = round.layouts_among(numbering.numbers.size + round.count)
-    numbering.add(round.count, rows_of(layouts), 0)
+    numbering.add(round.count, rows_of(layouts), 0, _ => none)
     numbering.undo(checkpoint, proof_only(before))
     expect numbering == before
 

@@ -37,10 +37,8 @@ pub inline fn Plans.clear(edit self) {
   if not @far_taken.is_empty() { @far_taken.clear() }
 }
 
-// Plans a table of `size` entries, of which these have numbers already.
-pub inline fn Plans.add(edit self, older: [u32], size: Size) {
-  var mask = masks.separating_mask(older)
-
+// Plans a table of `size` entries, of which these have numbers already. The mask separates those.
+pub inline fn Plans.add(edit self, take mask: u32, older: [u32], size: Size) {
   // This sets its lowest clear bit.
   while masks.slot_count(mask) < size { mask |= mask + 1 }
   plan = u32(@all.size)

@@ -3,8 +3,9 @@ test "a plan knows which slots are taken, whether they're near or far" (
   new: List<u16>,
 ) {
   var plans = Plans.new()
-  plans.add([0, 0x100], 3)
-  plans.add(older.map(number => u32(number)), older.size + new.size + 1)
+  plans.add(0x100, [0, 0x100], 3)
+  numbers = older.map(number => u32(number))
+  plans.add(masks.separating_mask(numbers), numbers, older.size + new.size + 1)
   mask = plans.mask(1)
   var taken = Set.of(older.map(number => number & mask)), works = true
   for number in new {

@@ -2,6 +2,7 @@
 import itables { ClassDeclaration, Registry }
 import random
 import /bench/chains { in_groups, link, side_by_side }
+import /bench/shapes { Shape }
 import /bench/workloads { Module }
 
 fn fits(title: Str, loads: [Module], most_slots: Int) -> Bool {
@@ -86,6 +87,12 @@ fn main() -> u8 {
     is_accepted("the same, both ways", in_groups(singly, 64), 20_000_000),
     fits("128 chains of 256", side_by_side(128, 256), 7_000_000),
     fits("256 chains of 32 that add 8", side_by_side(256, 32, added: 8), 1_750_000),
+    // These siblings use up every number that ends in four ones, so no chain can keep a low mask.
+    is_near_interfaces_first(
+      "128 chains of 256, after many siblings",
+      Shape { classes: 20_000, inherited: 15, own: 1 }.modules(),
+      side_by_side(128, 256),
+    ),
   ]
 
   for seed in u32(0)..60 { verdicts.push(drawn_chains_fit(seed)) }
