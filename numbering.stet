@@ -276,24 +276,32 @@ fn best_number(pool: Pool, edit plans: Plans, users: [u32]) -> u32 {
 
   largest =
     users.max_by(user => plans.mask(user).count_ones()) else panic("only a table can waste space")
-  improve(edit best, largest, pool, edit plans, users)
+  improve(edit best, largest, slots_to_try, pool, edit plans, users)
   if best.wasted == 0 { return best.number }
 
-  // A parent's table may be nearly full when its child's is half empty, so it gets a search too.
+  // A parent's table may be nearly full when its child's is half empty. Parents are planned first,
+  // and any of their vacant slots suits the rest of a chain, so one try is enough.
   blocking = users.first_where(user => plans.collides(user, best.number)) else panic("it collides")
-  if blocking != largest { improve(edit best, blocking, pool, edit plans, users) }
+  if blocking != largest { improve(edit best, blocking, 1, pool, edit plans, users) }
   best.number
 }
 
 // Tries numbers that land on vacant slots of one table. A table's searches each start where the
 // last one stopped, so that they don't all cross the same long run of taken slots.
-inline fn improve(edit best: Offer, plan: u32, pool: Pool, edit plans: Plans, users: [u32]) {
+inline fn improve(
+  edit best: Offer,
+  plan: u32,
+  tries: Size,
+  pool: Pool,
+  edit plans: Plans,
+  users: [u32],
+) {
   proved require not pool.is_used(best.number)
   claim not pool.is_used(best.number)
 
   (mask, last_slot) = (plans.mask(plan), plans.last_slot(plan))
   var slot = last_slot, tried = 0
-  while best.wasted > 0 and tried < slots_to_try {
+  while best.wasted > 0 and tried < tries {
     slot = masks.next_subset(slot, mask)
     if not plans.collides(plan, slot) {
       tried += 1
