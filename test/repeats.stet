@@ -28,6 +28,25 @@ fn program(parent_of: fn(Int) -> Int, first_interface_of: fn(Int) -> Int) -> Mod
   }
 }
 
+// The first interface of each group extends the rest, and a class names three from one group.
+fn in_groups(group_size: Size) -> Module {
+  Module {
+    interfaces: List.filled_by(interface_count, id => InterfaceDeclaration {
+      name: "I{id}",
+      extends: if id % group_size == 0 { names("I", id + 1, group_size - 1) } else { [] },
+    }),
+    classes: List.filled_by(class_count, id => {
+      if id == 0 { return ClassDeclaration { name: "C0" } }
+      first = id * group_size % interface_count
+      ClassDeclaration { name: "C{id}", extends: ["C0"], implements: names("I", first, 3) }
+    }),
+  }
+}
+
+fn names(prefix: Str, first: Int, count: Size) -> List<Text> {
+  List.filled_by(count, at => "{prefix}{first + at}")
+}
+
 fn check(title: Str, load: Module) {
   start = Clock.monotonic()
   var registry = Registry.new()
@@ -50,4 +69,5 @@ fn main() {
   var rng = random.new(1)
   check("a tree", program(id => rng.below(id), id => id % (interface_count - 2)))
   check("a chain", program(id => id - 1, id => id / 50))
+  check("interfaces with 399 ancestors", in_groups(400))
 }
