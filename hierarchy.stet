@@ -89,6 +89,13 @@ pub fn Hierarchy.new() -> Hierarchy {
 
 pub inline fn Hierarchy.layout(self, class: Id) -> [Id] { @layouts.at(@layout_of_class[class]) }
 
+// Whether one class's layout begins with all of another's.
+pub inline fn Hierarchy.begins_as(self, class: Id, other: Id) -> Bool {
+  claim result == @layout_of(other).is_prefix_of(@layout_of(class))
+
+  @layout_of_class[class] == @layout_of_class[other] or @layout(class).starts_with(@layout(other))
+}
+
 // Returns the layout that has just these interfaces, in this order.
 pub fn Hierarchy.find_layout(self, ids: [Id]) -> Id? {
   claim if result is some(layout) { @layouts.list().get(layout) == ids }

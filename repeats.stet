@@ -101,24 +101,47 @@ fn Registry.has_same_interfaces(self, class: Class, parents: [Id], named: [Id]) 
       and (parents.is_empty()
         or @hierarchy.layout_of(parents[0]).is_prefix_of(@hierarchy.layout_of(class.id))))
 
-  proof table_has_layout(self, class.id)
-  layout = @hierarchy.layout(class.id)
   inherited: [Id] = if parents.first() is some(first) { @hierarchy.layout(first) } else { [] }
-  if layout.first_items(inherited.size) != inherited { return false }
+  (parents.is_empty() or @hierarchy.begins_as(class.id, parents[0]))
+    and @has_all(class, named)
+    and parents[min(1, parents.size)..].all(parent => @has_all(class, @hierarchy.layout(parent)))
+    and @has_no_more(class.id, inherited.size, parents, named)
+}
 
-  var others = lineages(@loaded.interface_parents, named)
-  for at in 1..parents.size {
-    invariant every id: Id {
-      others.has(id)
-        == (leads_to(@loaded.interface_parents.list(), named, id)
-          or any done in 1..at { @hierarchy.layout_of(parents[done]).has(id) })
-    }
+fn Registry.has_all(self, class: Class, interfaces: [Id]) -> Bool {
+  interfaces.all(id => @tables.has(class.table, @numbering.numbers[id]))
+}
 
-    others.extend(@hierarchy.layout(parents[at]))
+// Whether each of a class's interfaces, past those that its first parent gives, comes from another
+// parent or from one that it names.
+fn Registry.has_no_more(self, class: Id, inherited: Size, parents: [Id], named: [Id]) -> Bool {
+  layout = @hierarchy.layout(class)
+
+  // An unchanged declaration reaches them in the layout's own order, so it needs no search.
+  var end = inherited
+  for at in 1..parents.size { end = follow(layout, end, @hierarchy.layout(parents[at])) }
+  var next = end
+  end = follow(layout, end, named)
+  while next < end < layout.size {
+    end = follow(layout, end, @loaded.interface_parents.at(layout[next]))
+    next += 1
   }
 
-  layout[inherited.size..].all(id => others.has(id))
-    and others.all(id => @tables.has(class.table, @numbering.numbers[id]))
+  if end == layout.size { return true }
+
+  var others = lineages(@loaded.interface_parents, named)
+  for at in 1..parents.size { others.extend(@hierarchy.layout(parents[at])) }
+  layout[end..].all(id => others.has(id))
+}
+
+// Moves along a layout from `start`, for as long as its ids come up in turn among these.
+inline fn follow(layout: [Id], start: Size, ids: [Id]) -> Size {
+  var end = start
+  for id in ids {
+    if layout.get(end) == id { end += 1 }
+  }
+
+  end
 }
 
 // Returns none if one of them isn't loaded.
