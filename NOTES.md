@@ -36,6 +36,7 @@
     and doesn't count again towards the limit on methods.
 15. A load's new declarations get the same numbers, tables, positions and bodies as if its repeats
     had been left out.
+16. Loading an unchanged program again takes, at most, about as long as its first load.
 
 ## Other rules
 - Names may point forward only within one load. A name that's neither in that load nor in an earlier

@@ -20,6 +20,7 @@ import ./rules {
   Program, bodies_are_kept, body_is_declared, concrete_has_body, program_of, stays_faultless,
   stays_sound,
 }
+import ./seen { Seen }
 import ./tables {
   Tables, answer, are_apart, foreign_class, is_left_alone, position_at, still_holds,
 }

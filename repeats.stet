@@ -15,7 +15,7 @@ fn Registry.sift_interfaces(
     any declared in result { @interface_names().has(declared.name) }
   }
 
-  var rest = List<InterfaceDeclaration>(), seen = Set<Id>()
+  var rest = List<InterfaceDeclaration>(), seen = Seen.new()
   for at, declared in interfaces {
     invariant every id, name in @interface_names() {
       seen.has(Id(id)) == any earlier in 0..at { interfaces[earlier].name == name }
@@ -44,7 +44,7 @@ fn Registry.sift_classes(self, classes: [ClassDeclaration]) -> List<ClassDeclara
     any declared in result { @class_names().has(declared.name) }
   }
 
-  var rest = List<ClassDeclaration>(), seen = Set<Id>()
+  var rest = List<ClassDeclaration>(), seen = Seen.new()
   for at, declared in classes {
     invariant every id, name in @class_names() {
       seen.has(Id(id)) == any earlier in 0..at { classes[earlier].name == name }
