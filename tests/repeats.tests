@@ -201,3 +201,57 @@ test "a repeated class that lists a method twice is refused for that" {
   expect verdict(with_script(), [], [ClassDeclaration { ..list, methods: ["get", "get"] }])
     == "class List lists the method get twice"
 }
+
+const abstract_stub = ClassDeclaration { name: "Stub", implements: ["Sequence"], is_abstract: true }
+const longer_list = ClassDeclaration { ..list, methods: ["size", "get", "grow"] }
+
+// Loads a script, and then loads it again with one of its declarations in place of the original.
+fn verdict_on_edit(
+  interface: InterfaceDeclaration = sized,
+  class: ClassDeclaration = list,
+) -> Text {
+  var registry = Registry.new()
+  registry.load([sized, sequence], [list, stack, abstract_stub])
+  verdict(
+    registry,
+    [sized, sequence].map(first => if first.name == interface.name { interface } else { first }),
+    [list, stack, abstract_stub].map(first => if first.name == class.name { class } else { first }),
+  )
+}
+
+test "an edited class is refused for the first part that differs" {
+  (class, part) = each(
+    (longer_list, "methods"),
+    (ClassDeclaration { ..list, methods: ["get", "size"] }, "methods"),
+    (ClassDeclaration { ..longer_list, implements: ["Sized"] }, "interfaces"),
+    (ClassDeclaration { ..list, implements: ["Sequence", "Lost"] }, "interfaces"),
+    (ClassDeclaration { ..stack, extends: [] }, "parents"),
+    (ClassDeclaration { ..abstract_stub, is_abstract: false }, "methods"),
+  )
+
+  expect verdict_on_edit(class: class)
+    == "class {class.name} differs from the one that's loaded, in its {part}"
+}
+
+test "an edited interface is refused for the first part that differs" {
+  expect verdict_on_edit(InterfaceDeclaration { ..sequence, extends: [] })
+    == "interface Sequence differs from the one that's loaded, in its parents"
+  required = MethodDeclaration { name: "is_empty" }
+  expect verdict_on_edit(InterfaceDeclaration { ..sized, methods: [size, required] })
+    == "interface Sized differs from the one that's loaded, in its methods"
+}
+
+test "an edit is called declared twice if it's there twice, or if repeats aren't allowed" {
+  var registry = Registry.new()
+  registry.load([sized, sequence], [list, stack, abstract_stub])
+  twice = each([longer_list, list], [list, longer_list], [longer_list, longer_list])
+  expect verdict(registry, [], twice) == "class List is declared twice"
+  expect registry.load([], [longer_list]) fails Refusal {
+    kind: :class,
+    name: "List",
+    reason: :duplicate,
+  }
+
+  expect verdict(registry, [], [ClassDeclaration { ..list, implements: ["Sequence", "Sized"] }])
+    == "accepted"
+}
