@@ -219,24 +219,29 @@ test "drawn loads get the plain version's bodies and refusals" (seed: u32) {
   }
 }
 
-fn Plain.agrees_on_interface(self, again: InterfaceDeclaration) -> Bool {
+// The first part in which a repeat differs from what's loaded, or none if it agrees.
+fn Plain.interface_difference(self, again: InterfaceDeclaration) -> Text? {
   first = @interfaces[again.name]
-  again.extends.all(name => @interfaces.has(name))
+  has_same_parents = again.extends.all(name => @interfaces.has(name))
     and @interfaces.all((other, _) => {
       @extends(again.name, other)
         == again.extends.any(name => name == other or @extends(name, other))
     })
-    and again.methods == first.methods
-    and again.method_count == first.method_count
+
+  if not has_same_parents { return "parents" }
+  if again.methods != first.methods or again.method_count != first.method_count { return "methods" }
+  none
 }
 
-fn Plain.agrees_on_class(self, registry: Registry, again: ClassDeclaration) -> Bool {
-  again.extends.all(name => @classes.has(name))
-    and again.implements.all(name => @interfaces.has(name))
-    and @classes.all((other, _) => {
-      @descends(again.name, other)
-        == again.extends.any(name => name == other or @descends(name, other))
-    })
+fn Plain.class_difference(self, registry: Registry, again: ClassDeclaration) -> Text? {
+  has_same_parents = again.extends.all(name => @classes.has(name)) and @classes.all((other, _) => {
+    @descends(again.name, other)
+      == again.extends.any(name => name == other or @descends(name, other))
+  })
+
+  if not has_same_parents { return "parents" }
+
+  has_same_interfaces = again.implements.all(name => @interfaces.has(name))
     and @interfaces.all((other, _) => {
       @supports(again.name, other)
         == (again.implements.any(name => name == other or @extends(name, other))
@@ -246,8 +251,28 @@ fn Plain.agrees_on_class(self, registry: Registry, again: ClassDeclaration) -> B
       inherited = blocks_of(registry, parent)
       blocks_of(registry, again.name).first_items(inherited.size) == inherited
     })
-    and again.methods == @classes[again.name].methods
-    and (again.is_abstract or @faults(again.name).is_empty())
+
+  if not has_same_interfaces { return "interfaces" }
+  if again.methods != @classes[again.name].methods { return "methods" }
+  if not again.is_abstract and not @faults(again.name).is_empty() { return "methods" }
+  none
+}
+
+// What a load could truly be told about a repeat, which it declares this many times.
+fn complaint(kind: Str, name: Str, count: Int, difference: Text?) -> Text? {
+  if count > 1 { return "{kind} {name} is declared twice" }
+  "{kind} {name} differs from the one that's loaded, in its {try difference}"
+}
+
+fn Plain.complaints(self, registry: Registry, again: Module) -> List<Text> {
+  again.interfaces.filter_map(declared => {
+    count = again.interfaces.count(other => other.name == declared.name)
+    complaint("interface", declared.name, count, @interface_difference(declared))
+  })
+    + again.classes.filter_map(declared => {
+      count = again.classes.count(other => other.name == declared.name)
+      complaint("class", declared.name, count, @class_difference(registry, declared))
+    })
 }
 
 fn blocks_of(registry: Registry, name: Str) -> List<Block> {
@@ -261,19 +286,26 @@ fn alter(edit rng: random.Rng, edit names: List<Text>, count: Int) {
   if rng.chance(0.5) { names.push("N{rng.below(count + 1)}") }
 }
 
-// Declares some of what's loaded again, and now and then with a change.
+// Declares some of what's loaded again, and now and then twice or with a change.
 fn Plain.draw_repeats(self, edit rng: random.Rng) -> Module {
   var again = Module {
     interfaces: @interfaces.values().filter(_ => rng.chance(0.4)),
     classes: @classes.values().filter(_ => rng.chance(0.4)),
   }
 
+  again.interfaces.extend(again.interfaces.filter(_ => rng.chance(0.02)))
+  again.classes.extend(again.classes.filter(_ => rng.chance(0.02)))
   for edit declared in again.interfaces {
     match rng.below(40) {
       0..=2 => alter(edit rng, edit declared.extends, @interfaces.size)
       3 => rng.shuffle(edit declared.methods)
       4 if declared.methods.is_empty() => declared.method_count = u32(rng.below(3))
       4 => declared.methods[0].has_default = rng.chance(0.5)
+      5 => {
+        alter(edit rng, edit declared.extends, @interfaces.size)
+        _ = declared.methods.pop()
+      }
+
       else => {}
     }
   }
@@ -284,6 +316,11 @@ fn Plain.draw_repeats(self, edit rng: random.Rng) -> Module {
       3..=5 => alter(edit rng, edit declared.implements, @interfaces.size)
       6 => declared.methods = draw_methods(edit rng)
       7..=8 => declared.is_abstract = not declared.is_abstract
+      9 => {
+        alter(edit rng, edit declared.implements, @interfaces.size)
+        declared.methods = draw_methods(edit rng)
+      }
+
       else => {}
     }
   }
@@ -314,17 +351,11 @@ test "drawn repeats are passed over if they agree, and refused if they don't" (s
       classes: mixed(edit rng, new.classes, again.classes),
     }
 
-    interfaces = again.interfaces.filter(each => not plain.agrees_on_interface(each))
-    classes = again.classes.filter(each => not plain.agrees_on_class(registry, each))
+    complaints = plain.complaints(registry, again)
     refusal = refusal_with_repeats(edit registry, load)
-    if not interfaces.is_empty() or not classes.is_empty() {
-      Refusal { kind, name, reason } = refusal else panic("a repeat doesn't agree")
-      expect reason == :duplicate and registry == without_repeats
-      expect match kind {
-        :interface => interfaces.any(each => each.name == name)
-        :class => classes.any(each => each.name == name)
-      }
-
+    if not complaints.is_empty() {
+      expect refusal is some(told) and complaints.has("{told}")
+      expect registry == without_repeats
       continue
     }
 
