@@ -1,11 +1,7 @@
 # Notes
 
 ## Open questions about the spec
-- What should happen to a repeat that differs from what's loaded? The ticket on loading a script
-  again knows a repeat by its name alone, and accepts it. But if List came back with another
-  interface, its test would either fail (against rule 1) or change its answer (against rule 4).
-  Other ancestors or methods would break rules 2, 5, 11 or 12 in the same way. Those rules come
-  first, so such a repeat is still refused as declared twice. "Other rules" says what has to agree.
+None.
 
 ## Rules that must always hold
 1. A test succeeds exactly when the class declares or inherits the interface.
@@ -37,21 +33,25 @@
 15. A load's new declarations get the same numbers, tables, positions and bodies as if its repeats
     had been left out.
 16. Loading an unchanged program again takes, at most, about as long as its first load.
+17. A repeat is only said to differ in a part in which it really does.
 
 ## Other rules
 - Names may point forward only within one load. A name that's neither in that load nor in an earlier
   one is refused, and isn't kept waiting for a later load.
-- A repeat is a class or an interface whose name is already loaded as the same kind. It's refused as
-  declared twice, unless that load allows repeats and it agrees with what's loaded:
-  - It has the same ancestors, and lists the same methods in the same order.
-  - An interface has the same defaults and the same count.
-  - A class has the same interfaces, and its blocks begin with those of the parent that it names
-    first. Unless it says that it's abstract, it has all its bodies.
+- A repeat is a class or an interface whose name is already loaded as the same kind. A load that
+  doesn't allow repeats refuses it as declared twice. One that does refuses it if it differs from
+  what's loaded, and gives the first of these parts that differs:
+  - Parents: it has other ancestors, or names a parent that isn't loaded.
+  - Interfaces, for a class: it has other interfaces, names one that isn't loaded, or its blocks
+    don't begin with those of the parent that it names first.
+  - Methods: it has other names, order, defaults or count, or it's a class that lacks a body and no
+    longer says that it's abstract.
 - A repeat may differ in any other way, such as the order of its interfaces, or naming one that it
   inherits anyway. The first declaration is the one that's kept, with its positions.
-- A repeat that doesn't agree is refused just as if repeats weren't allowed. So it's called declared
-  twice even if it's also circular, names something unknown or lacks a body.
-- A name that's declared twice within one load is refused, even where repeats are allowed.
+- A repeat is said to differ even if it's also circular, names something unknown or lacks a body.
+  But one that lists a method twice, or has both a count and names, is refused for that.
+- A name that's declared twice within one load is refused as declared twice, even where repeats are
+  allowed, and even if it also differs.
 - Each interface names the methods that it adds, or says how many there are. Its position is the
   index of the first of them in the class's method table, which the runtime keeps.
 - A declaration that lists a method twice is refused, and so is an interface with both names and a

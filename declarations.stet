@@ -36,8 +36,13 @@ pub data Body { kind: Kind, name: Text, index: u32 }
 // Names the declaration that's at fault.
 pub data Refusal { kind: Kind, name: Text, reason: Reason }
 
+// The parts in which a repeat can differ from what's loaded. Only a class has interfaces.
+pub type Part = parents | interfaces | methods
+
 pub type Reason =
   | duplicate
+  // Repeats are allowed, but this one doesn't agree with what's loaded. It's the first such part.
+  | differs(Part)
   | unknown_class(Text)
   | unknown_interface(Text)
   // The path starts at the declaration. Each name extends the next, and the last extends the first.
@@ -59,6 +64,7 @@ Refusal is Shown {
   fn text(self) -> Text {
     problem = match @reason {
       :duplicate => "is declared twice"
+      :differs(part) => "differs from the one that's loaded, in its {part.name}"
       :unknown_class(parent) => "extends an unknown class, {parent}"
       :unknown_interface(other) => "names an unknown interface, {other}"
       :circular(path) => "inherits from itself: {path.join(" -> ")} -> {@name}"
@@ -105,7 +111,7 @@ pub spec fn have_sound_methods(
   }) and every declared in classes { are_distinct(declared.methods) }
 }
 
-// Whether a fault is one that's found before any class is laid out.
+// Whether a fault is one that `load` finds before any class is laid out.
 pub spec fn is_unsound(reason: Reason) -> Bool {
-  reason is not (:too_large(_) | :missing_method(_, _) | :ambiguous_method(_, _, _))
+  reason is not (:differs(_) | :too_large(_) | :missing_method(_, _) | :ambiguous_method(_, _, _))
 }

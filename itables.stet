@@ -30,6 +30,7 @@ pub type MethodDeclaration = declarations.MethodDeclaration
 pub type ClassDeclaration = declarations.ClassDeclaration
 pub type Refusal = declarations.Refusal
 pub type Reason = declarations.Reason
+pub type Part = declarations.Part
 pub type Kind = declarations.Kind
 pub type Body = declarations.Body
 pub type Number = tables.Number
@@ -106,6 +107,7 @@ pub fn Registry.load(
   claim if succeeds { (old @loaded).accepts(interfaces, classes) }
   claim if fails refusal {
     is_unsound(refusal.reason) != (old @loaded).accepts(interfaces, classes)
+      and refusal.reason is not :differs(_)
   }
 
   claim if fails refusal {
@@ -290,7 +292,7 @@ pub fn Registry.load(
 }
 
 // Loads these as `load` does, but passes over each that's already loaded. If one has other
-// ancestors, interfaces or methods than it had then, it's still refused as declared twice.
+// ancestors, interfaces or methods than it had then, the load is refused for that.
 pub fn Registry.load_allowing_repeats(
   edit self,
   interfaces: [InterfaceDeclaration] = [],
@@ -303,7 +305,20 @@ pub fn Registry.load_allowing_repeats(
   // It's sound if its repeats agree with what's loaded, and the rest is sound by itself.
   spec is_sound = are_allowed and (old @loaded).accepts(new_interfaces, new_classes)
   claim if succeeds { is_sound }
-  claim if fails refusal { is_unsound(refusal.reason) != is_sound }
+  claim if fails refusal {
+    (is_unsound(refusal.reason) or refusal.reason is :differs(_)) != is_sound
+  }
+
+  // A repeat is only said to differ in the first part in which it does, and only if the load has it
+  // once. Such a repeat is never called declared twice.
+  claim if fails refusal {
+    edited = (old self).edit_of(refusal.kind, refusal.name, interfaces, classes)
+    match refusal.reason {
+      :differs(part) => edited == part
+      :duplicate => edited is none
+      else => true
+    }
+  }
 
   // With nothing new, it changes nothing, and is accepted under any limit if its repeats agree.
   claim if new_interfaces.is_empty() and new_classes.is_empty() {
@@ -312,7 +327,7 @@ pub fn Registry.load_allowing_repeats(
 
   // Only a new class can be too large, which takes a limit, or be refused for a body.
   claim if fails refusal {
-    is_unsound(refusal.reason)
+    not is_sound
       or (refusal.kind == :class and any class in new_classes {
         class.name == refusal.name
           and if refusal.reason is :too_large(limit) {
@@ -384,7 +399,14 @@ pub fn Registry.load_allowing_repeats(
   other_interfaces = @sift_interfaces(interfaces)
   other_classes = @sift_classes(classes)
   if other_interfaces.is_empty() and other_classes.is_empty() { return }
-  @load(other_interfaces, other_classes)
+  @load(other_interfaces, other_classes) catch refusal {
+    if refusal.reason == :duplicate
+        and @find_edit(refusal.kind, refusal.name, interfaces, classes) is some(part) {
+      fail Refusal { ..refusal, reason: :differs(part) }
+    }
+
+    fail refusal
+  }
 }
 
 // Finds room for each new layout's table.

@@ -151,50 +151,72 @@ spec fn keeps_ancestors(parents: [[Id]], id: Int, named: [Id]) -> Bool {
   }
 }
 
-// Whether an interface is loaded, and with just these ancestors and methods.
-pub spec fn Registry.agrees_on_interface(self, declared: InterfaceDeclaration) -> Bool {
+// The first part in which a loaded interface differs from this declaration of it.
+pub spec fn Registry.interface_difference(self, declared: InterfaceDeclaration) -> Part? {
   opaque
 
-  claim if result { @interface_names().has(declared.name) }
-
-  id = @loaded.interfaces.id_of(declared.name) else return false
+  id = try @loaded.interfaces.id_of(declared.name)
   parents = ids_named(@loaded.interfaces, declared.extends)
-  are_loaded(@loaded.interfaces, declared.extends)
-    and keeps_ancestors(@loaded.interface_parents.list(), id, parents)
-    and @has_methods_of(declared)
+  if not (are_loaded(@loaded.interfaces, declared.extends)
+      and keeps_ancestors(@loaded.interface_parents.list(), id, parents)) {
+    return :parents
+  }
+
+  has_same_methods = @has_methods_of(declared)
     and (declared.methods.is_empty() or declared.method_count == 0)
     and @method_count_of(declared.name) == declared.method_count + declared.methods.size
+  if has_same_methods { none } else { :methods }
 }
 
-// Whether a class is loaded, and all that the registry says of it is right for this declaration.
-pub spec fn Registry.agrees_on_class(self, declared: ClassDeclaration) -> Bool {
+// The first part in which what the registry says of a loaded class is wrong for this declaration.
+pub spec fn Registry.class_difference(self, declared: ClassDeclaration) -> Part? {
   opaque
 
-  claim if result { @class_names().has(declared.name) }
-
-  id = @loaded.classes.id_of(declared.name) else return false
+  id = try @loaded.classes.id_of(declared.name)
   parents = ids_named(@loaded.classes, declared.extends)
-  are_loaded(@loaded.classes, declared.extends)
-    and are_loaded(@loaded.interfaces, declared.implements)
-    and keeps_ancestors(@loaded.class_parents.list(), id, parents)
+  if not (are_loaded(@loaded.classes, declared.extends)
+      and keeps_ancestors(@loaded.class_parents.list(), id, parents)) {
+    return :parents
+  }
+
+  has_same_interfaces = are_loaded(@loaded.interfaces, declared.implements)
     and (every name: Text {
       @passes(declared.name, name) == @declares_or_inherits(declared, name)
     })
     and (parents.is_empty()
       or @hierarchy.layout_of(parents[0]).is_prefix_of(@hierarchy.layout_of(id)))
-    and is_ids_of(
-      @loaded.methods.names.list(),
-      @loaded.methods.defined.list()[id],
-      declared.methods,
-    )
+  if not has_same_interfaces { return :interfaces }
+
+  defined = @loaded.methods.defined.list()[id]
+  has_same_methods = is_ids_of(@loaded.methods.names.list(), defined, declared.methods)
     and (declared.is_abstract or @program().has_every_body(Id(id)))
+  if has_same_methods { none } else { :methods }
+}
+
+// If a load declares a name just once, the first part in which that differs from what's loaded.
+pub spec fn Registry.edit_of(
+  self,
+  kind: Kind,
+  name: Text,
+  interfaces: [InterfaceDeclaration],
+  classes: [ClassDeclaration],
+) -> Part? {
+  if kind == :interface and interfaces.filter(each => each.name == name) is [only] {
+    return @interface_difference(only)
+  }
+
+  if kind == :class and classes.filter(each => each.name == name) is [only] {
+    return @class_difference(only)
+  }
+
+  none
 }
 
 // Whether each repeat among these agrees with what's loaded, and is only declared once.
 pub spec fn Registry.allows_interfaces(self, interfaces: [InterfaceDeclaration]) -> Bool {
   every at, declared in interfaces {
     if @interface_names().has(declared.name) {
-      @agrees_on_interface(declared)
+      @interface_difference(declared) is none
         and every earlier in 0..at { interfaces[earlier].name != declared.name }
     }
   }
@@ -203,7 +225,7 @@ pub spec fn Registry.allows_interfaces(self, interfaces: [InterfaceDeclaration])
 pub spec fn Registry.allows_classes(self, classes: [ClassDeclaration]) -> Bool {
   every at, declared in classes {
     if @class_names().has(declared.name) {
-      @agrees_on_class(declared)
+      @class_difference(declared) is none
         and every earlier in 0..at { classes[earlier].name != declared.name }
     }
   }

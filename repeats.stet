@@ -2,7 +2,7 @@
 //
 // What's loaded never changes. So a repeat is only taken out if the registry's answers are right
 // for its new declaration too. Any other stays in, as does the second of two with one name, and
-// `load` refuses those as declared twice.
+// `load` refuses those as declared twice. For the first kind, that refusal is then reworded.
 part of itables
 
 fn Registry.sift_interfaces(
@@ -28,7 +28,7 @@ fn Registry.sift_interfaces(
     }
 
     if @loaded.interfaces.find(declared.name) is some(id) and seen.add(id) {
-      if @is_same_interface(id, declared) { continue }
+      if @compare_interface(id, declared) is none { continue }
     }
 
     rest.push(declared)
@@ -57,7 +57,7 @@ fn Registry.sift_classes(self, classes: [ClassDeclaration]) -> List<ClassDeclara
     }
 
     if @class(declared.name) is some(class) and seen.add(class.id) {
-      if @is_same_class(class, declared) { continue }
+      if @compare_class(class, declared) is none { continue }
     }
 
     rest.push(declared)
@@ -66,30 +66,60 @@ fn Registry.sift_classes(self, classes: [ClassDeclaration]) -> List<ClassDeclara
   rest
 }
 
-fn Registry.is_same_interface(self, id: Id, declared: InterfaceDeclaration) -> Bool {
-  proved require @interface_names().get(id) == declared.name
-  claim result == @agrees_on_interface(declared)
+// If a load declares a name just once, this returns the first part in which that differs from
+// what's loaded.
+fn Registry.find_edit(
+  self,
+  kind: Kind,
+  name: Text,
+  interfaces: [InterfaceDeclaration],
+  classes: [ClassDeclaration],
+) -> Part? {
+  claim result == @edit_of(kind, name, interfaces, classes)
 
-  parents = ids_of(@loaded.interfaces, declared.extends) else return false
+  match kind {
+    :interface => {
+      [only] = interfaces.filter(each => each.name == name) else return none
+      @compare_interface(try @loaded.interfaces.find(name), only)
+    }
+
+    :class => {
+      [only] = classes.filter(each => each.name == name) else return none
+      @compare_class(try @class(name), only)
+    }
+  }
+}
+
+fn Registry.compare_interface(self, id: Id, declared: InterfaceDeclaration) -> Part? {
+  proved require @interface_names().get(id) == declared.name
+  claim result == @interface_difference(declared)
+
+  parents = ids_of(@loaded.interfaces, declared.extends) else return :parents
+  if not has_same_ancestors(@loaded.interface_parents, id, parents) { return :parents }
+
   listed = @loaded.methods.listed.at(id)
-  has_same_ancestors(@loaded.interface_parents, id, parents)
-    and (declared.method_count == 0 or declared.methods.is_empty())
+  has_same_methods = (declared.method_count == 0 or declared.methods.is_empty())
     and @loaded.method_counts[id] == block_size(declared)
     and are_spelled(@loaded.methods.names, listed, declared.methods.map(method => method.name))
     and @loaded.methods.has_default[id] == declared.methods.map(method => method.has_default)
+  if has_same_methods { none } else { :methods }
 }
 
-fn Registry.is_same_class(self, class: Class, declared: ClassDeclaration) -> Bool {
+fn Registry.compare_class(self, class: Class, declared: ClassDeclaration) -> Part? {
   proved require @class_names().get(class.id) == declared.name and @is_own(class)
-  claim result == @agrees_on_class(declared)
+  claim result == @class_difference(declared)
 
-  parents = ids_of(@loaded.classes, declared.extends) else return false
-  named = ids_of(@loaded.interfaces, declared.implements) else return false
+  parents = ids_of(@loaded.classes, declared.extends) else return :parents
+  if not has_same_ancestors(@loaded.class_parents, class.id, parents) { return :parents }
+
+  named = ids_of(@loaded.interfaces, declared.implements) else return :interfaces
   proof layout_decides_tests(self, class.id, declared, parents, named)
-  has_same_ancestors(@loaded.class_parents, class.id, parents)
-    and @has_same_interfaces(class, parents, named)
-    and are_spelled(@loaded.methods.names, @loaded.methods.defined.at(class.id), declared.methods)
+  if not @has_same_interfaces(class, parents, named) { return :interfaces }
+
+  defined = @loaded.methods.defined.at(class.id)
+  has_same_methods = are_spelled(@loaded.methods.names, defined, declared.methods)
     and (declared.is_abstract or bodies.are_all_there(@loaded, @hierarchy, class.id))
+  if has_same_methods { none } else { :methods }
 }
 
 // Whether a class has just the interfaces that these would give it, with its first parent's first.

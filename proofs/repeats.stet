@@ -175,7 +175,7 @@ proof fn repeat_stays_exact(
   declared: ClassDeclaration,
   name: Text,
 ) {
-  require before.agrees_on_class(declared)
+  require before.class_names().has(declared.name), before.class_difference(declared) is none
   require every each in before.interface_names() {
     after.parents_of(each) == before.parents_of(each)
   }

@@ -100,26 +100,38 @@ test "an interface can't be declared twice within one load" {
 test "an interface that comes back with other methods or ancestors is refused" {
   var registry = with_script()
   registry.load([InterfaceDeclaration { name: "Counted", method_count: 2 }])
-  changed = each(
-    InterfaceDeclaration { ..sized, methods: [size] },
-    InterfaceDeclaration { ..sized, methods: [size, is_empty, MethodDeclaration { name: "get" }] },
-    InterfaceDeclaration { ..sized, methods: [is_empty, size] },
-    InterfaceDeclaration { ..sized, methods: [MethodDeclaration { name: "count" }, is_empty] },
-    InterfaceDeclaration { ..sized, methods: [size, MethodDeclaration { name: "is_empty" }] },
-    InterfaceDeclaration { name: "Sized", method_count: 2 },
-    InterfaceDeclaration { ..sized, name: "Counted" },
-    InterfaceDeclaration { name: "Counted", method_count: 3 },
-    InterfaceDeclaration { ..sequence, extends: [] },
-    InterfaceDeclaration { ..sequence, extends: ["Sized", "Counted"] },
-    InterfaceDeclaration { ..sequence, extends: ["Sized", "New"] },
-    InterfaceDeclaration { ..sequence, extends: ["Sized", "Lost"] },
+  (changed, part) = each(
+    (InterfaceDeclaration { ..sized, methods: [size] }, "methods"),
+    (
+      InterfaceDeclaration {
+        ..sized,
+        methods: [size, is_empty, MethodDeclaration { name: "get" }],
+      },
+      "methods",
+    ),
+    (InterfaceDeclaration { ..sized, methods: [is_empty, size] }, "methods"),
+    (
+      InterfaceDeclaration { ..sized, methods: [MethodDeclaration { name: "count" }, is_empty] },
+      "methods",
+    ),
+    (
+      InterfaceDeclaration { ..sized, methods: [size, MethodDeclaration { name: "is_empty" }] },
+      "methods",
+    ),
+    (InterfaceDeclaration { name: "Sized", method_count: 2 }, "methods"),
+    (InterfaceDeclaration { ..sized, name: "Counted" }, "methods"),
+    (InterfaceDeclaration { name: "Counted", method_count: 3 }, "methods"),
+    (InterfaceDeclaration { ..sequence, extends: [] }, "parents"),
+    (InterfaceDeclaration { ..sequence, extends: ["Sized", "Counted"] }, "parents"),
+    (InterfaceDeclaration { ..sequence, extends: ["Sized", "New"] }, "parents"),
+    (InterfaceDeclaration { ..sequence, extends: ["Sized", "Lost"] }, "parents"),
     // These two are circular.
-    InterfaceDeclaration { ..sized, extends: ["Sequence"] },
-    InterfaceDeclaration { ..sequence, extends: ["Sized", "Sequence"] },
+    (InterfaceDeclaration { ..sized, extends: ["Sequence"] }, "parents"),
+    (InterfaceDeclaration { ..sequence, extends: ["Sized", "Sequence"] }, "parents"),
   )
 
   expect verdict(registry, [InterfaceDeclaration { name: "New" }, changed])
-    == "interface {changed.name} is declared twice"
+    == "interface {changed.name} differs from the one that's loaded, in its {part}"
 }
 
 test "an interface may come back with its ancestors named another way" {
@@ -159,29 +171,29 @@ fn with_more_classes() -> Registry {
 }
 
 test "a class that comes back with other interfaces, ancestors or methods is refused" {
-  changed = each(
-    ClassDeclaration { ..list, implements: ["Sequence", "Hashable"] },
-    ClassDeclaration { ..list, implements: ["Sequence", "New"] },
-    ClassDeclaration { ..list, implements: ["Sequence", "Lost"] },
-    ClassDeclaration { ..list, implements: ["Sized"] },
-    ClassDeclaration { ..key, implements: ["Sized"] },
-    ClassDeclaration { ..stack, extends: [], implements: ["Sequence"] },
-    ClassDeclaration { ..stack, extends: ["Finished"] },
-    ClassDeclaration { ..stack, extends: ["List", "Lost"] },
-    ClassDeclaration { ..list, methods: ["size"] },
-    ClassDeclaration { ..list, methods: ["get", "size"] },
-    ClassDeclaration { ..list, methods: ["size", "get", "is_empty"] },
+  (changed, part) = each(
+    (ClassDeclaration { ..list, implements: ["Sequence", "Hashable"] }, "interfaces"),
+    (ClassDeclaration { ..list, implements: ["Sequence", "New"] }, "interfaces"),
+    (ClassDeclaration { ..list, implements: ["Sequence", "Lost"] }, "interfaces"),
+    (ClassDeclaration { ..list, implements: ["Sized"] }, "interfaces"),
+    (ClassDeclaration { ..key, implements: ["Sized"] }, "interfaces"),
+    (ClassDeclaration { ..stack, extends: [], implements: ["Sequence"] }, "parents"),
+    (ClassDeclaration { ..stack, extends: ["Finished"] }, "parents"),
+    (ClassDeclaration { ..stack, extends: ["List", "Lost"] }, "parents"),
+    (ClassDeclaration { ..list, methods: ["size"] }, "methods"),
+    (ClassDeclaration { ..list, methods: ["get", "size"] }, "methods"),
+    (ClassDeclaration { ..list, methods: ["size", "get", "is_empty"] }, "methods"),
     // Its first parent's interfaces wouldn't have their positions.
-    ClassDeclaration { ..tuple, extends: ["Key", "Stack", "Plain"] },
+    (ClassDeclaration { ..tuple, extends: ["Key", "Stack", "Plain"] }, "interfaces"),
     // It has no body for size.
-    ClassDeclaration { ..sketch, is_abstract: false },
+    (ClassDeclaration { ..sketch, is_abstract: false }, "methods"),
     // These two are circular.
-    ClassDeclaration { ..list, extends: ["Stack"] },
-    ClassDeclaration { ..plain, extends: ["Plain"] },
+    (ClassDeclaration { ..list, extends: ["Stack"] }, "parents"),
+    (ClassDeclaration { ..plain, extends: ["Plain"] }, "parents"),
   )
 
   expect verdict(with_more_classes(), [InterfaceDeclaration { name: "New" }], [changed])
-    == "class {changed.name} is declared twice"
+    == "class {changed.name} differs from the one that's loaded, in its {part}"
 }
 
 test "a class may come back with changes that leave its answers right" {
@@ -254,4 +266,13 @@ test "an edit is called declared twice if it's there twice, or if repeats aren't
 
   expect verdict(registry, [], [ClassDeclaration { ..list, implements: ["Sequence", "Sized"] }])
     == "accepted"
+}
+
+test "a runtime can tell an edit apart without reading the words" {
+  var registry = with_script()
+  expect registry.load_allowing_repeats([], [longer_list]) fails Refusal {
+    kind: :class,
+    name: "List",
+    reason: :differs(:methods),
+  }
 }
