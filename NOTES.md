@@ -34,6 +34,8 @@ None.
     had been left out.
 16. Loading an unchanged program again takes, at most, about as long as its first load.
 17. A repeat is only said to differ in a part in which it really does.
+18. Refusing a huge load leaves the registry holding about as much memory as before, whatever the
+    reason. A small refusal stays cheap, however large the registry is.
 
 ## Other rules
 - Names may point forward only within one load. A name that's neither in that load nor in an earlier

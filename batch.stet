@@ -10,6 +10,7 @@ import ./declarations {
   ClassDeclaration, InterfaceDeclaration, Kind, Reason, Refusal, are_known, block_size,
   have_sound_methods, is_circle, is_circular, is_unsound,
 }
+import ./growth { cut_back }
 import ./index { Id, are_distinct }
 import ./methods { Methods, same_methods }
 import ./names { Names, same_names }
@@ -177,13 +178,16 @@ pub fn Loaded.undo(edit self, to: Checkpoint, earlier: ProofOnly<Loaded>) {
   proved require to == earlier.checkpoint() and earlier.is_whole() and @starts_with(earlier)
   claim @is_whole() and @has_the_same_as(earlier)
 
-  @interfaces.truncate(to.interface_count)
-  @method_counts.truncate(to.interface_count)
+  cut_back(edit @method_counts, to.interface_count)
   @method_total = to.method_total
   @interface_parents.truncate(to.interface_count)
-  @classes.truncate(to.class_count)
   @class_parents.truncate(to.class_count)
   @methods.undo(to.methods, proof_only(earlier.methods))
+
+  // Memory is freed in about the reverse of the order that it was taken in, here and by the
+  // callers. Otherwise the allocator holds on to tens of megabytes more.
+  @classes.truncate(to.class_count)
+  @interfaces.truncate(to.interface_count)
 }
 
 // Records these declarations and fills an empty batch, or else changes nothing. If it succeeds,
@@ -211,8 +215,8 @@ pub fn Loaded.add(
 
   before = @checkpoint()
   @record(edit batch, interfaces, classes) catch refusal {
-    @undo(before, proof_only(old self))
     batch.clear()
+    @undo(before, proof_only(old self))
     fail refusal
   }
 }

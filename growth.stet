@@ -1,4 +1,4 @@
-// How the largest lists grow.
+// How the largest lists grow, and how they shrink again when a load is refused.
 //
 // A list that grows is copied, and the allocator tends to hold on to the block that it leaves.
 // Capacity that's never written takes no memory, so growing fourfold is both quicker and smaller.
@@ -9,4 +9,20 @@ const largest_jump = 1 << 24
 // The capacity to ask for when a list needs this size.
 pub inline fn capacity_for(size: Size) -> Int {
   if size > largest_jump { size } else { 1 << max(size - 1, 0).bit_width().round_up(2) }
+}
+
+// Room for this many items is always kept, so that small loads don't allocate it again and again.
+const spare_items = 4096
+
+// Whether to free the room of the items that were dropped. That copies those that are left, so it
+// has to be in proportion to the load that added the others.
+pub inline fn is_worth_freeing(size_before: Size, size: Size) -> Bool {
+  size_before - size > max(size / 16, spare_items)
+}
+
+// Use this in place of `truncate` to undo a load, or the list keeps all of that load's memory.
+pub inline fn cut_back<T>(edit items: List<T>, size: Size) {
+  size_before = items.size
+  items.truncate(size)
+  if is_worth_freeing(size_before, items.size) { items.shrink_to_fit() }
 }

@@ -3,6 +3,7 @@
 part proofs/hierarchy
 
 import ./batch { Batch }
+import ./growth { cut_back }
 import ./index { Id, Index, are_distinct, finish, mix, salts, same_index }
 import ./order
 import ./rows { Rows, same_rows }
@@ -127,8 +128,9 @@ pub fn Hierarchy.undo(edit self, to: Checkpoint, earlier: ProofOnly<Hierarchy>) 
 
   @index.truncate(to.layout_count, id => @layouts.at(id), proof_only(@layouts.keys()))
   @layouts.truncate(to.layout_count)
-  @layout_of_class.truncate(to.class_count)
-  @is_listed.truncate(to.flag_count)
+  cut_back(edit @layout_of_class, to.class_count)
+  cut_back(edit @is_listed, to.flag_count)
+  @listed.shrink_to_fit()
 }
 
 // The tables would pass the limit on slots, once they include that of the load's class at this

@@ -11,6 +11,7 @@ import ./ancestry { by_descent, descends, has_parent, leads_to, lineages, reache
 import ./batch { Batch, Loaded, is_ids_of, same_loaded }
 import ./bodies { Choice, Source }
 import ./declarations { block_size, is_unsound }
+import ./growth { cut_back }
 import ./hierarchy { Hierarchy, NoRoom, is_closed, is_layout_for, stays_whole }
 import ./index { Id, are_distinct }
 import ./names { Names }
@@ -233,12 +234,12 @@ pub fn Registry.load(
     if has_named_methods { bodies.check(@loaded, @hierarchy, first_class) }
     proof stays_faultless((old self).program(), program_of(@loaded, @hierarchy), checked.order)
   } catch fault {
-    @loaded.undo(loaded_before, proof_only(old @loaded))
     @batch.clear()
     @hierarchy.undo(hierarchy_before, proof_only(old @hierarchy))
     @numbering.undo(numbering_before, proof_only(old @numbering))
-    @table_of_layout.truncate(first_layout)
+    cut_back(edit @table_of_layout, first_layout)
     @tables.undo(proof_only(old @tables))
+    @loaded.undo(loaded_before, proof_only(old @loaded))
     proof {
       tables_are_kept(
         old self,

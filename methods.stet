@@ -1,6 +1,7 @@
 // Keeps the methods that each declaration names.
 import ./batch { is_ids_of }
 import ./declarations { ClassDeclaration, InterfaceDeclaration }
+import ./growth { cut_back }
 import ./index { Id }
 import ./names { Names, same_names }
 import ./rows { Rows, are_below, same_rows }
@@ -138,7 +139,7 @@ pub fn Methods.undo(edit self, to: Checkpoint, earlier: ProofOnly<Methods>) {
 
   @names.truncate(to.name_count)
   @listed.truncate(to.interface_count)
-  @has_default.truncate(to.interface_count)
+  cut_back(edit @has_default, to.interface_count)
   @defined.truncate(to.class_count)
-  @is_abstract.truncate(to.class_count)
+  cut_back(edit @is_abstract, to.class_count)
 }

@@ -6,6 +6,7 @@
 //
 // That scatters interfaces which were declared together, and can lose more than it gains. So if a
 // plan fails, and the lowest free numbers in order would give smaller tables, the load takes those.
+import ./growth { is_worth_freeing }
 import ./index { Id }
 import ./masks
 import ./plans { Plans }
@@ -76,7 +77,9 @@ pub fn Numbering.undo(edit self, to: Checkpoint, earlier: ProofOnly<Numbering>) 
   proved require to == earlier.checkpoint() and earlier.is_idle() and @starts_with(earlier)
   claim self == earlier and @is_idle()
 
-  @take_back(@numbers.size - to.number_count)
+  size_before = @numbers.size
+  @take_back(size_before - to.number_count)
+  if is_worth_freeing(size_before, @numbers.size) { @numbers.shrink_to_fit() }
   @pool.undo(to.pool, proof_only(earlier.pool))
   @scratch = Scratch { users: List.filled(to.user_lists, []) }
 }

@@ -1,4 +1,5 @@
 // Hands out interface numbers, each to one interface.
+import ./growth { cut_back }
 import ./masks
 
 // How many numbers from all over the allowed range are tried for one slot.
@@ -53,7 +54,7 @@ pub fn Pool.undo(edit self, to: Checkpoint, earlier: ProofOnly<Pool>) {
   claim self == earlier
 
   proof same_words(earlier.used, @used)
-  @used.truncate(to.word_count)
+  cut_back(edit @used, to.word_count)
   (@lowest_free, @latest, @allowed_bits) = (to.lowest_free, to.latest, to.allowed_bits)
 }
 

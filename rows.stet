@@ -1,5 +1,5 @@
 // Lists of ids, kept end to end so that adding one doesn't allocate.
-import ./growth { capacity_for }
+import ./growth { capacity_for, cut_back }
 import ./index { Id, Keys }
 
 // A row runs from its bound to the next one. Ids after the last bound are in no row yet.
@@ -75,8 +75,8 @@ pub inline fn Rows.truncate(edit self, count: Size) {
   claim count <= (old self).list().size
   claim @list() == (old self).list()[..count] and @pending().is_empty()
 
-  @ids.truncate(@bounds[count])
-  @bounds.truncate(count + 1)
+  cut_back(edit @ids, @bounds[count])
+  cut_back(edit @bounds, count + 1)
 }
 
 pub proof fn same_rows(a: Rows, b: Rows) {

@@ -5,6 +5,7 @@
 // given back by undoing a trial.
 part proofs/space
 
+import ./growth { cut_back, is_worth_freeing }
 import ./masks { is_subset, next_subset }
 
 // The search looks at a word of 64 slots at a time.
@@ -62,7 +63,7 @@ pub fn Space.undo(edit self, earlier: ProofOnly<Space>) {
 
   trial = @trial.take() else panic("a trial has begun")
   for at, word in trial.taken { @taken[at] = word }
-  @taken.truncate(trial.word_count)
+  cut_back(edit @taken, trial.word_count)
   @shape_resumes_at = trial.shape_resumes_at
   restore(edit @resume_at, trial.resume_at)
   restore(edit @furthest, trial.furthest)
@@ -81,9 +82,12 @@ fn save<K: Key + Copy + Owned>(edit saved: Map<K, Size?>, places: Map<K, Size>, 
 fn restore<K: Key + Copy + Owned>(edit places: Map<K, Size>, saved: Map<K, Size?>) {
   claim every key: K { places.get(key) == place_before(old places, saved, key) }
 
+  size_before = places.size
   for key, place in saved {
     if place is some(word) { places[key] = word } else { places.swap_remove(key) }
   }
+
+  if is_worth_freeing(size_before, places.size) { places.shrink_to_fit() }
 }
 
 // Saves the words of a table that starts in the word `first`.

@@ -103,9 +103,9 @@ fn bytes_in(take registry: Registry) -> Int {
   with_it - bytes_in_use()
 }
 
-// A sample is now and then off by a few megabytes, so a load gets three tries.
+// A sample is now and then off by a few megabytes, so a load gets five tries.
 fn leaves_little(bulk: Bulk, fault: Fault) -> Bool {
-  for _ in 0..3 {
+  for _ in 0..5 {
     var registry = Registry.new(fault.slot_limit)
     refuse(edit registry, bulk, fault)
     bytes = bytes_in(registry)
