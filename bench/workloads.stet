@@ -73,6 +73,17 @@ pub fn singly(modules: [Module]) -> List<Module> {
   })
 }
 
+// Has each declaration name its parents and interfaces, and then name them all again.
+pub fn named_twice(take module: Module) -> Module {
+  for edit interface in module.interfaces { interface.extends += interface.extends.reversed() }
+  for edit class in module.classes {
+    class.extends += class.extends.reversed()
+    class.implements += class.implements.reversed()
+  }
+
+  module
+}
+
 pub fn load(modules: [Module]) -> Registry {
   var registry = Registry.new()
   for module in modules { registry.load(module.interfaces, module.classes) }

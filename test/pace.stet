@@ -41,6 +41,16 @@ fn repeats_keep_pace(title: Str, loads: [Module]) -> Bool {
   })
 }
 
+// These have twice as many names to look up, so they're allowed twice the time.
+fn doubles_keep_pace(title: Str, loads: [Module]) -> Bool {
+  doubled = loads.map(load => workloads.named_twice(load))
+  keeps_pace("naming everything twice in {title}", () => {
+    var once = Registry.new(), twice = Registry.new()
+    allowed = 2.0 * time_to_load(edit once, loads)
+    max(time_to_load(edit twice, doubled), time_to_repeat(edit once, doubled)) / allowed
+  })
+}
+
 fn main() -> u8 {
   var verdicts: List<Bool> = [
     repeats_keep_pace("a large program", large_program.loads(500)),
@@ -51,7 +61,9 @@ fn main() -> u8 {
   for round in 0..40 {
     family = families.draw(edit rng)
     loads = if round % 2 == 0 { [family.module()] } else { workloads.singly([family.module()]) }
-    verdicts.push(repeats_keep_pace("{family} in {loads.size} loads", loads))
+    title = "{family} in {loads.size} loads"
+    verdicts.push(repeats_keep_pace(title, loads))
+    verdicts.push(doubles_keep_pace(title, loads))
   }
 
   Console.print("{verdicts.count(verdict => not verdict)} of {verdicts.size} took too long")

@@ -219,6 +219,20 @@ test "drawn loads get the plain version's bodies and refusals" (seed: u32) {
   }
 }
 
+// With equal registries, nothing that's loaded or asked later can cost more either.
+test "naming parents and interfaces twice leaves the same registry as naming them once" (
+  seed: u32,
+) {
+  var rng = random.new(seed), plain = Plain {}, once = Registry.new(), twice = Registry.new()
+  for _ in 0..8 {
+    var grown = copy plain
+    load = grown.draw_load(edit rng)
+    refusal = refusal_of(edit once, load)
+    expect refusal_of(edit twice, workloads.named_twice(load)) == refusal and twice == once
+    if refusal is none { plain = grown }
+  }
+}
+
 // The first part in which a repeat differs from what's loaded, or none if it agrees.
 fn Plain.interface_difference(self, again: InterfaceDeclaration) -> Text? {
   first = @interfaces[again.name]
