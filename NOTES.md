@@ -69,7 +69,8 @@ None.
   comparison in every test.
 - Classes and interfaces have separate names, so one of each may share a name. Names are compared
   byte for byte, and methods match by name alone.
-- Naming a parent or an interface twice in one declaration is the same as naming it once.
+- Naming a parent or an interface twice in one declaration is the same as naming it once, and costs
+  about the same.
 - The limit on methods is one for all interfaces together. A position is a u32, so a load is refused
   if they would have more than 2^32 - 1 methods, named or not.
 - An interface with no methods takes no room, so its position may be the next one's too, or the end

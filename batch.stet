@@ -15,7 +15,7 @@ import ./index { Id, are_distinct }
 import ./methods { Methods, same_methods }
 import ./names { Names, same_names }
 import ./order
-import ./rows { Rows, same_rows }
+import ./rows { Rows, once_each, same_rows }
 
 // What's kept of the declarations. An interface's id isn't its number, which is chosen later.
 pub data Loaded {
@@ -107,13 +107,13 @@ pub spec fn Loaded.has_all(
     and are_ids_of(
       @interfaces.list(),
       @interface_parents.list()[earlier.interfaces.list().size..],
-      interfaces.map(declared => declared.extends),
+      interfaces.map(declared => once_each(declared.extends)),
     )
     and earlier.classes.list().size <= @class_parents.list().size
     and are_ids_of(
       @classes.list(),
       @class_parents.list()[earlier.classes.list().size..],
-      classes.map(declared => declared.extends),
+      classes.map(declared => once_each(declared.extends)),
     )
     and @methods.has_all(earlier.methods, interfaces, classes)
 }
@@ -130,7 +130,11 @@ pub spec fn Batch.is_empty(self) -> Bool { identical(self, Batch {}) }
 
 // Whether it stands for these classes, which are the last that were loaded.
 pub spec fn Batch.is_for(self, loaded: Loaded, classes: [ClassDeclaration]) -> Bool {
-  are_ids_of(loaded.classes.list(), @parents.list(), classes.map(declared => declared.extends))
+  are_ids_of(
+    loaded.classes.list(),
+    @parents.list(),
+    classes.map(declared => once_each(declared.extends)),
+  )
     and are_ids_of(
       loaded.interfaces.list(),
       @interfaces.list(),
@@ -360,10 +364,10 @@ inline fn link_interfaces(
   interfaces: [InterfaceDeclaration],
 ) -> Bool fails Refusal {
   spec before = (old parents).list()
-  spec extends = interfaces.map(declared => declared.extends)
+  spec extends = interfaces.map(declared => once_each(declared.extends))
   proved require parents.pending().is_empty()
   claim before.is_prefix_of(parents.list())
-  claim succeeds == are_known(names.list(), extends)
+  claim succeeds == are_known(names.list(), interfaces.map(declared => declared.extends))
   claim if fails refused { is_unsound(refused.reason) }
   claim if succeeds {
     are_ids_of(names.list(), parents.list()[before.size..], extends)
@@ -381,7 +385,7 @@ inline fn link_interfaces(
       is_ids_of(names.list(), parents.list()[first + done], extends[done])
     }
 
-    end = link(edit parents, names, declared.extends) catch unknown {
+    end = link_parents(edit parents, names, declared.extends) catch unknown {
       fail refusal(:interface, declared.name, :unknown_interface(unknown.name))
     }
 
@@ -398,11 +402,12 @@ inline fn Batch.link_classes(
   interface_names: Names,
   classes: [ClassDeclaration],
 ) -> Bool fails Refusal {
-  spec extends = classes.map(declared => declared.extends)
+  spec extends = classes.map(declared => once_each(declared.extends))
   spec implements = classes.map(declared => declared.implements)
   proved require @is_empty()
   claim succeeds
-    == (are_known(class_names.list(), extends) and are_known(interface_names.list(), implements))
+    == (are_known(class_names.list(), classes.map(declared => declared.extends))
+      and are_known(interface_names.list(), implements))
   claim if fails refused { is_unsound(refused.reason) }
   claim if succeeds {
     are_ids_of(class_names.list(), @parents.list(), extends)
@@ -425,8 +430,8 @@ inline fn Batch.link_classes(
 
     invariant looks_ahead or order.looks_back(@parents.list(), first)
 
-    prove extends[at] == declared.extends and implements[at] == declared.implements
-    end = link(edit @parents, class_names, declared.extends) catch unknown {
+    prove extends[at] == once_each(declared.extends) and implements[at] == declared.implements
+    end = link_parents(edit @parents, class_names, declared.extends) catch unknown {
       fail refusal(:class, declared.name, :unknown_class(unknown.name))
     }
 
@@ -440,6 +445,25 @@ inline fn Batch.link_classes(
 }
 
 data Unknown { name: Text }
+
+// Links as `link` does, but keeps each parent once, so that nothing later pays for a second name.
+inline fn link_parents(edit rows: Rows, names: Names, wanted: [Text]) -> Int fails Unknown {
+  spec before = (old rows).list()
+  proved require rows.pending().is_empty()
+  claim before.is_prefix_of(rows.list())
+  claim succeeds == every name in wanted { names.list().has(name) }
+  claim if succeeds {
+    rows.list().size == before.size + 1
+      and rows.pending().is_empty()
+      and is_ids_of(names.list(), rows.list()[before.size], once_each(wanted))
+      and every id in rows.list()[before.size] { id < result }
+  }
+
+  end = link(edit rows, names, wanted)
+  proof same_repeats(names.list(), rows.list()[before.size], wanted)
+  rows.drop_repeats_in_last()
+  end
+}
 
 // Adds a row with the ids of the wanted names, and returns a number that all of those are below.
 inline fn link(edit rows: Rows, names: Names, wanted: [Text]) -> Int fails Unknown {

@@ -16,7 +16,7 @@ import ./hierarchy { Hierarchy, NoRoom, is_closed, is_layout_for, stays_whole }
 import ./index { Id, are_distinct }
 import ./names { Names }
 import ./numbering { Numbering }
-import ./rows { Rows }
+import ./rows { Rows, drop_repeats, once_each }
 import ./rules {
   Program, bodies_are_kept, body_is_declared, concrete_has_body, program_of, stays_faultless,
   stays_sound,
@@ -138,13 +138,13 @@ pub fn Registry.load(
   // A refused load changes nothing.
   claim if fails { self == old self } by { same_loaded(@loaded, old @loaded) }
 
-  // These are recorded as they were declared, and nothing else is.
+  // These are recorded as they were declared, with each parent once, and nothing else is.
   claim if succeeds {
     @class_names() == (old self).class_names() + classes.map(declared => declared.name)
       and @interface_names()
         == (old self).interface_names() + interfaces.map(declared => declared.name)
       and every declared in interfaces {
-        @parents_of(declared.name) == declared.extends
+        @parents_of(declared.name) == once_each(declared.extends)
           and @method_count_of(declared.name) == declared.method_count + declared.methods.size
       }
   }
@@ -345,7 +345,7 @@ pub fn Registry.load_allowing_repeats(
       and @interface_names()
         == (old self).interface_names() + new_interfaces.map(declared => declared.name)
       and (every declared in new_interfaces {
-        @parents_of(declared.name) == declared.extends
+        @parents_of(declared.name) == once_each(declared.extends)
           and @method_count_of(declared.name) == declared.method_count + declared.methods.size
           and @has_methods_of(declared)
       })

@@ -88,7 +88,7 @@ pub spec fn Registry.has_methods_of(self, declared: InterfaceDeclaration) -> Boo
 pub spec fn Registry.has_class(self, declared: ClassDeclaration) -> Bool {
   @loaded.classes.id_of(declared.name) is some(id)
     and @loaded.methods.has_class(id, declared)
-    and is_ids_of(@class_names(), @loaded.class_parents.list()[id], declared.extends)
+    and is_ids_of(@class_names(), @loaded.class_parents.list()[id], once_each(declared.extends))
 }
 
 // The names that an interface lists, in order.

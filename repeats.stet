@@ -94,7 +94,7 @@ fn Registry.compare_interface(self, id: Id, declared: InterfaceDeclaration) -> P
   proved require @interface_names().get(id) == declared.name
   claim result == @interface_difference(declared)
 
-  parents = ids_of(@loaded.interfaces, declared.extends) else return :parents
+  parents = parents_named(@loaded.interfaces, declared.extends) else return :parents
   if not has_same_ancestors(@loaded.interface_parents, id, parents) { return :parents }
 
   listed = @loaded.methods.listed.at(id)
@@ -109,11 +109,17 @@ fn Registry.compare_class(self, class: Class, declared: ClassDeclaration) -> Par
   proved require @class_names().get(class.id) == declared.name and @is_own(class)
   claim result == @class_difference(declared)
 
-  parents = ids_of(@loaded.classes, declared.extends) else return :parents
+  parents = parents_named(@loaded.classes, declared.extends) else return :parents
   if not has_same_ancestors(@loaded.class_parents, class.id, parents) { return :parents }
 
   named = ids_of(@loaded.interfaces, declared.implements) else return :interfaces
-  proof layout_decides_tests(self, class.id, declared, parents, named)
+  proof layout_decides_tests(
+    self,
+    class.id,
+    declared,
+    ids_named(@loaded.classes, declared.extends),
+    named,
+  )
   if not @has_same_interfaces(class, parents, named) { return :interfaces }
 
   defined = @loaded.methods.defined.at(class.id)
@@ -181,6 +187,16 @@ fn ids_of(names: Names, wanted: [Text]) -> List<Id>? {
 
   var ids = List<Id>()
   for name in wanted { ids.push(try names.find(name)) }
+  ids
+}
+
+// Has each parent once, as a load would record it.
+fn parents_named(names: Names, wanted: [Text]) -> List<Id>? {
+  claim (result is not none) == are_loaded(names, wanted)
+  claim if result is some(ids) { ids == once_each(ids_named(names, wanted)) }
+
+  var ids = try ids_of(names, wanted)
+  drop_repeats(edit ids, 0)
   ids
 }
 

@@ -1,6 +1,6 @@
 // Lists of ids, kept end to end so that adding one doesn't allocate.
 import ./growth { capacity_for, cut_back }
-import ./index { Id, Keys }
+import ./index { Id, Keys, are_distinct }
 
 // A row runs from its bound to the next one. Ids after the last bound are in no row yet.
 pub type Rows { ids: List<Id> = [], bounds: List<Size> = [0] }
@@ -71,12 +71,57 @@ pub inline fn Rows.add_row(edit self, ids: [Id]) {
   @end_row()
 }
 
+// Leaves just the first of each id in the last row.
+pub inline fn Rows.drop_repeats_in_last(edit self) {
+  spec before = (old self).list()
+  proved require before.size > 0 and @pending().is_empty()
+  claim @list() == before.with_item_at(before.size - 1, once_each(before[before.size - 1]))
+  claim @pending().is_empty()
+
+  drop_repeats(edit @ids, @bounds[@bounds.size - 2])
+  @bounds[@bounds.size - 1] = @ids.size
+}
+
 pub inline fn Rows.truncate(edit self, count: Size) {
   claim count <= (old self).list().size
   claim @list() == (old self).list()[..count] and @pending().is_empty()
 
   cut_back(edit @ids, @bounds[count])
   cut_back(edit @bounds, count + 1)
+}
+
+// The first of each item, in order.
+pub spec fn once_each<T: Exact + Equal>(items: [T]) -> [T] {
+  claim are_distinct(result) and result.first() == items.first()
+  claim (every item in result { items.has(item) }) and every item in items { result.has(item) }
+
+  last = items.last() else return []
+  earlier = once_each(items[..items.size - 1])
+  if earlier.has(last) { earlier } else { earlier + [last] }
+}
+
+// Searching this many ids is quicker than making a Set of them.
+const few_ids = 32
+
+// Leaves just the first of each id, among those from `first` on.
+pub inline fn drop_repeats(edit ids: List<Id>, first: Size) {
+  proved require first <= ids.size
+  claim ids == (old ids)[..first] + once_each((old ids)[first..])
+
+  count = ids.size - first
+  if count < 2 { return }
+
+  var end = first, seen = Set<Id>()
+  for at in first..ids.size {
+    id = ids[at]
+    is_new = if count <= few_ids { not ids[first..end].has(id) } else { seen.add(id) }
+    if is_new {
+      ids[end] = id
+      end += 1
+    }
+  }
+
+  cut_back(edit ids, end)
 }
 
 pub proof fn same_rows(a: Rows, b: Rows) {

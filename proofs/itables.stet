@@ -154,7 +154,7 @@ spec fn Registry.has_layout_for(
   named: [Id],
 ) -> Bool {
   @class_names().get(class) == declared.name
-    and is_ids_of(@class_names(), parents, declared.extends)
+    and is_ids_of(@class_names(), parents, once_each(declared.extends))
     and is_ids_of(@interface_names(), named, declared.implements)
     and is_layout_for(
       @hierarchy.layout_of(class),
@@ -213,7 +213,7 @@ proof fn test_is_exact(
   layout = registry.hierarchy.layout_of(class)
   test_follows_layout(registry, class)
   prove every at, parent in parents {
-    registry.passes(declared.extends[at], name) == registry.lists(parent, name)
+    registry.passes(once_each(declared.extends)[at], name) == registry.lists(parent, name)
   } by {
     test_follows_layout(registry, parent)
   }
@@ -291,7 +291,7 @@ proof fn interfaces_are_recorded(
 ) {
   require after.loaded.has_all(before.loaded, interfaces, classes)
   claim every at, declared in interfaces {
-    after.parents_of(declared.name) == declared.extends
+    after.parents_of(declared.name) == once_each(declared.extends)
       and after.method_count_of(declared.name) == declared.method_count + declared.methods.size
   } by {
     id = before.interface_names().size + at
