@@ -7,7 +7,9 @@ pub module
 
 part meaning, repeats, proofs/itables, proofs/positions, proofs/repeats
 
-import ./ancestry { by_descent, descends, has_parent, leads_to, lineages, reaches_parents }
+import ./ancestry {
+  by_descent, descends, has_parent, leads_to, leads_to_parents, lineages, reaches_parents,
+}
 import ./batch { Batch, Loaded, is_ids_of, same_loaded }
 import ./bodies { Choice, Source }
 import ./declarations { block_size, is_unsound }
@@ -313,7 +315,7 @@ pub fn Registry.load_allowing_repeats(
   // A repeat is only said to differ in the first part in which it does, and only if the load has it
   // once. Such a repeat is never called declared twice.
   claim if fails refusal {
-    edited = (old self).edit_of(refusal.kind, refusal.name, interfaces, classes)
+    edited = @edit_of(refusal.kind, refusal.name, interfaces, classes)
     match refusal.reason {
       :differs(part) => edited == part
       :duplicate => edited is none

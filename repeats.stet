@@ -113,13 +113,10 @@ fn Registry.compare_class(self, class: Class, declared: ClassDeclaration) -> Par
   if not has_same_ancestors(@loaded.class_parents, class.id, parents) { return :parents }
 
   named = ids_of(@loaded.interfaces, declared.implements) else return :interfaces
-  proof layout_decides_tests(
-    self,
-    class.id,
-    declared,
-    ids_named(@loaded.classes, declared.extends),
-    named,
-  )
+  spec as_declared = ids_named(@loaded.classes, declared.extends)
+  proof layout_decides_tests(self, class.id, declared, as_declared, named)
+  prove @has_just(class.id, parents, named) == @has_just(class.id, as_declared, named)
+  prove keeps_ancestors(@loaded.class_parents.list(), class.id, as_declared)
   if not @has_same_interfaces(class, parents, named) { return :interfaces }
 
   defined = @loaded.methods.defined.at(class.id)
@@ -138,27 +135,58 @@ fn Registry.has_same_interfaces(self, class: Class, parents: [Id], named: [Id]) 
         or @hierarchy.layout_of(parents[0]).is_prefix_of(@hierarchy.layout_of(class.id))))
 
   inherited: [Id] = if parents.first() is some(first) { @hierarchy.layout(first) } else { [] }
-  (parents.is_empty() or @hierarchy.begins_as(class.id, parents[0]))
-    and @has_all(class, named)
-    and parents[min(1, parents.size)..].all(parent => @has_all(class, @hierarchy.layout(parent)))
-    and @has_no_more(class.id, inherited.size, parents, named)
+  if parents.first() is some(first) and not @hierarchy.begins_as(class.id, first) { return false }
+
+  proof has_what_they_extend(self, class.id, named)
+  if not @has_all(class, named) { return false }
+  for at in 1..parents.size {
+    invariant every done in 1..min(at, parents.size), id in @hierarchy.layout_of(parents[done]) {
+      @hierarchy.layout_of(class.id).has(id)
+    }
+
+    if not @has_all(class, @hierarchy.layout(parents[at])) { return false }
+  }
+
+  @has_no_more(class.id, inherited.size, parents, named)
 }
 
 fn Registry.has_all(self, class: Class, interfaces: [Id]) -> Bool {
+  proved require @is_own(class)
+  claim result == every id in interfaces { @hierarchy.layout_of(class.id).has(id) }
+
+  proof table_has_layout(self, class.id)
   interfaces.all(id => @tables.has(class.table, @numbering.numbers[id]))
 }
 
 // Whether each of a class's interfaces, past those that its first parent gives, comes from another
 // parent or from one that it names.
 fn Registry.has_no_more(self, class: Id, inherited: Size, parents: [Id], named: [Id]) -> Bool {
+  spec extended = @loaded.interface_parents.list()
+  proved require inherited <= @hierarchy.layout_of(class).size
+  claim result == every at in inherited..@hierarchy.layout_of(class).size {
+    id = @hierarchy.layout_of(class)[at]
+    @is_from_others(parents, id) or leads_to(extended, named, id)
+  }
+
   layout = @hierarchy.layout(class)
 
   // An unchanged declaration reaches them in the layout's own order, so it needs no search.
   var end = inherited
-  for at in 1..parents.size { end = follow(layout, end, @hierarchy.layout(parents[at])) }
+  for at in 1..parents.size {
+    invariant inherited <= end <= layout.size
+    invariant every done in inherited..end { @is_from_others(parents, layout[done]) }
+
+    end = follow(layout, end, @hierarchy.layout(parents[at]))
+  }
+
+  spec first_named = end
   var next = end
   end = follow(layout, end, named)
   while next < end < layout.size {
+    invariant first_named <= next and first_named <= end <= layout.size
+    invariant every done in first_named..end { leads_to(extended, named, layout[done]) }
+
+    proof leads_to_parents(extended, named, layout[next])
     end = follow(layout, end, @loaded.interface_parents.at(layout[next]))
     next += 1
   }
@@ -166,12 +194,23 @@ fn Registry.has_no_more(self, class: Id, inherited: Size, parents: [Id], named: 
   if end == layout.size { return true }
 
   var others = lineages(@loaded.interface_parents, named)
-  for at in 1..parents.size { others.extend(@hierarchy.layout(parents[at])) }
+  for at in 1..parents.size {
+    invariant every id: Id {
+      others.has(id)
+        == (leads_to(extended, named, id) or @is_from_others(parents.first_items(at), id))
+    }
+
+    others.extend(@hierarchy.layout(parents[at]))
+  }
+
   layout[end..].all(id => others.has(id))
 }
 
 // Moves along a layout from `start`, for as long as its ids come up in turn among these.
 inline fn follow(layout: [Id], start: Size, ids: [Id]) -> Size {
+  proved require start <= layout.size
+  claim start <= result <= layout.size and every at in start..result { ids.has(layout[at]) }
+
   var end = start
   for id in ids {
     if layout.get(end) == id { end += 1 }

@@ -113,6 +113,11 @@ pub inline fn drop_repeats(edit ids: List<Id>, first: Size) {
 
   var end = first, seen = Set<Id>()
   for at in first..ids.size {
+    invariant first <= end <= at and ids.size == old ids.size
+    invariant ids[..first] == (old ids)[..first] and ids[at..] == (old ids)[at..]
+    invariant ids[first..end] == once_each((old ids)[first..at])
+    invariant count <= few_ids or every each: Id { seen.has(each) == ids[first..end].has(each) }
+
     id = ids[at]
     is_new = if count <= few_ids { not ids[first..end].has(id) } else { seen.add(id) }
     if is_new {

@@ -36,7 +36,7 @@ pub proof fn reaches_parents(parents: [[Id]], from: Id, child: Id) {
   }
 }
 
-proof fn leads_to_parents(parents: [[Id]], starts: [Id], child: Id) {
+pub proof fn leads_to_parents(parents: [[Id]], starts: [Id], child: Id) {
   require leads_to(parents, starts, child)
   claim every parent: Id {
     if has_parent(parents, child, parent) { leads_to(parents, starts, parent) }

@@ -17,6 +17,30 @@ spec fn Registry.has_just(self, class: Id, parents: [Id], named: [Id]) -> Bool {
   }
 }
 
+// Whether a parent other than the first has this interface.
+spec fn Registry.is_from_others(self, parents: [Id], id: Id) -> Bool {
+  any at in 1..parents.size { @hierarchy.layout_of(parents[at]).has(id) }
+}
+
+// A layout that has some interfaces has all that they lead to.
+proof fn has_what_they_extend(registry: Registry, class: Id, named: [Id]) {
+  spec layout = registry.hierarchy.layout_of(class)
+  spec extended = registry.loaded.interface_parents.list()
+
+  require class < registry.class_names().size
+
+  claim are_distinct(layout)
+  claim (every id in named { layout.has(id) })
+    == every id: Id { layout.has(id) or not leads_to(extended, named, id) }
+
+  test_follows_layout(registry, class)
+  prove every start in named, id: Id {
+    if layout.has(start) and descends(extended, start, id) { layout.has(id) }
+  } by {
+    by_descent(extended, start, each => layout.has(each))
+  }
+}
+
 proof fn table_has_layout(registry: Registry, class: Id) {
   spec table = registry.table_of_layout[registry.hierarchy.layout_of_class[class]]
   spec layout = registry.hierarchy.layout_of(class)
