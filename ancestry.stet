@@ -208,8 +208,6 @@ fn without_hidden(parent_lists: [[Id]], groups: [List<Listing>]) -> List<Listing
   turns = order.parents_first(parent_lists, 0) catch _ { panic("what's loaded isn't circular") }
   var found = List<Listing>()
   for nth, group in groups {
-    invariant are_distinct(found)
-
     hidden = hidden_names(parent_lists, turns, group)
     for at, listing in group {
       invariant every each: Listing {

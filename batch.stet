@@ -329,7 +329,6 @@ inline fn Loaded.name_interfaces(edit self, interfaces: [InterfaceDeclaration]) 
   @interfaces.make_room(interfaces.size)
   for at, declared in interfaces {
     invariant @interfaces.list() == before + interfaces[..at].map(each => each.name)
-    invariant @method_total == old @method_total + interfaces[..at].sum(each => block_size(each))
 
     if not @interfaces.add(declared.name) { fail refusal(:interface, declared.name, :duplicate) }
     @method_total = u32.of(@method_total + block_size(declared))

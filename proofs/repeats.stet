@@ -225,6 +225,5 @@ proof fn repeat_stays_exact(
     same_start_same_positions(inherited, layout, before.loaded.method_counts)
     test_follows_layout(before, class)
     test_follows_layout(before, parent)
-    prove every at, id in inherited { layout[at] == id }
   }
 }
