@@ -188,8 +188,8 @@ pub fn Loaded.undo(edit self, to: Checkpoint, earlier: ProofOnly<Loaded>) {
   @class_parents.truncate(to.class_count)
   @methods.undo(to.methods, proof_only(earlier.methods))
 
-  // Memory is freed in about the reverse of the order that it was taken in, here and by the
-  // callers. Otherwise the allocator holds on to tens of megabytes more.
+  // The names came first, so they go last, and callers undo everything else before this. In other
+  // orders, the allocator was seen to hold on to 20 MB more after a huge load.
   @classes.truncate(to.class_count)
   @interfaces.truncate(to.interface_count)
 }
