@@ -1,7 +1,7 @@
 // Checks that a huge refused load gives its memory back, and that small refusals stay cheap.
 import io
 import itables { ClassDeclaration, InterfaceDeclaration, Registry }
-import /bench/workloads { Module }
+import ./workloads { Module }
 
 const huge = 2_000_000
 const slot_limit = 1000
