@@ -1,25 +1,32 @@
 // Checks that a load which means no more than another takes about as long, on drawn programs.
 import itables { Registry }
 import random
+import unix
 import /bench/families
 import /bench/large_program
 import /bench/workloads { Module }
 
 const most_slowdown = 1.5
 
+// Many of these loads are shorter than one wait for a busy processor, so this counts its own time.
+fn micros_used() -> Int {
+  :ok(user, system, _) = Process.resource_usage() else panic("the processor's time can be read")
+  user + system
+}
+
 fn time_to_load(edit registry: Registry, loads: [Module]) -> F64 {
-  start = Clock.monotonic()
+  start = micros_used()
   for load in loads { registry.load(load.interfaces, load.classes) }
-  (Clock.monotonic() - start).float_seconds()
+  F64(micros_used() - start)
 }
 
 fn time_to_repeat(edit registry: Registry, loads: [Module]) -> F64 {
-  start = Clock.monotonic()
+  start = micros_used()
   for load in loads {
     registry.load_allowing_repeats(load.interfaces, load.classes)
   }
 
-  (Clock.monotonic() - start).float_seconds()
+  F64(micros_used() - start)
 }
 
 // A busy machine can slow any one run down, so a comparison gets several tries.
