@@ -1,4 +1,4 @@
-// Rule 11 of NOTES.md, in the words that claims use. None of this is compiled.
+// Rule 10 of NOTES.md, in the words that claims use. None of this is compiled.
 
 part proofs/rules
 
