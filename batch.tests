@@ -58,6 +58,11 @@ test "a cycle is refused with its path" {
   expect verdict([], ring) == "class A inherits from itself: A -> B -> C -> A"
 }
 
+test "a parent that's named twice is on a cycle's path once" {
+  expect verdict([], [class("A", ["B", "B"]), class("B", ["A", "A"])])
+    == "class A inherits from itself: A -> B -> A"
+}
+
 test "a diamond isn't a cycle" {
   diamond = [interface("I", ["J", "K"]), interface("J", ["Old"]), interface("K", ["Old", "Old"])]
   expect verdict(diamond, []) == "accepted"

@@ -142,6 +142,14 @@ test "a class with awkward interfaces is refused if its table doesn't fit" {
   registry.load(classes: [class("C", [], copy awkward[..2])])
 }
 
+test "the limit counts the gaps in a table" {
+  var registry = Registry.new(slot_limit: 16_384)
+  registry.load(List.filled_by(16_385, id => interface("I{id}", [], 0)))
+  expect registry.refusal([], [class("A", [], ["I0", "I16384"])]) == too_large("A", 16_384)
+  registry.load(classes: [class("B", [], ["I0", "I16383"])])
+  expect registry.slots().size == 2
+}
+
 test "any other fault comes before being too large" {
   var registry = Registry.new(slot_limit: 0)
   expect registry.load(classes: [class("Hen", ["Egg"]), class("Egg", ["Hen"])]) fails Refusal {

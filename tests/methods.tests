@@ -67,6 +67,23 @@ test "a method is found in an interface, or in one that it extends" {
   expect registry.method("Lost", "get") is none
 }
 
+test "a call tests the interface that lists the method, and not the one that was asked for" {
+  var registry = Registry.new()
+  registry.load(
+    [
+      interface("Sized", [], [required("size"), with_default("is_empty")]),
+      interface("Sequence", ["Sized"], [required("get")]),
+    ],
+    [class("List", implements: ["Sequence"], defines: ["size", "get"])],
+  )
+
+  registry.load(classes: [class("Bag", implements: ["Sized"], defines: ["size"])])
+  bag = registry.class("Bag") else panic("no Bag")
+  size = registry.method("Sequence", "size") else panic("no size")
+  expect size == method_at(registry, "Sized", 0) and registry.find(bag, size.interface) == 0
+  expect not registry.supports(bag, registry.interface("Sequence") else panic("no Sequence"))
+}
+
 test "the nearest interface that lists a method is the one that's given" {
   var registry = collections()
   registry.load([

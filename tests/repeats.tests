@@ -276,3 +276,64 @@ test "a runtime can tell an edit apart without reading the words" {
     reason: :differs(:methods),
   }
 }
+
+const list_differs = "class List differs from the one that's loaded, in its methods"
+const new_class = ClassDeclaration { name: "New" }
+const new_interface = InterfaceDeclaration { name: "J" }
+
+test "an edited interface is reported before an edited class" {
+  expect verdict(with_script(), [InterfaceDeclaration { ..sequence, extends: [] }], [longer_list])
+    == "interface Sequence differs from the one that's loaded, in its parents"
+}
+
+test "of an edit and a name that's declared twice, the earlier is reported" {
+  script = with_script()
+  expect verdict(script, [], [new_class, new_class, longer_list]) == "class New is declared twice"
+  expect verdict(script, [], [longer_list, new_class, new_class]) == list_differs
+  expect verdict(script, [], [new_class, longer_list, new_class]) == list_differs
+  expect verdict(script, [new_interface, new_interface], [longer_list])
+    == "interface J is declared twice"
+  expect verdict(script, [], [longer_list, new_class, new_class, list])
+    == "class List is declared twice"
+  expect verdict(script, [], [list, new_class, new_class, longer_list])
+    == "class New is declared twice"
+}
+
+test "of an edit and too many methods, the earlier is reported" {
+  huge = InterfaceDeclaration { name: "Huge", method_count: u32.max_value() - 2 }
+  edited = InterfaceDeclaration { ..sequence, extends: [] }
+  too_many = "interface Huge brings the total of methods above 4294967295"
+  expect verdict(with_script(), [huge, edited]) == too_many
+  expect verdict(with_script(), [huge], [longer_list]) == too_many
+  expect verdict(with_script(), [edited, huge])
+    == "interface Sequence differs from the one that's loaded, in its parents"
+}
+
+test "a method that's listed twice is reported before an edit, wherever it is" {
+  expect verdict(
+    with_script(),
+    [],
+    [longer_list, ClassDeclaration { ..new_class, methods: ["f", "f"] }],
+  ) == "class New lists the method f twice"
+}
+
+test "an edit is reported before an unknown name, a circle, the limit or a missing method" {
+  full = with_script(slot_limit: 2)
+  expect verdict(full, [InterfaceDeclaration { name: "J", extends: ["Lost"] }], [longer_list])
+    == list_differs
+
+  faulty = each(
+    ClassDeclaration { name: "Hen", extends: ["Hen"] },
+    ClassDeclaration { name: "Tiny", implements: ["Sized"], methods: ["size"] },
+    ClassDeclaration { name: "Stub", implements: ["Sequence"] },
+  )
+
+  expect verdict(full, [], [faulty, longer_list]) == list_differs
+}
+
+test "an edited class isn't taken for the interface with its name" {
+  var registry = with_script()
+  registry.load(classes: [ClassDeclaration { name: "Sized" }])
+  expect verdict(registry, [sized], [ClassDeclaration { name: "Sized", methods: ["f"] }])
+    == "class Sized differs from the one that's loaded, in its methods"
+}
