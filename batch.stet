@@ -8,7 +8,7 @@ part proofs/batch
 
 import ./declarations {
   ClassDeclaration, InterfaceDeclaration, Kind, Reason, Refusal, are_known, block_size,
-  have_sound_methods, is_circle, is_circular, is_unsound,
+  have_sound_methods, is_among, is_circle, is_circular, is_unsound,
 }
 import ./growth { cut_back }
 import ./index { Id, are_distinct }
@@ -269,6 +269,19 @@ fn Loaded.record(
   @methods.add(interfaces, classes)
 }
 
+// Checks the names of these declarations and their total of methods as `add` would, but records
+// nothing. None of the names may be loaded, so they can only clash with each other.
+pub fn Loaded.check_new_names(self, interfaces: [InterfaceDeclaration], classes: [ClassDeclaration])
+    fails Refusal {
+  claim if fails refused {
+    is_unsound(refused.reason) and is_among(refused, interfaces, classes)
+  }
+
+  var scratch = Loaded { method_total: @method_total }
+  scratch.name_interfaces(interfaces)
+  name_classes(edit scratch.classes, classes)
+}
+
 inline fn add_rows(edit rows: Rows, more: Rows) {
   proved require rows.pending().is_empty()
   claim rows.list() == (old rows).list() + more.list() and rows.pending().is_empty()
@@ -280,10 +293,10 @@ inline fn add_rows(edit rows: Rows, more: Rows) {
   }
 }
 
-inline fn check_method_lists(interfaces: [InterfaceDeclaration], classes: [ClassDeclaration])
+pub inline fn check_method_lists(interfaces: [InterfaceDeclaration], classes: [ClassDeclaration])
     fails Refusal {
   claim succeeds == have_sound_methods(interfaces, classes)
-  claim if fails refused { is_unsound(refused.reason) }
+  claim if fails refused { refused.reason is :count_and_names | :duplicate_method(_) }
 
   for declared in interfaces {
     if declared.methods.is_empty() { continue }
@@ -310,12 +323,18 @@ fn check_distinct(kind: Kind, name: Str, listed: [Text]) fails Refusal {
 inline fn Loaded.name_interfaces(edit self, interfaces: [InterfaceDeclaration]) fails Refusal {
   spec before = old @interfaces.list()
   spec total = old @method_total + interfaces.sum(declared => block_size(declared))
-  proved require @is_whole()
+  proved require @interfaces.is_settled() and @method_counts.size == before.size
   claim succeeds
     == (are_distinct(before + interfaces.map(declared => declared.name))
       and total <= u32.max_value())
-  claim if fails refused { is_unsound(refused.reason) }
-  claim if succeeds { @method_total == @method_counts.sum() }
+  claim if fails refused {
+    is_unsound(refused.reason) and is_among(refused, interfaces, [])
+  }
+
+  claim if succeeds and old @method_total == (old @method_counts).sum() {
+    @method_total == @method_counts.sum()
+  }
+
   claim identical(@classes, old @classes) and identical(@interface_parents, old @interface_parents)
   claim identical(@class_parents, old @class_parents) and identical(@methods, old @methods)
   claim before.is_prefix_of(@interfaces.list())
@@ -341,7 +360,10 @@ inline fn name_classes(edit names: Names, classes: [ClassDeclaration]) fails Ref
   spec before = (old names).list()
   proved require names.is_settled()
   claim succeeds == are_distinct(before + classes.map(declared => declared.name))
-  claim if fails refused { is_unsound(refused.reason) }
+  claim if fails refused {
+    is_unsound(refused.reason) and is_among(refused, [], classes)
+  }
+
   claim before.is_prefix_of(names.list())
   claim if succeeds {
     names.list() == before + classes.map(declared => declared.name)

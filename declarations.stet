@@ -115,3 +115,15 @@ pub spec fn have_sound_methods(
 pub spec fn is_unsound(reason: Reason) -> Bool {
   reason is not (:differs(_) | :too_large(_) | :missing_method(_, _) | :ambiguous_method(_, _, _))
 }
+
+// Whether a refusal names one of these declarations.
+pub spec fn is_among(
+  refusal: Refusal,
+  interfaces: [InterfaceDeclaration],
+  classes: [ClassDeclaration],
+) -> Bool {
+  match refusal.kind {
+    :interface => any declared in interfaces { declared.name == refusal.name }
+    :class => any declared in classes { declared.name == refusal.name }
+  }
+}

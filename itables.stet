@@ -10,9 +10,9 @@ part meaning, repeats, proofs/itables, proofs/positions, proofs/repeats
 import ./ancestry {
   by_descent, descends, has_parent, leads_to, leads_to_parents, lineages, reaches_parents,
 }
-import ./batch { Batch, Loaded, is_ids_of, same_loaded }
+import ./batch { Batch, Loaded, check_method_lists, is_ids_of, same_loaded }
 import ./bodies { Choice, Source }
-import ./declarations { block_size, is_unsound }
+import ./declarations { block_size, is_among, is_unsound }
 import ./growth { cut_back }
 import ./hierarchy { Hierarchy, NoRoom, is_closed, is_layout_for, stays_whole }
 import ./index { Id, are_distinct }
@@ -315,7 +315,7 @@ pub fn Registry.load_allowing_repeats(
   // A repeat is only said to differ in the first part in which it does, and only if the load has it
   // once. Such a repeat is never called declared twice.
   claim if fails refusal {
-    edited = @edit_of(refusal.kind, refusal.name, interfaces, classes)
+    edited = (old self).edit_of(refusal.kind, refusal.name, interfaces, classes)
     match refusal.reason {
       :differs(part) => edited == part
       :duplicate => edited is none
@@ -399,17 +399,11 @@ pub fn Registry.load_allowing_repeats(
     }
   }
 
-  other_interfaces = @sift_interfaces(interfaces)
-  other_classes = @sift_classes(classes)
-  if other_interfaces.is_empty() and other_classes.is_empty() { return }
-  @load(other_interfaces, other_classes) catch refusal {
-    if refusal.reason == :duplicate
-        and @find_edit(refusal.kind, refusal.name, interfaces, classes) is some(part) {
-      fail Refusal { ..refusal, reason: :differs(part) }
-    }
-
-    fail refusal
-  }
+  sifted_interfaces = @sift_interfaces(interfaces)
+  sifted_classes = @sift_classes(classes)
+  @check_repeats(sifted_interfaces, sifted_classes)
+  if sifted_interfaces.rest.is_empty() and sifted_classes.rest.is_empty() { return }
+  @load(sifted_interfaces.rest, sifted_classes.rest)
 }
 
 // Finds room for each new layout's table.

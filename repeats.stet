@@ -1,93 +1,148 @@
 // Takes a load's repeats out, so that the rest can load as usual.
 //
 // What's loaded never changes. So a repeat is only taken out if the registry's answers are right
-// for its new declaration too. Any other stays in, as does the second of two with one name, and
-// `load` refuses those as declared twice. For the first kind, that refusal is then reworded.
+// for its new declaration too. It's faulty if they aren't, or if the load has had its name already.
 part of itables
 
-fn Registry.sift_interfaces(
-  self,
-  interfaces: [InterfaceDeclaration],
-) -> List<InterfaceDeclaration> {
-  claim if @allows_interfaces(interfaces) {
-    result == @new_interfaces(interfaces)
+// A load's interfaces or its classes, without the repeats that agree with what's loaded.
+type Sifted<Declaration: Owned> {
+  rest: List<Declaration> = [],
+  // The refusal for the first faulty repeat, and where that is in `rest`.
+  fault: Refusal? = none,
+  fault_at: Size = 0,
+}
+  claim @fault_at <= @rest.size
+
+// Notes that the next of `rest` is a faulty repeat. Only the first is reported, but if that one's
+// name comes again then it's declared twice, whether or not it differs.
+inline fn Sifted.note_fault(edit self, kind: Kind, name: Str, take reason: Reason) {
+  if edit @fault is some(first) {
+    if first.name == name { first.reason = :duplicate }
   } else {
-    any declared in result { @interface_names().has(declared.name) }
+    (@fault, @fault_at) = (Refusal { kind, name, reason }, @rest.size)
+  }
+}
+
+// The declarations before the first faulty repeat, which are all new.
+fn Sifted.before_fault(self) -> [Declaration] {
+  claim never panics
+
+  if @fault is none { @rest } else { @rest[..@fault_at] }
+}
+
+// Refuses a load if it has a faulty repeat. That ranks where `load` calls a name declared twice, so
+// the order of faults is:
+//   1. A faulty list of methods, anywhere in the load.
+//   2. A name that's declared twice, too many methods or a faulty repeat, whichever is declared
+//      first. Interfaces come before classes.
+//   3. All the others, which are left to `load`.
+inline fn Registry.check_repeats(
+  self,
+  interfaces: Sifted<InterfaceDeclaration>,
+  classes: Sifted<ClassDeclaration>,
+) fails Refusal {
+  claim succeeds == (interfaces.fault is none and classes.fault is none)
+  claim if fails refusal {
+    refusal == interfaces.fault
+      or refusal == classes.fault
+      or (is_unsound(refusal.reason)
+        and (refusal.reason != :duplicate
+          or is_among(refusal, interfaces.before_fault(), classes.before_fault())))
   }
 
-  var rest = List<InterfaceDeclaration>(), seen = Seen.new()
+  fault = interfaces.fault else classes.fault else return
+  check_method_lists(interfaces.rest, classes.rest)
+  @loaded.check_new_names(
+    interfaces.before_fault(),
+    if fault.kind == :class { classes.before_fault() } else { [] },
+  )
+
+  fail fault
+}
+
+inline fn Registry.sift_interfaces(
+  self,
+  interfaces: [InterfaceDeclaration],
+) -> Sifted<InterfaceDeclaration> {
+  claim (result.fault is none) == @allows_interfaces(interfaces)
+  claim if result.fault is some(fault) {
+    fault.kind == :interface and @is_faulty_repeat(fault, interfaces, [])
+  } else {
+    result.rest == @new_interfaces(interfaces)
+  }
+
+  claim every declared in result.before_fault() { not @interface_names().has(declared.name) }
+
+  var sifted = Sifted<InterfaceDeclaration> {}, seen = Seen.new()
   for at, declared in interfaces {
     invariant every id, name in @interface_names() {
       seen.has(Id(id)) == any earlier in 0..at { interfaces[earlier].name == name }
     }
 
-    invariant if @allows_interfaces(interfaces[..at]) {
-      rest == @new_interfaces(interfaces[..at])
+    invariant (sifted.fault is none) == @allows_interfaces(interfaces[..at])
+    invariant if sifted.fault is some(fault) {
+      fault.kind == :interface and @is_faulty_repeat(fault, interfaces[..at], [])
     } else {
-      any each in rest { @interface_names().has(each.name) }
+      sifted.rest == @new_interfaces(interfaces[..at])
     }
 
-    if @loaded.interfaces.find(declared.name) is some(id) and seen.add(id) {
-      if @compare_interface(id, declared) is none { continue }
+    invariant every each in sifted.before_fault() { not @interface_names().has(each.name) }
+
+    if @loaded.interfaces.find(declared.name) is some(id) {
+      reason: Reason = if seen.add(id) {
+        :differs(@compare_interface(id, declared) else continue)
+      } else {
+        :duplicate
+      }
+
+      sifted.note_fault(:interface, declared.name, reason)
     }
 
-    rest.push(declared)
+    sifted.rest.push(declared)
   }
 
-  rest
+  sifted
 }
 
-fn Registry.sift_classes(self, classes: [ClassDeclaration]) -> List<ClassDeclaration> {
-  claim if @allows_classes(classes) {
-    result == @new_classes(classes)
+inline fn Registry.sift_classes(self, classes: [ClassDeclaration]) -> Sifted<ClassDeclaration> {
+  claim (result.fault is none) == @allows_classes(classes)
+  claim if result.fault is some(fault) {
+    fault.kind == :class and @is_faulty_repeat(fault, [], classes)
   } else {
-    any declared in result { @class_names().has(declared.name) }
+    result.rest == @new_classes(classes)
   }
 
-  var rest = List<ClassDeclaration>(), seen = Seen.new()
+  claim every declared in result.before_fault() { not @class_names().has(declared.name) }
+
+  var sifted = Sifted<ClassDeclaration> {}, seen = Seen.new()
   for at, declared in classes {
     invariant every id, name in @class_names() {
       seen.has(Id(id)) == any earlier in 0..at { classes[earlier].name == name }
     }
 
-    invariant if @allows_classes(classes[..at]) {
-      rest == @new_classes(classes[..at])
+    invariant (sifted.fault is none) == @allows_classes(classes[..at])
+    invariant if sifted.fault is some(fault) {
+      fault.kind == :class and @is_faulty_repeat(fault, [], classes[..at])
     } else {
-      any each in rest { @class_names().has(each.name) }
+      sifted.rest == @new_classes(classes[..at])
     }
 
-    if @class(declared.name) is some(class) and seen.add(class.id) {
-      if @compare_class(class, declared) is none { continue }
+    invariant every each in sifted.before_fault() { not @class_names().has(each.name) }
+
+    if @class(declared.name) is some(class) {
+      reason: Reason = if seen.add(class.id) {
+        :differs(@compare_class(class, declared) else continue)
+      } else {
+        :duplicate
+      }
+
+      sifted.note_fault(:class, declared.name, reason)
     }
 
-    rest.push(declared)
+    sifted.rest.push(declared)
   }
 
-  rest
-}
-
-// If a load declares a name just once, this returns the first part in which that differs from
-// what's loaded.
-fn Registry.find_edit(
-  self,
-  kind: Kind,
-  name: Text,
-  interfaces: [InterfaceDeclaration],
-  classes: [ClassDeclaration],
-) -> Part? {
-  claim result == @edit_of(kind, name, interfaces, classes)
-
-  match kind {
-    :interface => {
-      [only] = interfaces.filter(each => each.name == name) else return none
-      @compare_interface(try @loaded.interfaces.find(name), only)
-    }
-
-    :class => {
-      [only] = classes.filter(each => each.name == name) else return none
-      @compare_class(try @class(name), only)
-    }
-  }
+  sifted
 }
 
 fn Registry.compare_interface(self, id: Id, declared: InterfaceDeclaration) -> Part? {

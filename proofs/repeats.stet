@@ -7,6 +7,26 @@ spec fn Registry.is_own(self, class: Class) -> Bool {
     and class.table == @table_of_layout[@hierarchy.layout_of_class[class.id]]
 }
 
+// Whether a refusal names a repeat that this load has twice, or else the first part in which its
+// one declaration differs.
+spec fn Registry.is_faulty_repeat(
+  self,
+  refusal: Refusal,
+  interfaces: [InterfaceDeclaration],
+  classes: [ClassDeclaration],
+) -> Bool {
+  (names, count) = match refusal.kind {
+    :interface => (@interface_names(), interfaces.filter(each => each.name == refusal.name).size)
+    :class => (@class_names(), classes.filter(each => each.name == refusal.name).size)
+  }
+
+  names.has(refusal.name) and match refusal.reason {
+    :duplicate => count > 1
+    :differs(part) => @edit_of(refusal.kind, refusal.name, interfaces, classes) == part
+    else => false
+  }
+}
+
 // Whether a class's layout has just what it would inherit from these parents, and what these
 // interfaces lead to.
 spec fn Registry.has_just(self, class: Id, parents: [Id], named: [Id]) -> Bool {
