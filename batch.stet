@@ -56,7 +56,7 @@ pub spec fn Loaded.has_the_same_as(self, other: Loaded) -> Bool {
     and @methods.has_the_same_as(other.methods)
 }
 
-// Whether a load is sound: no name is repeated or unknown, the methods fit, and nothing is
+// Whether a load is sound: no name is declared twice or unknown, the methods fit, and nothing is
 // circular.
 pub spec fn Loaded.accepts(
   self,
@@ -481,8 +481,8 @@ inline fn link_parents(edit rows: Rows, names: Names, wanted: [Text]) -> Int fai
   }
 
   end = link(edit rows, names, wanted)
-  proof same_repeats(names.list(), rows.list()[before.size], wanted)
-  rows.drop_repeats_in_last()
+  proof same_once_each(names.list(), rows.list()[before.size], wanted)
+  rows.keep_once_each_in_last()
   end
 }
 

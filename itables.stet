@@ -18,7 +18,7 @@ import ./hierarchy { Hierarchy, NoRoom, is_closed, is_layout_for, stays_whole }
 import ./index { Id, are_distinct }
 import ./names { Names }
 import ./numbering { Numbering }
-import ./rows { Rows, drop_repeats, once_each }
+import ./rows { Rows, keep_once_each, once_each }
 import ./rules {
   Program, bodies_are_kept, body_is_declared, concrete_has_body, program_of, stays_faultless,
   stays_sound,

@@ -193,19 +193,19 @@ fn Registry.has_same_interfaces(self, class: Class, parents: [Id], named: [Id]) 
   if parents.first() is some(first) and not @hierarchy.begins_as(class.id, first) { return false }
 
   proof has_what_they_extend(self, class.id, named)
-  if not @has_all(class, named) { return false }
+  if not @supports_all(class, named) { return false }
   for at in 1..parents.size {
     invariant every done in 1..min(at, parents.size), id in @hierarchy.layout_of(parents[done]) {
       @hierarchy.layout_of(class.id).has(id)
     }
 
-    if not @has_all(class, @hierarchy.layout(parents[at])) { return false }
+    if not @supports_all(class, @hierarchy.layout(parents[at])) { return false }
   }
 
   @has_no_more(class.id, inherited.size, parents, named)
 }
 
-fn Registry.has_all(self, class: Class, interfaces: [Id]) -> Bool {
+fn Registry.supports_all(self, class: Class, interfaces: [Id]) -> Bool {
   proved require @is_own(class)
   claim result == every id in interfaces { @hierarchy.layout_of(class.id).has(id) }
 
@@ -216,20 +216,35 @@ fn Registry.has_all(self, class: Class, interfaces: [Id]) -> Bool {
 // Whether each of a class's interfaces, past those that its first parent gives, comes from another
 // parent or from one that it names.
 fn Registry.has_no_more(self, class: Id, inherited: Size, parents: [Id], named: [Id]) -> Bool {
-  spec extended = @loaded.interface_parents.list()
   proved require inherited <= @hierarchy.layout_of(class).size
   claim result == every at in inherited..@hierarchy.layout_of(class).size {
-    id = @hierarchy.layout_of(class)[at]
-    @is_from_others(parents, id) or leads_to(extended, named, id)
+    @is_given_by(parents, named, @hierarchy.layout_of(class)[at])
   }
 
   layout = @hierarchy.layout(class)
+  end = @given_in_order(layout, inherited, parents, named)
+  end == layout.size or @are_all_given(layout[end..], parents, named)
+}
 
-  // An unchanged declaration reaches them in the layout's own order, so it needs no search.
-  var end = inherited
+// This is the shortcut. It follows a layout from `start` in the order that these parents and
+// interfaces would have built it, and returns how far it got. For an unchanged declaration, that's
+// the end.
+inline fn Registry.given_in_order(
+  self,
+  layout: [Id],
+  start: Size,
+  parents: [Id],
+  named: [Id],
+) -> Size {
+  spec extended = @loaded.interface_parents.list()
+  proved require start <= layout.size
+  claim start <= result <= layout.size
+  claim every at in start..result { @is_given_by(parents, named, layout[at]) }
+
+  var end = start
   for at in 1..parents.size {
-    invariant inherited <= end <= layout.size
-    invariant every done in inherited..end { @is_from_others(parents, layout[done]) }
+    invariant start <= end <= layout.size
+    invariant every done in start..end { @is_from_others(parents, layout[done]) }
 
     end = follow(layout, end, @hierarchy.layout(parents[at]))
   }
@@ -246,19 +261,23 @@ fn Registry.has_no_more(self, class: Id, inherited: Size, parents: [Id], named: 
     next += 1
   }
 
-  if end == layout.size { return true }
+  end
+}
 
-  var others = lineages(@loaded.interface_parents, named)
+// This is the full search. It gathers all that the named interfaces and the later parents give.
+fn Registry.are_all_given(self, ids: [Id], parents: [Id], named: [Id]) -> Bool {
+  claim result == every id in ids { @is_given_by(parents, named, id) }
+
+  var given = lineages(@loaded.interface_parents, named)
   for at in 1..parents.size {
     invariant every id: Id {
-      others.has(id)
-        == (leads_to(extended, named, id) or @is_from_others(parents.first_items(at), id))
+      given.has(id) == @is_given_by(parents.first_items(at), named, id)
     }
 
-    others.extend(@hierarchy.layout(parents[at]))
+    given.extend(@hierarchy.layout(parents[at]))
   }
 
-  layout[end..].all(id => others.has(id))
+  ids.all(id => given.has(id))
 }
 
 // Moves along a layout from `start`, for as long as its ids come up in turn among these.
@@ -290,7 +309,7 @@ fn parents_named(names: Names, wanted: [Text]) -> List<Id>? {
   claim if result is some(ids) { ids == once_each(ids_named(names, wanted)) }
 
   var ids = try ids_of(names, wanted)
-  drop_repeats(edit ids, 0)
+  keep_once_each(edit ids, 0)
   ids
 }
 

@@ -72,13 +72,13 @@ pub inline fn Rows.add_row(edit self, ids: [Id]) {
 }
 
 // Leaves just the first of each id in the last row.
-pub inline fn Rows.drop_repeats_in_last(edit self) {
+pub inline fn Rows.keep_once_each_in_last(edit self) {
   spec before = (old self).list()
   proved require before.size > 0 and @pending().is_empty()
   claim @list() == before.with_item_at(before.size - 1, once_each(before[before.size - 1]))
   claim @pending().is_empty()
 
-  drop_repeats(edit @ids, @bounds[@bounds.size - 2])
+  keep_once_each(edit @ids, @bounds[@bounds.size - 2])
   @bounds[@bounds.size - 1] = @ids.size
 }
 
@@ -104,7 +104,7 @@ pub spec fn once_each<T: Exact + Equal>(items: [T]) -> [T] {
 const few_ids = 32
 
 // Leaves just the first of each id, among those from `first` on.
-pub inline fn drop_repeats(edit ids: List<Id>, first: Size) {
+pub inline fn keep_once_each(edit ids: List<Id>, first: Size) {
   proved require first <= ids.size
   claim ids == (old ids)[..first] + once_each((old ids)[first..])
 

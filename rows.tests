@@ -6,7 +6,7 @@ test "the first of each id is kept, in a short row or a long one" (
   var rows = Rows.new()
   rows.add_row(earlier.map(id => Id(id)))
   rows.add_row(row)
-  rows.drop_repeats_in_last()
+  rows.keep_once_each_in_last()
   expect rows.size() == 2 and rows.at(0) == earlier.map(id => Id(id))
   expect rows.at(1) == Set.of(row).keys() and rows.id_count() == earlier.size + rows.at(1).size
 }

@@ -45,12 +45,12 @@ pub proof fn same_loaded(a: Loaded, b: Loaded) {
 }
 
 // Names are distinct, so an id comes up again just where its name does.
-proof fn same_repeats(names: [Text], ids: [Id], wanted: [Text]) {
+proof fn same_once_each(names: [Text], ids: [Id], wanted: [Text]) {
   require are_distinct(names), is_ids_of(names, ids, wanted)
   claim is_ids_of(names, once_each(ids), once_each(wanted))
 
   if ids.size > 0 {
-    same_repeats(names, ids[..ids.size - 1], wanted[..ids.size - 1])
+    same_once_each(names, ids[..ids.size - 1], wanted[..ids.size - 1])
   }
 }
 

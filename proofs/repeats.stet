@@ -42,6 +42,11 @@ spec fn Registry.is_from_others(self, parents: [Id], id: Id) -> Bool {
   any at in 1..parents.size { @hierarchy.layout_of(parents[at]).has(id) }
 }
 
+// Whether an interface comes from one of those parents, or from one of the named interfaces.
+spec fn Registry.is_given_by(self, parents: [Id], named: [Id], id: Id) -> Bool {
+  @is_from_others(parents, id) or leads_to(@loaded.interface_parents.list(), named, id)
+}
+
 // A layout that has some interfaces has all that they lead to.
 proof fn has_what_they_extend(registry: Registry, class: Id, named: [Id]) {
   spec layout = registry.hierarchy.layout_of(class)
