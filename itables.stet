@@ -82,6 +82,56 @@ pub type Registry {
   // In a class that isn't abstract, every named position has a body.
   claim program_of(@loaded, @hierarchy).is_sound()
     and program_of(@loaded, @hierarchy).has_no_faults()
+  // The claims on every method are about the two loads, since nothing else changes a registry.
+  // First, the limit stays as it was set, and the array is never longer.
+  claim every pub method {
+    @slot_limit() == (old self).slot_limit()
+      and if @slot_limit() is some(limit) { @slots().size <= limit }
+  }
+  // A refused load changes nothing.
+  claim every pub method {
+    if fails { self == old self }
+  }
+  // An earlier class gives the same answers, even for a new interface.
+  claim every pub method {
+    every class in (old self).class_names(), name: Text {
+      @position_of(class, name) == (old self).position_of(class, name)
+    }
+  }
+  // An earlier class runs the same bodies.
+  claim every pub method {
+    every class in (old self).class_names(), method: Text, body: Body {
+      @runs(class, method, body) == (old self).runs(class, method, body)
+    }
+  }
+  // An earlier interface keeps its parents and its methods.
+  claim every pub method {
+    every name in (old self).interface_names() {
+      @parents_of(name) == (old self).parents_of(name)
+        and @method_count_of(name) == (old self).method_count_of(name)
+        and @methods_of(name) == (old self).methods_of(name)
+    }
+  }
+  // No interface is renumbered or forgotten.
+  claim every pub method {
+    every name: Text {
+      if (old self).interface(name) is some(before) { @interface(name) == before }
+    }
+  }
+  // No class's table moves or gets another mask.
+  claim every pub method {
+    every name: Text {
+      if (old self).class(name) is some(before) { @class(name) == before }
+    }
+  }
+  // Each slot that a test on an earlier class could read is left alone, even if it's vacant.
+  claim every pub method {
+    every name: Text, number: u32 {
+      if (old self).class(name) is some(class) {
+        @slots()[class.table.place_of(number)] == (old self).slots()[class.table.place_of(number)]
+      }
+    }
+  }
 
 // With a limit, a load is refused if it would leave the array with more slots than that.
 pub fn Registry.new(slot_limit: Size? = none) -> Registry {
@@ -133,77 +183,10 @@ pub fn Registry.load(
     }
   }
 
-  // The limit stays as it was set, and the array is never longer.
-  claim @slot_limit() == (old self).slot_limit()
-  claim if @slot_limit() is some(limit) { @slots().size <= limit }
-
-  // A refused load changes nothing.
-  claim if fails { self == old self } by { same_loaded(@loaded, old @loaded) }
-
-  // These are recorded as they were declared, with each parent once, and nothing else is.
+  // These are recorded as they were declared, and nothing else is. Their tests are exact.
+  claim if succeeds { @has_recorded(old self, interfaces, classes) }
   claim if succeeds {
-    @class_names() == (old self).class_names() + classes.map(declared => declared.name)
-      and @interface_names()
-        == (old self).interface_names() + interfaces.map(declared => declared.name)
-      and every declared in interfaces {
-        @parents_of(declared.name) == once_each(declared.extends)
-          and @method_count_of(declared.name) == declared.method_count + declared.methods.size
-      }
-  }
-
-  claim if succeeds {
-    (every declared in interfaces { @has_methods_of(declared) })
-      and every declared in classes { @has_class(declared) }
-  }
-
-  // A test succeeds exactly when the class declares or inherits the interface.
-  claim if succeeds {
-    every class in classes, name: Text {
-      @passes(class.name, name) == @declares_or_inherits(class, name)
-    }
-  }
-
-  // The interfaces of its first parent keep their positions.
-  claim if succeeds {
-    every class in classes, name: Text {
-      if class.extends.first() is some(parent) and @passes(parent, name) {
-        @position_of(class.name, name) == @position_of(parent, name)
-      }
-    }
-  }
-
-  // An earlier class gives the same answers, even for a new interface.
-  claim every class in (old self).class_names(), name: Text {
-    @position_of(class, name) == (old self).position_of(class, name)
-  }
-
-  // An earlier class runs the same bodies.
-  claim every class in (old self).class_names(), method: Text, body: Body {
-    @runs(class, method, body) == (old self).runs(class, method, body)
-  }
-
-  // An earlier interface keeps its parents and its methods.
-  claim every name in (old self).interface_names() {
-    @parents_of(name) == (old self).parents_of(name)
-      and @method_count_of(name) == (old self).method_count_of(name)
-      and @methods_of(name) == (old self).methods_of(name)
-  }
-
-  // No interface is renumbered or forgotten.
-  claim every name: Text {
-    if (old self).interface(name) is some(before) { @interface(name) == before }
-  }
-
-  // No class's table moves or gets another mask.
-  claim every name: Text {
-    if (old self).class(name) is some(before) { @class(name) == before }
-  }
-
-  // Each slot that a test on an earlier class could read is left alone, even if it's vacant.
-  claim every name: Text, number: u32 {
-    if (old self).class(name) is some(class) {
-      @slots()[class.table.place_of(number)] == (old self).slots()[class.table.place_of(number)]
-    }
+    every class in classes, name: Text { @answers_as_declared(class, name) }
   }
 
   // Whether a load fits is only known once its tables have their places, and its methods are judged
@@ -214,7 +197,11 @@ pub fn Registry.load(
   first_layout = @table_of_layout.size
   first_class = @loaded.classes.size()
 
-  @loaded.add(edit @batch, interfaces, classes)
+  @loaded.add(edit @batch, interfaces, classes) catch refusal {
+    proof same_loaded(@loaded, old @loaded)
+    fail refusal
+  }
+
   proof stays_whole(
     @hierarchy,
     (old @loaded).interface_parents.list(),
@@ -253,6 +240,7 @@ pub fn Registry.load(
       interfaces_are_kept(old self, self)
       answers_are_kept(old self, self)
       same_bodies_run(old self, self)
+      same_loaded(@loaded, old @loaded)
     }
 
     match fault {
@@ -342,61 +330,13 @@ pub fn Registry.load_allowing_repeats(
   }
 
   // Just the new declarations are recorded, so after this they're all repeats.
-  claim if succeeds {
-    @class_names() == (old self).class_names() + new_classes.map(declared => declared.name)
-      and @interface_names()
-        == (old self).interface_names() + new_interfaces.map(declared => declared.name)
-      and (every declared in new_interfaces {
-        @parents_of(declared.name) == once_each(declared.extends)
-          and @method_count_of(declared.name) == declared.method_count + declared.methods.size
-          and @has_methods_of(declared)
-      })
-      and every declared in new_classes { @has_class(declared) }
-  }
+  claim if succeeds { @has_recorded(old self, new_interfaces, new_classes) }
 
-  // A test succeeds exactly when the class declares or inherits the interface, and the interfaces
-  // of its first parent keep their positions. That goes for a repeat's latest declaration too.
+  // The tests are exact for a repeat's latest declaration too.
   claim if succeeds {
-    every class in classes, name: Text {
-      @passes(class.name, name) == @declares_or_inherits(class, name)
-        and if class.extends.first() is some(parent) and @passes(parent, name) {
-          @position_of(class.name, name) == @position_of(parent, name)
-        }
-    }
+    every class in classes, name: Text { @answers_as_declared(class, name) }
   } by {
     if (old self).class_names().has(class.name) { repeat_stays_exact(old self, self, class, name) }
-  }
-
-  // As with `load`, the limit holds, a refusal changes nothing, and what was loaded stays as it is.
-  claim @slot_limit() == (old self).slot_limit()
-  claim if @slot_limit() is some(limit) { @slots().size <= limit }
-  claim if fails { self == old self }
-  claim every class in (old self).class_names(), name: Text {
-    @position_of(class, name) == (old self).position_of(class, name)
-  }
-
-  claim every class in (old self).class_names(), method: Text, body: Body {
-    @runs(class, method, body) == (old self).runs(class, method, body)
-  }
-
-  claim every name in (old self).interface_names() {
-    @parents_of(name) == (old self).parents_of(name)
-      and @method_count_of(name) == (old self).method_count_of(name)
-      and @methods_of(name) == (old self).methods_of(name)
-  }
-
-  claim every name: Text {
-    if (old self).interface(name) is some(before) { @interface(name) == before }
-  }
-
-  claim every name: Text {
-    if (old self).class(name) is some(before) { @class(name) == before }
-  }
-
-  claim every name: Text, number: u32 {
-    if (old self).class(name) is some(class) {
-      @slots()[class.table.place_of(number)] == (old self).slots()[class.table.place_of(number)]
-    }
   }
 
   sifted_interfaces = @sift_interfaces(interfaces)

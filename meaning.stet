@@ -60,6 +60,15 @@ pub spec fn Registry.declares_or_inherits(
     or any named in class.implements { @is_or_extends(named, interface_name) }
 }
 
+// Whether a test succeeds exactly when the class declares or inherits the interface, and gives the
+// position that it has in the class's first parent, if that has it.
+spec fn Registry.answers_as_declared(self, class: ClassDeclaration, interface_name: Text) -> Bool {
+  @passes(class.name, interface_name) == @declares_or_inherits(class, interface_name)
+    and if class.extends.first() is some(parent) and @passes(parent, interface_name) {
+      @position_of(class.name, interface_name) == @position_of(parent, interface_name)
+    }
+}
+
 // Whether these blocks lie end to end from 0, with one for each interface that a class supports, at
 // the position that its test gives and with room for just its methods.
 pub spec fn Registry.is_method_table(self, class_name: Text, blocks: [Block]) -> Bool {
@@ -89,6 +98,24 @@ pub spec fn Registry.has_class(self, declared: ClassDeclaration) -> Bool {
   @loaded.classes.id_of(declared.name) is some(id)
     and @loaded.methods.has_class(id, declared)
     and is_ids_of(@class_names(), @loaded.class_parents.list()[id], once_each(declared.extends))
+}
+
+// Whether it has just the earlier names and then these, as they were declared but with each parent
+// once.
+spec fn Registry.has_recorded(
+  self,
+  earlier: Registry,
+  interfaces: [InterfaceDeclaration],
+  classes: [ClassDeclaration],
+) -> Bool {
+  @class_names() == earlier.class_names() + classes.map(declared => declared.name)
+    and @interface_names() == earlier.interface_names() + interfaces.map(declared => declared.name)
+    and (every declared in interfaces {
+      @parents_of(declared.name) == once_each(declared.extends)
+        and @method_count_of(declared.name) == declared.method_count + declared.methods.size
+        and @has_methods_of(declared)
+    })
+    and every declared in classes { @has_class(declared) }
 }
 
 // The names that an interface lists, in order.
