@@ -10,7 +10,7 @@ import ./declarations {
   ClassDeclaration, InterfaceDeclaration, Kind, Reason, Refusal, are_known, block_size,
   have_sound_methods, is_among, is_circle, is_circular, is_unsound,
 }
-import ./growth { cut_back }
+import ./growth { cut_back, most_scratch_kept }
 import ./index { Id, are_distinct }
 import ./methods { Methods, same_methods }
 import ./names { Names, same_names }
@@ -147,7 +147,7 @@ pub spec fn Batch.is_for(self, loaded: Loaded, classes: [ClassDeclaration]) -> B
 pub fn Batch.clear(edit self) {
   claim @is_empty()
 
-  if @parents.size() > 1024 { self = Batch {} }
+  if @parents.size() > most_scratch_kept { self = Batch {} }
   @parents.truncate(0)
   @interfaces.truncate(0)
   @order.clear()

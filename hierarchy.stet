@@ -114,8 +114,15 @@ pub inline fn Hierarchy.checkpoint(self) -> Checkpoint {
   }
 }
 
+pub inline fn Hierarchy.keep(edit self) {
+  claim if (old self).can_settle() { @is_settled() }
+  claim identical(self, Hierarchy { ..old self, index: @index })
+
+  @resize_index()
+}
+
 // Gives the index the size that suits the layouts.
-pub inline fn Hierarchy.settle(edit self) {
+inline fn Hierarchy.resize_index(edit self) {
   claim if (old self).can_settle() { @is_settled() }
   claim identical(self, Hierarchy { ..old self, index: @index })
 
@@ -137,7 +144,7 @@ pub fn Hierarchy.undo(edit self, to: Checkpoint, earlier: ProofOnly<Hierarchy>) 
 // position.
 pub data NoRoom { class: Size }
 
-// Lays out a load's classes. Then call `settle` or `undo`, or just `undo` if it fails.
+// Lays out a load's classes. Then call `keep` or `undo`, or just `undo` if it fails.
 pub fn Hierarchy.add(edit self, batch: Batch, interface_parents: Rows, slot_limit: Size? = none)
     fails NoRoom {
   spec first_class = old @layout_of_class.size
@@ -204,7 +211,7 @@ pub fn Hierarchy.add(edit self, batch: Batch, interface_parents: Rows, slot_limi
 
     // Growing the index, or undoing that, takes time for every layout. So a load that adds only a
     // few leaves it until it's kept.
-    if @layouts.size() - old_layouts > old_layouts / 16 { @settle() }
+    if @layouts.size() - old_layouts > old_layouts / 16 { @resize_index() }
 
     prove @layouts_of(batch.parents.list()[at]) == before.layouts_of(batch.parents.list()[at])
     prove every done in 0..turn { @has_laid_out(first, turns[done], batch, extended) } by {

@@ -80,7 +80,7 @@ fn Hierarchy.add_distinct(edit self, edit loaded: Loaded, from: Int, to: Int) {
 test "a load that's undone leaves no trace" (kept: u8, undone: u8) {
   var hierarchy = Hierarchy.new(), loaded = Loaded {}
   hierarchy.add_distinct(edit loaded, 0, kept)
-  hierarchy.settle()
+  hierarchy.keep()
   before = copy hierarchy
 
   hierarchy.add_distinct(edit loaded, kept, Int(kept) + undone)

@@ -6,7 +6,7 @@
 
 part proofs/index
 
-import ./growth { cut_back, is_worth_freeing }
+import ./growth { cut_back, free_list_room, free_map_room }
 
 // Keys count from 0, in the order that they were added.
 pub type Id = u32
@@ -290,8 +290,8 @@ pub fn Index.truncate(edit self, count: Size, key_at: fn(Id) -> K, keys: ProofOn
   if @tags.size == groups_for(count) {
     (size_before, crowded_before) = (@hashes.size, @crowded_out.size)
     while @hashes.size > count { @remove_last(key_at(Id(@hashes.size - 1)), keys) }
-    if is_worth_freeing(size_before, count) { @hashes.shrink_to_fit() }
-    if is_worth_freeing(crowded_before, @crowded_out.size) { @crowded_out.shrink_to_fit() }
+    free_list_room(edit @hashes, size_before)
+    free_map_room(edit @crowded_out, crowded_before)
   } else {
     cut_back(edit @hashes, count)
     @rebuild(groups_for(count), key_at, proof_only(keys.first(count)))

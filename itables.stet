@@ -253,8 +253,8 @@ pub fn Registry.load(
   }
 
   @loaded.keep()
-  @hierarchy.settle()
-  @numbering.end_load()
+  @hierarchy.keep()
+  @numbering.keep()
   @tables.keep()
   fill_tables(
     edit @tables,

@@ -1,5 +1,5 @@
 // A set of names, kept end to end in one text. A name's id is its position.
-import ./growth { capacity_for, cut_back, is_worth_freeing }
+import ./growth { capacity_for, cut_back, cut_back_text }
 import ./index { Id, Index, Keys, are_distinct, finish, mix, salts, same_index }
 
 pub type Names { spellings: Spellings, index: Index<Text> }
@@ -180,9 +180,7 @@ pub fn Names.truncate(edit self, count: Size) {
   claim @list() == (old self).list()[..count] and @is_settled()
 
   @index.truncate(count, id => @spellings.at(id), proof_only(@spellings.keys()))
-  size_before = @spellings.text.size
-  @spellings.text.truncate(@spellings.bounds[count])
-  if is_worth_freeing(size_before, @spellings.text.size) { @spellings.text.shrink_to_fit() }
+  cut_back_text(edit @spellings.text, @spellings.bounds[count])
   cut_back(edit @spellings.bounds, count + 1)
 }
 

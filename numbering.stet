@@ -6,7 +6,7 @@
 //
 // That scatters interfaces which were declared together, and can lose more than it gains. So if a
 // plan fails, and the lowest free numbers in order would give smaller tables, the load takes those.
-import ./growth { is_worth_freeing }
+import ./growth { free_list_room, most_scratch_kept }
 import ./index { Id }
 import ./masks
 import ./plans { Plans }
@@ -72,21 +72,21 @@ pub inline fn Numbering.checkpoint(self) -> Checkpoint {
   }
 }
 
-// Ends a load in place of `end_load`, and goes back to the checkpoint from before it.
+// Goes back to the checkpoint from before a load.
 pub fn Numbering.undo(edit self, to: Checkpoint, earlier: ProofOnly<Numbering>) {
   proved require to == earlier.checkpoint() and earlier.is_idle() and @starts_with(earlier)
   claim self == earlier and @is_idle()
 
   size_before = @numbers.size
   @take_back(size_before - to.number_count)
-  if is_worth_freeing(size_before, @numbers.size) { @numbers.shrink_to_fit() }
+  free_list_room(edit @numbers, size_before)
   @pool.undo(to.pool, proof_only(earlier.pool))
   @scratch = Scratch { users: List.filled(to.user_lists, []) }
 }
 
 // Numbers the next `count` interfaces to suit the layouts from `first_layout` on. Then call
-// `mask_for` on each of those layouts, and `end_load`. `loaded_mask` gives the mask of an earlier
-// load's table that has just these interfaces, if there is one.
+// `mask_for` on each of those layouts, and `keep` or `undo`. `loaded_mask` gives the mask of an
+// earlier load's table that has just these interfaces, if there is one.
 pub inline fn Numbering.add(
   edit self,
   count: Size,
@@ -119,12 +119,11 @@ pub inline fn Numbering.mask_for(edit self, at: Size, layout: [Id]) -> u32 {
   masks.separating_mask(@scratch.numbers)
 }
 
-pub inline fn Numbering.end_load(edit self) {
+pub inline fn Numbering.keep(edit self) {
   claim @numbers == old @numbers
   claim if (old self).has_no_users() { @is_idle() }
 
-  // An unusually large load doesn't keep its memory.
-  if max(@scratch.users.size, @scratch.plans.size()) > 1024 { @scratch = Scratch {} }
+  if max(@scratch.users.size, @scratch.plans.size()) > most_scratch_kept { @scratch = Scratch {} }
   @scratch.plans.clear()
   @scratch.numbers.clear()
   @scratch.order.clear()

@@ -10,7 +10,7 @@ fn Numbering.masks_for(edit self, count: Size, layouts: [List<Id>]) -> List<u32>
   var found = List<u32>()
   @add(count, rows_of(layouts), 0, _ => none)
   for at, layout in layouts { found.push(@mask_for(at, layout)) }
-  @end_load()
+  @keep()
   found
 }
 

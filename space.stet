@@ -5,7 +5,7 @@
 // given back by undoing a trial.
 part proofs/space
 
-import ./growth { cut_back, is_worth_freeing }
+import ./growth { cut_back, free_map_room }
 import ./masks { is_subset, next_subset }
 
 // The search looks at a word of 64 slots at a time.
@@ -87,7 +87,7 @@ fn restore<K: Key + Copy + Owned>(edit places: Map<K, Size>, saved: Map<K, Size?
     if place is some(word) { places[key] = word } else { places.swap_remove(key) }
   }
 
-  if is_worth_freeing(size_before, places.size) { places.shrink_to_fit() }
+  free_map_room(edit places, size_before)
 }
 
 // Saves the words of a table that starts in the word `first`.
