@@ -181,6 +181,7 @@ pub inline fn Loaded.keep(edit self) {
 pub fn Loaded.undo(edit self, to: Checkpoint, earlier: ProofOnly<Loaded>) {
   proved require to == earlier.checkpoint() and earlier.is_whole() and @starts_with(earlier)
   claim @is_whole() and @has_the_same_as(earlier)
+  claim self == earlier by { same_loaded(self, earlier) }
 
   cut_back(edit @method_counts, to.interface_count)
   @method_total = to.method_total
@@ -188,8 +189,7 @@ pub fn Loaded.undo(edit self, to: Checkpoint, earlier: ProofOnly<Loaded>) {
   @class_parents.truncate(to.class_count)
   @methods.undo(to.methods, proof_only(earlier.methods))
 
-  // The names came first, so they go last, and callers undo everything else before this. In other
-  // orders, the allocator was seen to hold on to 20 MB more after a huge load.
+  // The names came first, so they go last. `undo_load` says why that matters.
   @classes.truncate(to.class_count)
   @interfaces.truncate(to.interface_count)
 }
@@ -204,7 +204,7 @@ pub fn Loaded.add(
 ) fails Refusal {
   proved require @is_whole() and batch.is_empty()
   claim if fails {
-    @is_whole() and @has_the_same_as(old self) and batch.is_empty()
+    @is_whole() and @has_the_same_as(old self) and self == old self and batch.is_empty()
   }
 
   claim if fails refused { is_unsound(refused.reason) }

@@ -5,12 +5,12 @@
 
 pub module
 
-part meaning, repeats, proofs/itables, proofs/positions, proofs/repeats
+part loading, meaning, repeats, proofs/itables, proofs/positions, proofs/repeats
 
 import ./ancestry {
   by_descent, descends, has_parent, leads_to, leads_to_parents, lineages, reaches_parents,
 }
-import ./batch { Batch, Loaded, check_method_lists, is_ids_of, same_loaded }
+import ./batch { Batch, Loaded, check_method_lists, is_ids_of }
 import ./bodies { Choice, Source }
 import ./declarations { block_size, is_among, is_unsound }
 import ./growth { cut_back }
@@ -18,6 +18,7 @@ import ./hierarchy { Hierarchy, NoRoom, is_closed, is_layout_for, stays_whole }
 import ./index { Id, are_distinct }
 import ./names { Names }
 import ./numbering { Numbering }
+import ./order
 import ./rows { Rows, keep_once_each, once_each }
 import ./rules {
   Program, bodies_are_kept, body_is_declared, concrete_has_body, program_of, stays_faultless,
@@ -189,97 +190,53 @@ pub fn Registry.load(
     every class in classes, name: Text { @answers_as_declared(class, name) }
   }
 
+  // Checking the declarations records them. If that fails, nothing else has changed yet.
+  before = @checkpoint()
+  @loaded.add(edit @batch, interfaces, classes)
+  spec checked = @batch
+
   // Whether a load fits is only known once its tables have their places, and its methods are judged
   // after that. So each step up to there can be undone, and the array isn't touched until then.
-  loaded_before = @loaded.checkpoint()
-  hierarchy_before = @hierarchy.checkpoint()
-  numbering_before = @numbering.checkpoint()
-  first_layout = @table_of_layout.size
-  first_class = @loaded.classes.size()
-
-  @loaded.add(edit @batch, interfaces, classes) catch refusal {
-    proof same_loaded(@loaded, old @loaded)
-    fail refusal
-  }
-
-  proof stays_whole(
-    @hierarchy,
-    (old @loaded).interface_parents.list(),
-    @loaded.interface_parents.list(),
-  )
-  spec checked = @batch
   has_named_methods = @loaded.methods.listed.id_count() > 0
   @tables.begin_load(may_be_refused: has_named_methods or @tables.slot_limit is not none)
   {
-    @hierarchy.add(@batch, @loaded.interface_parents, @tables.slot_limit)
-    proof is_sound_so_far(old self, @loaded, @hierarchy, checked, interfaces, classes)
-    @batch.clear()
-    @numbering.add(interfaces.size, @hierarchy.layouts, first_layout, ids => {
-      @table_of_layout.get(try @hierarchy.find_layout(ids))?.mask
-    })
-
+    lay_out(edit @hierarchy, edit @batch, @loaded, @tables.slot_limit, proof_only(old self))
+    choose_numbers(edit @numbering, interfaces.size, @hierarchy, @table_of_layout)
     reserve_tables(edit @tables, edit @table_of_layout, edit @numbering, @hierarchy, classes.size)
+
+    proof is_sound_so_far(old self, @loaded, @hierarchy, checked, interfaces, classes)
     proof faults_need_names(old self, @loaded, @hierarchy, interfaces, classes)
-    if has_named_methods { bodies.check(@loaded, @hierarchy, first_class) }
+    if has_named_methods { bodies.check(@loaded, @hierarchy, before.class_count) }
     proof stays_faultless((old self).program(), program_of(@loaded, @hierarchy), checked.order)
   } catch fault {
-    @batch.clear()
-    @hierarchy.undo(hierarchy_before, proof_only(old @hierarchy))
-    @numbering.undo(numbering_before, proof_only(old @numbering))
-    cut_back(edit @table_of_layout, first_layout)
-    @tables.undo(proof_only(old @tables))
-    @loaded.undo(loaded_before, proof_only(old @loaded))
-    proof {
-      tables_are_kept(
-        old self,
-        @tables,
-        @hierarchy.layouts.list(),
-        @numbering.numbers,
-        @loaded.method_counts,
-      )
-      interfaces_are_kept(old self, self)
-      answers_are_kept(old self, self)
-      same_bodies_run(old self, self)
-      same_loaded(@loaded, old @loaded)
-    }
-
+    undo_load(
+      edit @loaded,
+      edit @hierarchy,
+      edit @numbering,
+      edit @table_of_layout,
+      edit @tables,
+      before,
+      proof_only(old self),
+    )
+    proof earlier_loads_are_kept(old self, self)
     match fault {
       Refusal(refusal) => fail refusal
-      NoRoom(no_room) => {
-        limit = @tables.slot_limit else panic("only a limit leaves no room")
-        fail Refusal { kind: :class, name: classes[no_room.class].name, reason: :too_large(limit) }
-      }
+      NoRoom(no_room) => fail refusal_for_size(classes[no_room.class], @tables.slot_limit)
     }
   }
 
-  @loaded.keep()
-  @hierarchy.keep()
-  @numbering.keep()
-  @tables.keep()
-  fill_tables(
-    edit @tables,
+  keep_load(
+    edit @loaded,
+    edit @hierarchy,
+    edit @numbering,
     @table_of_layout,
-    first_layout,
-    @hierarchy.layouts,
-    @numbering.numbers,
-    @loaded.method_counts,
-    proof_only(old @tables),
+    edit @tables,
+    before,
+    proof_only(old self),
   )
-  proof {
-    tables_are_kept(
-      old self,
-      @tables,
-      @hierarchy.layouts.list(),
-      @numbering.numbers,
-      @loaded.method_counts,
-    )
-    interfaces_are_recorded(old self, self, interfaces, classes)
-    interfaces_are_kept(old self, self)
-    tests_are_exact(self, checked, classes)
-    answers_are_kept(old self, self)
-    methods_are_recorded(old self, self, interfaces, classes)
-    same_bodies_run(old self, self)
-  }
+  proof earlier_loads_are_kept(old self, self)
+  proof declarations_are_recorded(old self, self, interfaces, classes)
+  proof tests_are_exact(self, checked, classes)
 }
 
 // Loads these as `load` does, but passes over each that's already loaded. If one has other
@@ -344,87 +301,6 @@ pub fn Registry.load_allowing_repeats(
   @check_repeats(sifted_interfaces, sifted_classes)
   if sifted_interfaces.rest.is_empty() and sifted_classes.rest.is_empty() { return }
   @load(sifted_interfaces.rest, sifted_classes.rest)
-}
-
-// Finds room for each new layout's table.
-fn reserve_tables(
-  edit tables: Tables,
-  edit table_of_layout: List<Table>,
-  edit numbering: Numbering,
-  hierarchy: Hierarchy,
-  class_count: Size,
-) fails NoRoom {
-  spec kept = old table_of_layout
-  proved require table_of_layout.size <= hierarchy.layouts.list().size
-  claim kept.is_prefix_of(table_of_layout)
-  claim numbering.numbers == old numbering.numbers and numbering.starts_with(old numbering)
-  claim if (old numbering).has_no_users() { numbering.has_no_users() }
-  claim tables.keeps(old tables) and tables.slot_limit == old tables.slot_limit
-  claim tables.slots == old tables.slots
-  claim every earlier: Tables {
-    if (old tables).can_go_back_to(earlier) { tables.can_go_back_to(earlier) }
-  }
-
-  claim if succeeds {
-    table_of_layout.size == hierarchy.layouts.list().size
-      and are_reserved(tables, table_of_layout, kept.size, old tables)
-  } else {
-    tables.slot_limit is not none
-  }
-
-  first = table_of_layout.size
-  for id in first..hierarchy.layouts.size() {
-    // Each table gets slots that were free, so it's apart from all those before it.
-    invariant are_reserved(tables, table_of_layout, first, old tables) and tables.keeps(old tables)
-
-    mask = numbering.mask_for(id - first, hierarchy.layouts.at(id))
-    table = tables.reserve(mask) else {
-      class = hierarchy.layout_of_class.last_items(class_count).find(Id(id))
-      fail NoRoom { class: class else panic("a new layout has a new class") }
-    }
-
-    table_of_layout.push(table)
-  }
-}
-
-// Fills the tables of the layouts from `first` on.
-fn fill_tables(
-  edit tables: Tables,
-  table_of_layout: [Table],
-  first: Size,
-  layouts: Rows,
-  numbers: [Number],
-  method_counts: [u32],
-  earlier: ProofOnly<Tables>,
-) {
-  proved require first <= table_of_layout.size == layouts.list().size
-  proved require tables.slots == earlier.slots and tables.keeps(earlier)
-  proved require are_reserved(tables, table_of_layout, first, earlier)
-  claim tables.keeps(earlier) and tables.slot_limit == old tables.slot_limit
-  claim tables.is_on_trial() == (old tables).is_on_trial()
-  claim every id in first..table_of_layout.size {
-    tables.holds(table_of_layout[id], layouts.list()[id], numbers, method_counts)
-  }
-
-  for id in first..table_of_layout.size {
-    invariant every later in id..table_of_layout.size { tables.is_vacant(table_of_layout[later]) }
-
-    spec before = tables
-    tables.fill(table_of_layout[id], layouts.at(id), numbers, method_counts)
-    prove every done in first..id {
-      tables.holds(table_of_layout[done], layouts.list()[done], numbers, method_counts)
-    } by {
-      is_left_alone(
-        before,
-        tables,
-        table_of_layout[id],
-        table_of_layout[done],
-        layouts.list()[done],
-        numbers,
-        method_counts,
-      )
-    }
-  }
 }
 
 pub fn Registry.class(self, name: Str) -> Class? {

@@ -33,7 +33,7 @@ spec fn Loaded.has_every_class(self) -> Bool {
     }
 }
 
-pub proof fn same_loaded(a: Loaded, b: Loaded) {
+proof fn same_loaded(a: Loaded, b: Loaded) {
   require a.is_whole(), b.is_whole(), a.has_the_same_as(b)
   claim a == b
 

@@ -283,7 +283,7 @@ proof fn tests_are_exact(registry: Registry, batch: Batch, classes: [ClassDeclar
   }
 }
 
-proof fn interfaces_are_recorded(
+proof fn declarations_are_recorded(
   before: Registry,
   after: Registry,
   interfaces: [InterfaceDeclaration],
@@ -297,10 +297,24 @@ proof fn interfaces_are_recorded(
     id = before.interface_names().size + at
     prove after.interface_names()[id] == declared.name
   }
+
+  claim every at, declared in interfaces { after.has_methods_of(declared) } by {
+    prove after.interface_names()[before.interface_names().size + at] == declared.name
+  }
+
+  claim every at, declared in classes { after.has_class(declared) } by {
+    prove after.class_names()[before.class_names().size + at] == declared.name
+  }
 }
 
-proof fn interfaces_are_kept(before: Registry, after: Registry) {
-  require after.loaded.starts_with(before.loaded)
+// What was loaded keeps its declarations, its answers and its bodies.
+proof fn earlier_loads_are_kept(before: Registry, after: Registry) {
+  require after.loaded.starts_with(before.loaded), after.tables.keeps(before.tables)
+  require before.numbering.numbers.is_prefix_of(after.numbering.numbers)
+  require before.table_of_layout.is_prefix_of(after.table_of_layout)
+  require before.hierarchy.layout_of_class.is_prefix_of(after.hierarchy.layout_of_class)
+  require before.hierarchy.layouts.list().is_prefix_of(after.hierarchy.layouts.list())
+
   claim every id, name in before.interface_names() {
     after.parents_of(name) == before.parents_of(name)
       and after.method_count_of(name) == before.method_count_of(name)
@@ -308,14 +322,8 @@ proof fn interfaces_are_kept(before: Registry, after: Registry) {
   } by {
     prove before.loaded.interfaces.id_of(name) == id and after.loaded.interfaces.id_of(name) == id
   }
-}
 
-// An earlier class's slots are as they were, and none of them has a new interface's number.
-proof fn answers_are_kept(before: Registry, after: Registry) {
-  require after.loaded.starts_with(before.loaded), after.tables.keeps(before.tables)
-  require before.numbering.numbers.is_prefix_of(after.numbering.numbers)
-  require before.table_of_layout.is_prefix_of(after.table_of_layout)
-  require before.hierarchy.layout_of_class.is_prefix_of(after.hierarchy.layout_of_class)
+  // An earlier class's slots are as they were, and none of them has a new interface's number.
   claim every class, class_name in before.class_names(), name: Text {
     after.position_of(class_name, name) == before.position_of(class_name, name)
   } by {
@@ -324,6 +332,27 @@ proof fn answers_are_kept(before: Registry, after: Registry) {
     prove before.tables.holds(table, layout, before.numbering.numbers, before.loaded.method_counts)
     prove every number: u32 {
       answer(after.tables.slots, table, number) == answer(before.tables.slots, table, number)
+    }
+  }
+
+  claim every class, class_name in before.class_names(), method: Text, body: Body {
+    after.runs(class_name, method, body) == before.runs(class_name, method, body)
+  } by {
+    prove before.program().is_linked()
+    prove after.program().starts_with(before.program())
+    prove before.loaded.classes.id_of(class_name) == class
+      and after.loaded.classes.id_of(class_name) == class
+    unfold before.runs(class_name, method, body)
+    unfold after.runs(class_name, method, body)
+    owners = if body.kind == :class { after.loaded.classes } else { after.loaded.interfaces }
+    if after.loaded.methods.names.id_of(method) is some(name)
+        and owners.id_of(body.name) is some(owner) {
+      bodies_are_kept(before.program(), after.program(), Id(class), Id(name))
+      body_is_declared(before.program(), Id(class), Id(name), Source {
+        kind: body.kind,
+        owner: Id(owner),
+        index: body.index,
+      })
     }
   }
 }

@@ -1,48 +1,6 @@
 // Carries what's known of methods' ids and bodies over to names and positions.
 part of itables
 
-proof fn methods_are_recorded(
-  before: Registry,
-  after: Registry,
-  interfaces: [InterfaceDeclaration],
-  classes: [ClassDeclaration],
-) {
-  require after.loaded.has_all(before.loaded, interfaces, classes)
-  claim every at, declared in interfaces { after.has_methods_of(declared) } by {
-    prove after.interface_names()[before.interface_names().size + at] == declared.name
-  }
-
-  claim every at, declared in classes { after.has_class(declared) } by {
-    prove after.class_names()[before.class_names().size + at] == declared.name
-  }
-}
-
-proof fn same_bodies_run(before: Registry, after: Registry) {
-  require after.loaded.starts_with(before.loaded)
-  require before.hierarchy.layout_of_class.is_prefix_of(after.hierarchy.layout_of_class),
-    before.hierarchy.layouts.list().is_prefix_of(after.hierarchy.layouts.list())
-  claim every class, class_name in before.class_names(), method: Text, body: Body {
-    after.runs(class_name, method, body) == before.runs(class_name, method, body)
-  } by {
-    prove before.program().is_linked()
-    prove after.program().starts_with(before.program())
-    prove before.loaded.classes.id_of(class_name) == class
-      and after.loaded.classes.id_of(class_name) == class
-    unfold before.runs(class_name, method, body)
-    unfold after.runs(class_name, method, body)
-    owners = if body.kind == :class { after.loaded.classes } else { after.loaded.interfaces }
-    if after.loaded.methods.names.id_of(method) is some(name)
-        and owners.id_of(body.name) is some(owner) {
-      bodies_are_kept(before.program(), after.program(), Id(class), Id(name))
-      body_is_declared(before.program(), Id(class), Id(name), Source {
-        kind: body.kind,
-        owner: Id(owner),
-        index: body.index,
-      })
-    }
-  }
-}
-
 spec fn Registry.is_body_of(self, source: Source, body: Body) -> Bool {
   names = if source.kind == :class { @class_names() } else { @interface_names() }
   body.kind == source.kind and body.index == source.index and names.get(source.owner) == body.name
