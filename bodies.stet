@@ -3,10 +3,10 @@
 // Nothing here is stored. A class can inherit thousands of bodies from a one-line declaration, so
 // they're worked out from the declarations, for one class at a time.
 import ./ancestry { Listing, descends, lineage, unhidden }
-import ./batch { Loaded }
 import ./declarations { Body, Kind, Reason, Refusal }
 import ./hierarchy { Hierarchy }
 import ./index { Id, are_distinct }
+import ./loaded { Loaded }
 import ./rules {
   Program, keeps_a_body, needs_what_is_listed, one_more_parent, own_body_runs, program_of,
 }

@@ -1,5 +1,6 @@
-import ./batch { Loaded }
+import ./checks
 import ./declarations { ClassDeclaration, InterfaceDeclaration }
+import ./loaded { Loaded }
 
 // Top has the id 0, and so on.
 const interfaces: List<InterfaceDeclaration> = [
@@ -13,7 +14,7 @@ const interfaces: List<InterfaceDeclaration> = [
 fn hierarchy_of(classes: [ClassDeclaration]) -> Hierarchy {
   var hierarchy = Hierarchy.new()
   var loaded = Loaded {}, checked = Batch {}
-  loaded.add(edit checked, interfaces, classes)
+  checks.record(edit loaded, edit checked, interfaces, classes)
   hierarchy.add(checked, loaded.interface_parents)
   hierarchy
 }
@@ -47,7 +48,7 @@ test "classes with the same interfaces share a layout" {
 
 test "laying out stops at the class whose interfaces pass the limit" {
   var loaded = Loaded {}, checked = Batch {}
-  loaded.add(edit checked, interfaces, [
+  checks.record(edit loaded, edit checked, interfaces, [
     ClassDeclaration { name: "A", implements: ["Left"] },
     ClassDeclaration { name: "Same", implements: ["Left"] },
     ClassDeclaration { name: "B", implements: ["Right"] },
@@ -67,7 +68,8 @@ test "laying out stops at the class whose interfaces pass the limit" {
 fn Hierarchy.add_distinct(edit self, edit loaded: Loaded, from: Int, to: Int) {
   names: List<Text> = List.filled_by(to - from, at => "{from + at}")
   var checked = Batch {}
-  loaded.add(
+  checks.record(
+    edit loaded,
     edit checked,
     names.map(name => InterfaceDeclaration { name }),
     names.map(name => ClassDeclaration { name, implements: [name] }),

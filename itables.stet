@@ -10,13 +10,15 @@ part loading, meaning, repeats, proofs/itables, proofs/positions, proofs/repeats
 import ./ancestry {
   by_descent, descends, has_parent, leads_to, leads_to_parents, lineages, reaches_parents,
 }
-import ./batch { Batch, Loaded, check_method_lists, is_ids_of }
+import ./batch { Batch }
 import ./bodies { Choice, Source }
+import ./checks
 import ./declarations { block_size, is_among, is_unsound }
 import ./growth { cut_back }
 import ./hierarchy { Hierarchy, NoRoom, is_closed, is_layout_for, stays_whole }
 import ./index { Id, are_distinct }
-import ./names { Names }
+import ./loaded { Loaded }
+import ./names { Names, is_ids_of }
 import ./numbering { Numbering }
 import ./order
 import ./rows { Rows, keep_once_each, once_each }
@@ -192,7 +194,7 @@ pub fn Registry.load(
 
   // Checking the declarations records them. If that fails, nothing else has changed yet.
   before = @checkpoint()
-  @loaded.add(edit @batch, interfaces, classes)
+  checks.record(edit @loaded, edit @batch, interfaces, classes)
   spec checked = @batch
 
   // Whether a load fits is only known once its tables have their places, and its methods are judged

@@ -6,7 +6,7 @@ part of itables
 
 // How far each part had got before a load.
 type Checkpoint {
-  loaded: batch.Checkpoint,
+  loaded: loaded.Checkpoint,
   hierarchy: hierarchy.Checkpoint,
   numbering: numbering.Checkpoint,
   class_count: Size,

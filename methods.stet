@@ -1,9 +1,8 @@
 // Keeps the methods that each declaration names.
-import ./batch { is_ids_of }
 import ./declarations { ClassDeclaration, InterfaceDeclaration }
 import ./growth { cut_back }
 import ./index { Id }
-import ./names { Names, same_names }
+import ./names { Names, is_ids_of, same_names }
 import ./rows { Rows, are_below, same_rows }
 
 // Each name is spelled once, and the rows have its id.

@@ -89,6 +89,15 @@ pub spec fn Names.id_of(self, name: Text) -> Int? {
   @list().find_where(each => each == name)
 }
 
+// Whether these are the ids of the wanted names, in order.
+pub spec fn is_ids_of(names: [Text], ids: [Id], wanted: [Text]) -> Bool {
+  ids.size == wanted.size and every at, id in ids { id < names.size and names[id] == wanted[at] }
+}
+
+pub spec fn are_ids_of(names: [Text], rows: [List<Id>], wanted: [List<Text>]) -> Bool {
+  rows.size == wanted.size and every at, ids in rows { is_ids_of(names, ids, wanted[at]) }
+}
+
 pub spec fn Names.is_settled(self) -> Bool { @index.is_settled() }
 
 // Whether `keep` would settle the index, once there are this many names.

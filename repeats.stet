@@ -51,8 +51,9 @@ inline fn Registry.check_repeats(
   }
 
   fault = interfaces.fault else classes.fault else return
-  check_method_lists(interfaces.rest, classes.rest)
-  @loaded.check_new_names(
+  checks.check_method_lists(interfaces.rest, classes.rest)
+  checks.check_new_names(
+    @loaded,
     interfaces.before_fault(),
     if fault.kind == :class { classes.before_fault() } else { [] },
   )

@@ -3,10 +3,10 @@
 part proofs/rules
 
 import ./ancestry { by_descent, descends, has_at, has_parent, lists_name, reaches_parents }
-import ./batch { Loaded }
 import ./bodies { Source }
 import ./hierarchy { Hierarchy }
 import ./index { Id, are_distinct }
+import ./loaded { Loaded }
 import ./order
 import ./rows { are_below }
 

@@ -10,7 +10,7 @@ fn class(name: Str, extends: List<Text> = [], implements: List<Text> = []) -> Cl
 
 fn earlier_load() -> Loaded {
   var loaded = Loaded {}, batch = Batch {}
-  loaded.add(edit batch, [interface("Old", method_count: 5)], [class("Base")])
+  record(edit loaded, edit batch, [interface("Old", method_count: 5)], [class("Base")])
   loaded.keep()
   loaded
 }
@@ -20,7 +20,7 @@ fn lists(rows: Rows) -> List<List<Id>> { List.filled_by(rows.size(), at => copy 
 // Checks a load that follows one of the interface Old and the class Base.
 fn verdict(interfaces: [InterfaceDeclaration], classes: [ClassDeclaration]) -> Text {
   var loaded = earlier_load(), batch = Batch {}
-  loaded.add(edit batch, interfaces, classes) catch refused {
+  record(edit loaded, edit batch, interfaces, classes) catch refused {
     expect loaded == earlier_load() and batch == Batch {}
     return "{refused}"
   }
@@ -32,7 +32,7 @@ test "a declaration may name a later one, or one from an earlier load" {
   var loaded = earlier_load(), batch = Batch {}
   interfaces = [interface("I", ["J", "Old"]), interface("J")]
   classes = [class("A", ["B"], ["J"]), class("B", ["Base"], ["Old"])]
-  loaded.add(edit batch, interfaces, classes)
+  record(edit loaded, edit batch, interfaces, classes)
   expect lists(loaded.interface_parents) == [[], [2, 0], []]
   expect lists(batch.parents) == [[2], [0]] and lists(batch.interfaces) == [[2], [0]]
   expect batch.order == [1, 0]
