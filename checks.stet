@@ -11,7 +11,7 @@ part proofs/checks
 import ./batch { Batch }
 import ./declarations {
   ClassDeclaration, InterfaceDeclaration, Kind, Reason, Refusal, are_known, block_size,
-  have_sound_methods, is_among, is_circle, is_circular, is_unsound,
+  have_sound_methods, is_among, is_circle, is_circular, is_from_checks,
 }
 import ./index { Id, are_distinct }
 import ./loaded { Loaded, are_counts_of }
@@ -35,7 +35,7 @@ pub fn record(
       and batch.is_empty()
   }
 
-  claim if fails refused { is_unsound(refused.reason) }
+  claim if fails refused { is_from_checks(refused.reason) }
 
   // Each earlier name keeps its id.
   claim loaded.starts_with(old loaded)
@@ -63,7 +63,7 @@ fn check_and_add(
 ) fails Refusal {
   proved require loaded.is_whole() and batch.is_empty()
   claim loaded.starts_with(old loaded)
-  claim if fails refused { is_unsound(refused.reason) }
+  claim if fails refused { is_from_checks(refused.reason) }
   claim succeeds == (old loaded).accepts(interfaces, classes)
   claim if succeeds {
     loaded.can_settle()
@@ -110,7 +110,7 @@ pub fn check_new_names(
   classes: [ClassDeclaration],
 ) fails Refusal {
   claim if fails refused {
-    is_unsound(refused.reason) and is_among(refused, interfaces, classes)
+    is_from_checks(refused.reason) and is_among(refused, interfaces, classes)
   }
 
   var scratch = Loaded { method_total: loaded.method_total }
@@ -164,7 +164,7 @@ inline fn name_interfaces(edit loaded: Loaded, interfaces: [InterfaceDeclaration
     == (are_distinct(before + interfaces.map(declared => declared.name))
       and total <= u32.max_value())
   claim if fails refused {
-    is_unsound(refused.reason) and is_among(refused, interfaces, [])
+    is_from_checks(refused.reason) and is_among(refused, interfaces, [])
   }
 
   claim if succeeds and old loaded.method_total == (old loaded.method_counts).sum() {
@@ -202,7 +202,7 @@ inline fn name_classes(edit names: Names, classes: [ClassDeclaration]) fails Ref
   proved require names.is_settled()
   claim succeeds == are_distinct(before + classes.map(declared => declared.name))
   claim if fails refused {
-    is_unsound(refused.reason) and is_among(refused, [], classes)
+    is_from_checks(refused.reason) and is_among(refused, [], classes)
   }
 
   claim before.is_prefix_of(names.list())
@@ -230,7 +230,7 @@ inline fn link_interfaces(
   proved require parents.pending().is_empty()
   claim before.is_prefix_of(parents.list())
   claim succeeds == are_known(names.list(), interfaces.map(declared => declared.extends))
-  claim if fails refused { is_unsound(refused.reason) }
+  claim if fails refused { is_from_checks(refused.reason) }
   claim if succeeds {
     are_ids_of(names.list(), parents.list()[before.size..], extends)
       and parents.pending().is_empty()
@@ -270,7 +270,7 @@ inline fn link_classes(
   claim succeeds
     == (are_known(class_names.list(), classes.map(declared => declared.extends))
       and are_known(interface_names.list(), implements))
-  claim if fails refused { is_unsound(refused.reason) }
+  claim if fails refused { is_from_checks(refused.reason) }
   claim if succeeds {
     are_ids_of(class_names.list(), batch.parents.list(), extends)
       and are_ids_of(interface_names.list(), batch.interfaces.list(), implements)
@@ -397,7 +397,7 @@ inline fn parents_first(
   }
 
   claim fails == order.has_cycle(lists, first_id)
-  claim if fails refused { is_unsound(refused.reason) }
+  claim if fails refused { is_from_checks(refused.reason) }
   claim if succeeds { order.is_order_for(lists, first_id, result) }
 
   // There can only be a cycle if something extends itself, or what's declared after it.

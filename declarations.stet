@@ -111,9 +111,14 @@ pub spec fn have_sound_methods(
   }) and every declared in classes { are_distinct(declared.methods) }
 }
 
-// Whether a fault is one that `load` finds before any class is laid out.
+// Whether a fault makes a load unsound. Those are all found before any class is laid out.
 pub spec fn is_unsound(reason: Reason) -> Bool {
-  reason is not (:differs(_) | :too_large(_) | :missing_method(_, _) | :ambiguous_method(_, _, _))
+  reason is not (:too_large(_) | :missing_method(_, _) | :ambiguous_method(_, _, _))
+}
+
+// Whether it's one of those that checks.stet finds, which doesn't compare repeats.
+pub spec fn is_from_checks(reason: Reason) -> Bool {
+  is_unsound(reason) and reason is not :differs(_)
 }
 
 // Whether a refusal names one of these declarations.

@@ -13,7 +13,7 @@ import ./ancestry {
 import ./batch { Batch }
 import ./bodies { Choice, Source }
 import ./checks
-import ./declarations { block_size, is_among, is_unsound }
+import ./declarations { block_size, is_among, is_from_checks, is_unsound }
 import ./growth { cut_back }
 import ./hierarchy { Hierarchy, NoRoom, is_closed, is_layout_for, stays_whole }
 import ./index { Id, are_distinct }
@@ -255,9 +255,7 @@ pub fn Registry.load_allowing_repeats(
   // It's sound if its repeats agree with what's loaded, and the rest is sound by itself.
   spec is_sound = are_allowed and (old @loaded).accepts(new_interfaces, new_classes)
   claim if succeeds { is_sound }
-  claim if fails refusal {
-    (is_unsound(refusal.reason) or refusal.reason is :differs(_)) != is_sound
-  }
+  claim if fails refusal { is_unsound(refusal.reason) != is_sound }
 
   // A repeat is only said to differ in the first part in which it does, and only if the load has it
   // once. Such a repeat is never called declared twice.

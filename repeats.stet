@@ -45,7 +45,7 @@ inline fn Registry.check_repeats(
   claim if fails refusal {
     refusal == interfaces.fault
       or refusal == classes.fault
-      or (is_unsound(refusal.reason)
+      or (is_from_checks(refusal.reason)
         and (refusal.reason != :duplicate
           or is_among(refusal, interfaces.before_fault(), classes.before_fault())))
   }
