@@ -151,17 +151,27 @@ fn Numbering.plan(
       }
     }
 
-    // The older numbers are often a parent's, and were chosen to suit its mask. The greedy search
-    // may miss that mask, and then each descendant's numbers would suit a different one.
-    var mask = masks.separating_mask(scratch.numbers)
-    if masks.slot_count(mask) >= 2 * layout.size
-        and loaded_mask(layout[..scratch.numbers.size]) is some(inherited)
-        and inherited.count_ones() < mask.count_ones() {
-      mask = inherited
-    }
-
+    mask = mask_for_older(layout, scratch.numbers, loaded_mask)
     scratch.plans.add(mask, scratch.numbers, layout.size)
   }
+}
+
+// Returns a mask that separates the numbers which a layout's older interfaces have already.
+//
+// Those are often a parent's, and were chosen to suit its mask. The greedy search may miss that
+// mask, and then each descendant's numbers would suit a different one.
+inline fn mask_for_older(layout: [Id], older: [u32], loaded_mask: fn([Id]) -> u32?) -> u32 {
+  found = masks.separating_mask(older)
+
+  // A mask with fewer bits than this one would only be widened again, to fit the whole layout.
+  if masks.slot_count(found) < 2 * layout.size { return found }
+
+  // A layout begins with its first parent's. So if a class only adds new interfaces to an earlier
+  // parent's, this prefix is that parent's layout. A prefix with no new interface is always just
+  // the older ones, since it's as long. One that has a new interface can't be an earlier load's
+  // layout, so it has no mask, and the search's answer stands. That can only cost space.
+  inherited = loaded_mask(layout[..older.size]) else return found
+  if inherited.count_ones() < found.count_ones() { inherited } else { found }
 }
 
 fn Numbering.choose(edit self, count: Size) {
@@ -269,7 +279,8 @@ spec fn are_distinct_but_for(numbers: [Number], pool: Pool, first: Int, waiting:
 type Offer { number: u32, wasted: Int }
 
 // Returns the free number that would waste the least space, among the few that it tries. Those are
-// the lowest, and ones that land on vacant slots of the largest table.
+// the lowest, then ones that land on vacant slots of the largest table, and last one for the
+// blocking table, which is the first in which the best number so far still collides.
 fn best_number(pool: Pool, edit plans: Plans, users: [u32]) -> u32 {
   claim not pool.is_used(result)
 

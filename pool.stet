@@ -105,30 +105,51 @@ pub fn Pool.lowest(self, count: Size) -> List<u32> {
   found
 }
 
-// Looks for a free number with `number & mask == slot`. Its other bits start as those of the latest
-// number, and move on in doubling steps, to get out of a crowded stretch quickly.
+// Looks for a free number with `number & mask == slot`, so only its other bits can be chosen. They
+// start as those of the latest number, and the far search goes on from where the near one stopped.
 pub fn Pool.free_for_slot(self, slot: u32, mask: u32) -> u32? {
   claim if result is some(number) { not @is_used(number) }
 
   var others = @latest
+  @search_near(slot, mask, edit others) else @search_far(slot, mask, others)
+}
+
+// Moves on in doubling steps, to get out of a crowded stretch quickly.
+inline fn Pool.search_near(self, slot: u32, mask: u32, edit others: u32) -> u32? {
+  claim if result is some(number) { not @is_used(number) }
+
   for doublings in 0..=@allowed_bits.bit_width() - mask.count_ones() {
     number = ((others & ~mask) | slot) & @allowed_bits
     if not has_number(@used, number) { return number }
-    others = (others | mask) +% (u32(1) <<% doublings)
+    others = add_within(others, u32(1) <<% doublings, ~mask)
   }
 
-  // Those few can all be used, and if this is a table's last vacant slot, missing it widens the
-  // tables of every descendant too. The step has the lowest spare bit, so no number comes up twice.
+  none
+}
+
+// Tries numbers from all over the allowed range. The few near ones can all be used, and if this is
+// a table's last vacant slot, missing it widens the tables of every descendant too.
+inline fn Pool.search_far(self, slot: u32, mask: u32, take others: u32) -> u32? {
+  claim if result is some(number) { not @is_used(number) }
+
+  // The spare bits, taken together, are a counter that wraps round. Their lowest makes the step odd
+  // for that counter, so it visits every value before any comes up twice.
   spare = @allowed_bits & ~mask
-  step = (u32(golden_step >> (32 - @allowed_bits.bit_width())) | (spare & (0 -% spare))) & spare
+  golden_part_of_range = u32(golden_step >> (32 - @allowed_bits.bit_width()))
+  step = (golden_part_of_range & spare) | lowest_bit(spare)
   for _ in 0..min(masks.slot_count(spare), far_tries) {
-    others = ((others | ~spare) +% step) & spare
+    others = add_within(others, step, spare)
     number = (others | slot) & @allowed_bits
     if not has_number(@used, number) { return number }
   }
 
   none
 }
+
+// Adds a step to just these bits of a number. The rest are set first, so that a carry crosses them.
+inline fn add_within(number: u32, step: u32, bits: u32) -> u32 { ((number | ~bits) +% step) & bits }
+
+inline fn lowest_bit(bits: u32) -> u32 { bits & (0 -% bits) }
 
 proof fn same_words(shorter: [u64], longer: [u64]) {
   require shorter.size <= longer.size <= 1 << 26
