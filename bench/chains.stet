@@ -1,17 +1,17 @@
 // Chains of classes, in which each class extends the one before and adds new interfaces.
-import itables { ClassDeclaration, InterfaceDeclaration }
-import ./workloads { Module }
+import itables { ClassDeclaration }
+import ./workloads { Module, bare_interfaces, names }
 
 // Class Cc.d is at depth d of chain c. Its module has just it and the interfaces that it adds.
 pub fn link(chain: Int, depth: Int, added: Size) -> Module {
-  names: List<Text> = List.filled_by(added, at => "I{chain}.{depth}.{at}")
+  own = names("I{chain}.{depth}.", added)
   Module {
-    interfaces: names.map(name => InterfaceDeclaration { name }),
+    interfaces: bare_interfaces(own),
     classes: [
       ClassDeclaration {
         name: "C{chain}.{depth}",
         extends: if depth == 0 { [] } else { ["C{chain}.{depth - 1}"] },
-        implements: names,
+        implements: own,
       },
     ],
   }
@@ -21,6 +21,9 @@ pub fn link(chain: Int, depth: Int, added: Size) -> Module {
 pub fn side_by_side(count: Size, length: Size, added: Size = 1) -> List<Module> {
   List.filled_by(count * length, at => link(at % count, at / count, added))
 }
+
+// One chain as one load. Its tables grow with the square of its length.
+pub fn single(length: Size) -> Module { workloads.joined(side_by_side(1, length)) }
 
 // Makes one load of each few modules.
 pub fn in_groups(modules: [Module], size: Size) -> List<Module> {

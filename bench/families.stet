@@ -2,7 +2,7 @@
 // ancestors or interfaces, though each declaration is short.
 import itables { ClassDeclaration, InterfaceDeclaration, MethodDeclaration }
 import random
-import ./workloads { Module }
+import ./workloads { Module, bare_interfaces, names }
 
 const class_count = 10_000
 const group_count = 4
@@ -35,10 +35,10 @@ pub fn draw(edit rng: random.Rng) -> Family {
 
 pub fn Family.module(self) -> Module {
   var rng = random.new(1)
-  (of_root, of_mixin) = (names("Root", @inherited), names("Mixed", @inherited))
+  (of_root, of_mixin) = (names("Root.", @inherited), names("Mixed.", @inherited))
   methods: List<Text> = if @has_method { ["m"] } else { [] }
   Module {
-    interfaces: (of_root + of_mixin).map(name => InterfaceDeclaration { name })
+    interfaces: bare_interfaces(of_root + of_mixin)
       + [
         InterfaceDeclaration {
           name: "W",
@@ -65,7 +65,7 @@ pub fn Family.module(self) -> Module {
 
 // The last of these extends all the others, directly or through a chain.
 fn Family.group(self, group: Int) -> List<InterfaceDeclaration> {
-  all = names("Group{group}", @group_size)
+  all = names("Group{group}.", @group_size)
   List.filled_by(all.size, at => InterfaceDeclaration {
     name: all[at],
     extends: if @is_group_a_chain {
@@ -77,5 +77,3 @@ fn Family.group(self, group: Int) -> List<InterfaceDeclaration> {
     },
   })
 }
-
-fn names(prefix: Str, count: Size) -> List<Text> { List.filled_by(count, at => "{prefix}.{at}") }

@@ -1,7 +1,7 @@
 // Checks that a huge refused load gives its memory back, and that small refusals stay cheap.
 import io
 import itables { ClassDeclaration, InterfaceDeclaration, Registry }
-import ./workloads { Module }
+import ./workloads { Module, bare_classes, bare_interfaces, names }
 
 const huge = 2_000_000
 const slot_limit = 1000
@@ -9,16 +9,12 @@ const most_megabytes = 40
 
 const orphan = ClassDeclaration { name: "Orphan", extends: ["Lost"] }
 
-// These have about 27 bytes each.
-fn names(count: Size) -> List<Text> { List.filled_by(count, id => "com.example.module.N{id}") }
+// This gives names of about 27 bytes.
+const prefix = "com.example.module.N"
 
-fn interfaces(count: Size) -> List<InterfaceDeclaration> {
-  names(count).map(name => InterfaceDeclaration { name })
-}
+fn interfaces(count: Size) -> List<InterfaceDeclaration> { bare_interfaces(names(prefix, count)) }
 
-fn classes(count: Size) -> List<ClassDeclaration> {
-  names(count).map(name => ClassDeclaration { name })
-}
+fn classes(count: Size) -> List<ClassDeclaration> { bare_classes(names(prefix, count)) }
 
 // The memory that the program holds now, or none if this system doesn't say.
 fn megabytes_held() -> Int? {
@@ -66,7 +62,7 @@ fn main() -> u8 {
       refuse(edit registry, Module { interfaces: [], classes: classes(huge) + [orphan] }, "unknown")
     }),
     gives_memory_back("too large", (edit registry) => {
-      wide = ClassDeclaration { name: "Wide", implements: names(slot_limit + 1) }
+      wide = ClassDeclaration { name: "Wide", implements: names(prefix, slot_limit + 1) }
       refuse(edit registry, Module { interfaces: interfaces(huge), classes: [wide] }, "limit")
     }),
     small_refusals_are_cheap(),

@@ -1,7 +1,7 @@
 // Made-up programs of many shapes and sizes, for tests that draw them.
 import itables { ClassDeclaration, InterfaceDeclaration }
 import random
-import ./workloads { Module }
+import ./workloads { Module, bare_interfaces, names }
 
 // Each class gets its interfaces from three places: a base class, a library and its own module.
 pub data Shape {
@@ -17,17 +17,17 @@ pub data Shape {
 // The first module has the library and the base class, and then each class has a module.
 pub fn Shape.modules(self) -> List<Module> {
   var rng = random.new(1)
-  inherited = names("Base", @inherited)
+  inherited = names("Base.", @inherited)
   first = Module {
-    interfaces: unrelated(inherited) + List.filled_by(@bundles, at => @bundle(at)).join([]),
+    interfaces: bare_interfaces(inherited) + List.filled_by(@bundles, at => @bundle(at)).join([]),
     classes: [ClassDeclaration { name: "Base", implements: inherited }],
   }
 
   [first] + List.filled_by(@classes, at => {
-    own = names("Own{at}", @own)
+    own = names("Own{at}.", @own)
     picked: List<Text> = List.filled_by(@picks, _ => "Bundle{rng.below(@bundles)}")
     Module {
-      interfaces: unrelated(own),
+      interfaces: bare_interfaces(own),
       classes: [
         ClassDeclaration { name: "Class{at}", extends: ["Base"], implements: picked + own },
       ],
@@ -37,12 +37,6 @@ pub fn Shape.modules(self) -> List<Module> {
 
 // A bundle is one interface that extends the rest.
 fn Shape.bundle(self, at: Int) -> List<InterfaceDeclaration> {
-  parts = names("Bundle{at}", @bundle_size - 1)
-  unrelated(parts) + [InterfaceDeclaration { name: "Bundle{at}", extends: parts }]
-}
-
-fn names(prefix: Str, count: Size) -> List<Text> { List.filled_by(count, at => "{prefix}.{at}") }
-
-fn unrelated(names: [Text]) -> List<InterfaceDeclaration> {
-  names.map(name => InterfaceDeclaration { name })
+  parts = names("Bundle{at}.", @bundle_size - 1)
+  bare_interfaces(parts) + [InterfaceDeclaration { name: "Bundle{at}", extends: parts }]
 }

@@ -2,7 +2,25 @@
 import itables { ClassDeclaration, InterfaceDeclaration, Registry }
 import random
 
-pub data Module { interfaces: List<InterfaceDeclaration>, classes: List<ClassDeclaration> }
+// The declarations of one load.
+pub data Module {
+  interfaces: List<InterfaceDeclaration> = [],
+  classes: List<ClassDeclaration> = [],
+}
+
+// Makes names such as I0, I1 and I2.
+pub fn names(prefix: Str, count: Size, first: Int = 0) -> List<Text> {
+  List.filled_by(count, at => "{prefix}{first + at}")
+}
+
+// These two declare nothing but a name.
+pub fn bare_interfaces(all: [Text]) -> List<InterfaceDeclaration> {
+  all.map(name => InterfaceDeclaration { name })
+}
+
+pub fn bare_classes(all: [Text]) -> List<ClassDeclaration> {
+  all.map(name => ClassDeclaration { name })
+}
 
 const interfaces_per_module = 10
 const classes_per_module = 50

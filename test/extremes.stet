@@ -1,14 +1,11 @@
 // Loads hierarchies that are far deeper or wider than a real program's, and checks their answers.
 import itables { ClassDeclaration, InterfaceDeclaration, Refusal, Registry }
+import /bench/workloads { names }
 
 const many = 100_000
 
-fn names(prefix: Str, from: Int, to: Int) -> List<Text> {
-  List.filled_by(to - from, at => "{prefix}{from + at}")
-}
-
 fn unrelated(from: Int, to: Int) -> List<InterfaceDeclaration> {
-  names("I", from, to).map(name => InterfaceDeclaration { name, method_count: 1 })
+  names("I", to - from, first: from).map(name => InterfaceDeclaration { name, method_count: 1 })
 }
 
 // Each interface extends the next, and the last extends these.
@@ -59,10 +56,10 @@ fn deep_classes(edit registry: Registry) {
 // Both classes have the new interfaces, but want different numbers for them.
 fn wide_rivals(edit registry: Registry) {
   registry.load(unrelated(0, many))
-  new = names("I", many, many + 15_000)
+  new = names("I", 15_000, first: many)
   registry.load(unrelated(many, many + 15_000), [
-    ClassDeclaration { name: "A", implements: names("I", 0, 50_000) + new },
-    ClassDeclaration { name: "B", implements: names("I", 50_000, many) + new },
+    ClassDeclaration { name: "A", implements: names("I", 50_000) + new },
+    ClassDeclaration { name: "B", implements: names("I", many - 50_000, first: 50_000) + new },
   ])
 
   check(registry, "A", many + 15_000, id => id < 50_000 or id >= many)
@@ -71,9 +68,7 @@ fn wide_rivals(edit registry: Registry) {
 
 // The parent's table has one vacant slot, and each child wants it for an interface of its own.
 fn many_siblings(edit registry: Registry) {
-  registry.load(unrelated(0, 15), [
-    ClassDeclaration { name: "Base", implements: names("I", 0, 15) },
-  ])
+  registry.load(unrelated(0, 15), [ClassDeclaration { name: "Base", implements: names("I", 15) }])
   for id in 15..many {
     child = ClassDeclaration { name: "C{id}", extends: ["Base"], implements: ["I{id}"] }
     registry.load(unrelated(id, id + 1), [child])

@@ -1,7 +1,8 @@
 // Checks the time and memory of loads whose classes have far more positions than declarations.
 import itables { Body, ClassDeclaration, InterfaceDeclaration, MethodDeclaration, Registry }
 import unix
-import /bench/workloads { Module }
+import /bench/chains
+import /bench/workloads { Module, names }
 
 const width = 5000
 const class_count = 20_000
@@ -13,7 +14,7 @@ fn required(name: Str) -> MethodDeclaration { MethodDeclaration { name } }
 
 // Root defines all of Wide's methods, and each other class defines one of them again.
 fn wide(parents: fn(Int) -> List<Text>, is_root_abstract: Bool = false) -> Module {
-  methods: List<Text> = List.filled_by(width, at => "m{at}")
+  methods = names("m", width)
   root = ClassDeclaration {
     name: "Root",
     implements: ["Wide"],
@@ -34,19 +35,11 @@ fn wide(parents: fn(Int) -> List<Text>, is_root_abstract: Bool = false) -> Modul
   }
 }
 
-// Each class extends the last and adds an interface, whose method it doesn't define.
-fn chain(length: Size) -> Module {
-  Module {
-    interfaces: List.filled_by(length, id => InterfaceDeclaration {
-      name: "I{id}",
-      methods: [required("m{id}")],
-    }),
-    classes: List.filled_by(length, id => ClassDeclaration {
-      name: "C{id}",
-      extends: if id == 0 { [] } else { ["C{id - 1}"] },
-      implements: ["I{id}"],
-    }),
-  }
+// Each interface of this chain requires a method, which no class defines.
+fn chain_with_methods(length: Size) -> Module {
+  var chain = chains.single(length)
+  for id, edit interface in chain.interfaces { interface.methods.push(required("m{id}")) }
+  chain
 }
 
 fn check_cost(title: Str, start: MonotonicTime) {
@@ -120,6 +113,6 @@ fn main() {
   check_accepted("an abstract parent", wide(_ => ["Root"], is_root_abstract: true), root_or_own)
   check_accepted("two parents", wide(_ => ["Mixin", "Root"]), root_or_own)
 
-  check_too_large("a chain of 32,000", chain(32_000))
+  check_too_large("a chain of 32,000", chain_with_methods(32_000))
   check_parent_named_twice()
 }

@@ -1,22 +1,11 @@
 // Checks that a limit on slots also limits the memory that a load takes, even if it's refused.
 import itables { ClassDeclaration, InterfaceDeclaration, Reason, Registry }
 import unix
+import /bench/chains
 import /bench/workloads { Module }
 
 const slot_limit = 1_000_000
 const most_megabytes = 100
-
-// Each class extends the last and adds an interface, so the tables grow with the square of this.
-fn chain(length: Size) -> Module {
-  Module {
-    interfaces: List.filled_by(length, id => InterfaceDeclaration { name: "I{id}" }),
-    classes: List.filled_by(length, id => ClassDeclaration {
-      name: "C{id}",
-      extends: if id == 0 { [] } else { ["C{id - 1}"] },
-      implements: ["I{id}"],
-    }),
-  }
-}
 
 fn check_refused(edit registry: Registry, title: Str, load: Module, reason: Reason) {
   start = Clock.monotonic()
@@ -45,7 +34,7 @@ fn load_example(edit registry: Registry) {
 }
 
 fn main() {
-  var registry = Registry.new(slot_limit), long = chain(32_000)
+  var registry = Registry.new(slot_limit), long = chains.single(32_000)
   check_refused(edit registry, "a chain of 32,000", long, :too_large(slot_limit))
 
   long.classes.push(ClassDeclaration { name: "Last", implements: ["Lost"] })
@@ -53,7 +42,7 @@ fn main() {
 
   // This is the costliest chain. It has just under a million entries, so it's numbered in full
   // before its tables turn out not to fit.
-  check_refused(edit registry, "a chain of 1,413", chain(1413), :too_large(slot_limit))
+  check_refused(edit registry, "a chain of 1,413", chains.single(1413), :too_large(slot_limit))
 
   var fresh = Registry.new()
   load_example(edit registry)

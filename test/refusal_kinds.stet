@@ -4,49 +4,44 @@ import itables { ClassDeclaration, InterfaceDeclaration, MethodDeclaration, Regi
 import runtime
 import tasks
 import /bench/chains
-import /bench/workloads { Module }
+import /bench/workloads { Module, bare_classes, bare_interfaces, names }
 
 const count = 500_000
 const most_bytes = 400_000
-
-fn names() -> List<Text> { List.filled_by(count, id => "N{id}") }
-
-fn interfaces() -> List<InterfaceDeclaration> { names().map(name => InterfaceDeclaration { name }) }
-
-fn classes() -> List<ClassDeclaration> { names().map(name => ClassDeclaration { name }) }
 
 // Each of these makes a load huge in another way.
 type Bulk = interfaces | classes | long_names | parents | implemented | methods | layouts | entries
 
 fn Bulk.load(self) -> Module {
+  many = names("N", count)
   match self {
-    :interfaces => Module { interfaces: interfaces(), classes: [] }
-    :classes => Module { interfaces: [], classes: classes() }
+    :interfaces => Module { interfaces: bare_interfaces(many), classes: [] }
+    :classes => Module { interfaces: [], classes: bare_classes(many) }
     :long_names => Module {
       interfaces: [InterfaceDeclaration { name: "i".repeat(20 * count) }],
       classes: [ClassDeclaration { name: "c".repeat(20 * count) }],
     }
     :parents => Module {
-      interfaces: interfaces() + [InterfaceDeclaration { name: "All", extends: names() }],
-      classes: classes() + [ClassDeclaration { name: "All", extends: names() }],
+      interfaces: bare_interfaces(many) + [InterfaceDeclaration { name: "All", extends: many }],
+      classes: bare_classes(many) + [ClassDeclaration { name: "All", extends: many }],
     }
     :implemented => Module {
-      interfaces: interfaces(),
-      classes: [ClassDeclaration { name: "All", implements: names() }],
+      interfaces: bare_interfaces(many),
+      classes: [ClassDeclaration { name: "All", implements: many }],
     }
     :methods => {
-      methods = names().map(name => MethodDeclaration { name })
+      methods = many.map(name => MethodDeclaration { name })
       Module {
         interfaces: [InterfaceDeclaration { name: "All", methods }],
-        classes: [ClassDeclaration { name: "All", methods: names() }],
+        classes: [ClassDeclaration { name: "All", methods: many }],
       }
     }
 
     :layouts => Module {
-      interfaces: interfaces(),
-      classes: names().map(name => ClassDeclaration { name, implements: [name] }),
+      interfaces: bare_interfaces(many),
+      classes: many.map(name => ClassDeclaration { name, implements: [name] }),
     }
-    :entries => workloads.joined(chains.side_by_side(1, 3000))
+    :entries => chains.single(3000)
   }
 }
 
@@ -66,8 +61,8 @@ fn Fault.spoil(self, take load: Module) -> Module {
     :unknown => load.classes.push(ClassDeclaration { ..last, extends: ["Lost"] })
     :circular => load.classes.push(ClassDeclaration { ..last, extends: ["Last"] })
     :too_large => {
-      wide: List<Text> = List.filled_by(1001, id => "Wide{id}")
-      load.interfaces.extend(wide.map(name => InterfaceDeclaration { name }))
+      wide = names("Wide", 1001)
+      load.interfaces.extend(bare_interfaces(wide))
       load.classes.push(ClassDeclaration { ..last, implements: wide })
     }
 

@@ -2,7 +2,7 @@
 import itables { ClassDeclaration, InterfaceDeclaration, MethodDeclaration, Registry }
 import random
 import /bench/large_program
-import /bench/workloads { Module }
+import /bench/workloads { Module, names }
 
 const class_count = 100_000
 const interface_count = 20_000
@@ -21,8 +21,8 @@ fn program(parent_of: fn(Int) -> Int, first_interface_of: fn(Int) -> Int) -> Mod
       ClassDeclaration {
         name: "C{id}",
         extends: if id == 0 { [] } else { ["C{parent_of(id)}"] },
-        implements: List.filled_by(3, at => "I{first + at}"),
-        methods: List.filled_by(3, at => "m{first + at}"),
+        implements: names("I", 3, first),
+        methods: names("m", 3, first),
       }
     }),
   }
@@ -33,18 +33,14 @@ fn in_groups(group_size: Size) -> Module {
   Module {
     interfaces: List.filled_by(interface_count, id => InterfaceDeclaration {
       name: "I{id}",
-      extends: if id % group_size == 0 { names("I", id + 1, group_size - 1) } else { [] },
+      extends: if id % group_size == 0 { names("I", group_size - 1, first: id + 1) } else { [] },
     }),
     classes: List.filled_by(class_count, id => {
       if id == 0 { return ClassDeclaration { name: "C0" } }
       first = id * group_size % interface_count
-      ClassDeclaration { name: "C{id}", extends: ["C0"], implements: names("I", first, 3) }
+      ClassDeclaration { name: "C{id}", extends: ["C0"], implements: names("I", 3, first) }
     }),
   }
-}
-
-fn names(prefix: Str, first: Int, count: Size) -> List<Text> {
-  List.filled_by(count, at => "{prefix}{first + at}")
 }
 
 fn check(title: Str, load: Module) {
