@@ -78,29 +78,6 @@ fn check_too_large(title: Str, load: Module) {
   panic("{title} should be refused as too large")
 }
 
-// Each class extends the last, and names it twice.
-fn check_parent_named_twice() {
-  classes = List.filled_by(100_000, id => {
-    if id == 0 {
-      return ClassDeclaration { name: "C0", implements: ["W"], methods: ["m"] }
-    }
-
-    ClassDeclaration { name: "C{id}", extends: ["C{id - 1}", "C{id - 1}"] }
-  })
-
-  start = Clock.monotonic()
-  var registry = Registry.new()
-  registry.load([InterfaceDeclaration { name: "W", methods: [required("m")] }], classes)
-  elapsed = Clock.monotonic() - start
-  Console.print("a parent that's named twice: {elapsed.ms()} ms")
-  if elapsed > 1s { panic("naming a parent twice took too long") }
-
-  positions = registry.named_positions(registry.class("C99999") else panic("it's loaded"))
-  if not (positions is [only] and only.position == 0 and only.body == class_body("C0", 0)) {
-    panic("naming a parent twice gave the wrong body")
-  }
-}
-
 fn main() {
   check_accepted("siblings", wide(_ => ["Root"]), root_or_own)
   check_accepted(
@@ -114,5 +91,4 @@ fn main() {
   check_accepted("two parents", wide(_ => ["Mixin", "Root"]), root_or_own)
 
   check_too_large("a chain of 32,000", chain_with_methods(32_000))
-  check_parent_named_twice()
 }

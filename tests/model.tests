@@ -1,13 +1,8 @@
 // Compares the package with a plain version, which keeps the declarations and searches them.
 import itables { Class, ClassDeclaration, Interface, InterfaceDeclaration, Refusal, Registry }
 import random
-
-data Load { interfaces: List<InterfaceDeclaration> = [], classes: List<ClassDeclaration> = [] }
-
-// The plain version is just all that's been declared.
-fn Load.plus(self, other: Load) -> Load {
-  Load { interfaces: @interfaces + other.interfaces, classes: @classes + other.classes }
-}
+import /bench/workloads { Module }
+import ./helpers { refusal_of }
 
 // Everything that a name extends, directly or not.
 fn ancestors(parents: Map<Text, List<Text>>, name: Text) -> List<Text> {
@@ -20,11 +15,11 @@ fn ancestors(parents: Map<Text, List<Text>>, name: Text) -> List<Text> {
   found
 }
 
-fn Load.interface_parents(self) -> Map<Text, List<Text>> {
+fn Module.interface_parents(self) -> Map<Text, List<Text>> {
   Map.of(@interfaces, declared => (declared.name, declared.extends))
 }
 
-fn Load.class_parents(self) -> Map<Text, List<Text>> {
+fn Module.class_parents(self) -> Map<Text, List<Text>> {
   Map.of(@classes, declared => (declared.name, declared.extends))
 }
 
@@ -33,7 +28,7 @@ fn is_sound(parents: Map<Text, List<Text>>) -> Bool {
     and parents.all((name, _) => not ancestors(parents, name).has(name))
 }
 
-fn Load.is_acceptable(self) -> Bool {
+fn Module.is_acceptable(self) -> Bool {
   interfaces = @interface_parents()
   classes = @class_parents()
   interfaces.size == @interfaces.size
@@ -44,7 +39,7 @@ fn Load.is_acceptable(self) -> Bool {
 }
 
 // For each class, the interfaces that it declares or inherits.
-fn Load.supported(self) -> List<Set<Text>> {
+fn Module.supported(self) -> List<Set<Text>> {
   interfaces = @interface_parents()
   classes = @class_parents()
   @classes.map(class => {
@@ -60,7 +55,8 @@ type Runtime {
   registry: Registry,
   // This has no limit, and only gets the loads that the other accepts.
   unlimited: Registry = Registry.new(),
-  declared: Load = Load {},
+  // The plain version is just all that's been declared.
+  declared: Module = Module {},
   classes: List<Class> = [],
   interfaces: List<Interface> = [],
 }
@@ -73,15 +69,10 @@ fn Runtime.answers(self) -> List<List<u32?>> {
   @classes.map(class => @interfaces.map(interface => @registry.find(class, interface)))
 }
 
-fn refusal_of(edit registry: Registry, load: Load) -> Refusal? {
-  registry.load(load.interfaces, load.classes) catch refusal { return refusal }
-  none
-}
-
-fn Runtime.load_and_compare(edit self, load: Load) {
+fn Runtime.load_and_compare(edit self, load: Module) {
   registry_before = copy @registry
   answers_before = @answers()
-  all = @declared.plus(load)
+  all = workloads.joined([@declared, load])
   if not all.is_acceptable() {
     expect @registry.load(load.interfaces, load.classes) fails Refusal { .. }
     expect refusal_of(edit @registry, load) == refusal_of(edit @unlimited, load)
@@ -149,7 +140,7 @@ type Step = interface(Name, Names, MethodCount) | class(Name, Names, Names) | lo
 fn texts(names: [Name]) -> List<Text> { names.map(name => copy name.name) }
 
 test "any loads are accepted or refused as the plain version says" (steps: List<Step>) {
-  var runtime = Runtime.new(each(none, 0, 1, 3)), load = Load {}
+  var runtime = Runtime.new(each(none, 0, 1, 3)), load = Module {}
   for step in steps + [Step.load] {
     match step {
       :interface(name, extends, method_count) => load.interfaces.push(InterfaceDeclaration {
@@ -162,7 +153,7 @@ test "any loads are accepted or refused as the plain version says" (steps: List<
         extends: texts(extends),
         implements: texts(implements),
       })
-      :load => runtime.load_and_compare(replace(edit load, Load {}))
+      :load => runtime.load_and_compare(replace(edit load, Module {}))
     }
   }
 }
@@ -176,8 +167,8 @@ fn pick(edit rng: random.Rng, prefix: Str, count: Int, most: Int) -> List<Text> 
   })
 }
 
-fn random_load(edit rng: random.Rng, declared: Load) -> Load {
-  var load = Load {}
+fn random_load(edit rng: random.Rng, declared: Module) -> Module {
+  var load = Module {}
   interface_count = declared.interfaces.size + rng.below(16)
   for id in declared.interfaces.size..interface_count {
     extends = pick(edit rng, "I", id, 2)
