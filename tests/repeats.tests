@@ -1,4 +1,4 @@
-// Loads a small script again, as it was and with changes.
+// Loads a small script again, as it was and with changes. plain_repeats.tests has drawn changes.
 import itables { ClassDeclaration, InterfaceDeclaration, MethodDeclaration, Refusal, Registry }
 
 const size = MethodDeclaration { name: "size" }
@@ -13,6 +13,7 @@ const sequence = InterfaceDeclaration {
 
 const list = ClassDeclaration { name: "List", implements: ["Sequence"], methods: ["size", "get"] }
 const stack = ClassDeclaration { name: "Stack", extends: ["List"], methods: ["push", "get"] }
+const longer_list = ClassDeclaration { ..list, methods: ["size", "get", "grow"] }
 
 fn with_script(slot_limit: Size? = none) -> Registry {
   var registry = Registry.new(slot_limit)
@@ -97,9 +98,56 @@ test "an interface can't be declared twice within one load" {
   expect verdict(with_script(), [sized, sequence, sized]) == "interface Sized is declared twice"
 }
 
-test "an interface that comes back with other methods or ancestors is refused" {
+const plain = ClassDeclaration { name: "Plain" }
+const key = ClassDeclaration { name: "Key", implements: ["Hashable"] }
+const tuple = ClassDeclaration { name: "Tuple", extends: ["Stack", "Key", "Plain"] }
+const sketch = ClassDeclaration { name: "Sketch", implements: ["Sized"], is_abstract: true }
+const outline = ClassDeclaration { name: "Outline", implements: ["Sequence"], is_abstract: true }
+const finished = ClassDeclaration { ..list, name: "Finished", is_abstract: true }
+
+// A longer script, for the edits below.
+const all_interfaces: List<InterfaceDeclaration> = [
+  sized,
+  sequence,
+  InterfaceDeclaration { name: "Counted", method_count: 2 },
+  InterfaceDeclaration { name: "Hashable", method_count: 1 },
+]
+
+const all_classes: List<ClassDeclaration> = [
+  list,
+  stack,
+  plain,
+  key,
+  tuple,
+  sketch,
+  outline,
+  finished,
+]
+
+fn with_longer_script() -> Registry {
   var registry = with_script()
-  registry.load([InterfaceDeclaration { name: "Counted", method_count: 2 }])
+  registry.load(all_interfaces[2..], all_classes[1..])
+  registry
+}
+
+// Loads these edits beside a new interface, and then in their places in the whole script. They have
+// to be told the same both times.
+fn verdict_on_edits(
+  interfaces: [InterfaceDeclaration] = [],
+  classes: [ClassDeclaration] = [],
+) -> Text {
+  registry = with_longer_script()
+  told = verdict(registry, [InterfaceDeclaration { name: "New" }] + interfaces, classes)
+  expect told == verdict(
+    registry,
+    all_interfaces.map(first => interfaces.first_where(it => it.name == first.name) else first),
+    all_classes.map(first => classes.first_where(it => it.name == first.name) else first),
+  )
+
+  told
+}
+
+test "an edited interface is refused for the first part that differs" {
   (changed, part) = each(
     (InterfaceDeclaration { ..sized, methods: [size] }, "methods"),
     (
@@ -130,7 +178,7 @@ test "an interface that comes back with other methods or ancestors is refused" {
     (InterfaceDeclaration { ..sequence, extends: ["Sized", "Sequence"] }, "parents"),
   )
 
-  expect verdict(registry, [InterfaceDeclaration { name: "New" }, changed])
+  expect verdict_on_edits([changed])
     == "interface {changed.name} differs from the one that's loaded, in its {part}"
 }
 
@@ -148,56 +196,39 @@ test "a fault in a repeated interface's own list is refused for that" {
     == "interface Sized lists the method size twice"
 }
 
-const plain = ClassDeclaration { name: "Plain" }
-const key = ClassDeclaration { name: "Key", implements: ["Hashable"] }
-const tuple = ClassDeclaration { name: "Tuple", extends: ["Stack", "Key", "Plain"] }
-const sketch = ClassDeclaration { name: "Sketch", implements: ["Sized"], is_abstract: true }
-
-fn with_more_classes() -> Registry {
-  var registry = with_script()
-  registry.load(
-    [InterfaceDeclaration { name: "Hashable", method_count: 1 }],
-    [
-      stack,
-      plain,
-      key,
-      tuple,
-      sketch,
-      ClassDeclaration { ..list, name: "Finished", is_abstract: true },
-    ],
-  )
-
-  registry
-}
-
-test "a class that comes back with other interfaces, ancestors or methods is refused" {
+test "an edited class is refused for the first part that differs" {
   (changed, part) = each(
     (ClassDeclaration { ..list, implements: ["Sequence", "Hashable"] }, "interfaces"),
     (ClassDeclaration { ..list, implements: ["Sequence", "New"] }, "interfaces"),
     (ClassDeclaration { ..list, implements: ["Sequence", "Lost"] }, "interfaces"),
     (ClassDeclaration { ..list, implements: ["Sized"] }, "interfaces"),
+    (ClassDeclaration { ..longer_list, implements: ["Sized"] }, "interfaces"),
     (ClassDeclaration { ..key, implements: ["Sized"] }, "interfaces"),
+    (ClassDeclaration { ..stack, extends: [] }, "parents"),
     (ClassDeclaration { ..stack, extends: [], implements: ["Sequence"] }, "parents"),
     (ClassDeclaration { ..stack, extends: ["Finished"] }, "parents"),
     (ClassDeclaration { ..stack, extends: ["List", "Lost"] }, "parents"),
     (ClassDeclaration { ..list, methods: ["size"] }, "methods"),
     (ClassDeclaration { ..list, methods: ["get", "size"] }, "methods"),
     (ClassDeclaration { ..list, methods: ["size", "get", "is_empty"] }, "methods"),
+    (longer_list, "methods"),
     // Its first parent's interfaces wouldn't have their positions.
     (ClassDeclaration { ..tuple, extends: ["Key", "Stack", "Plain"] }, "interfaces"),
-    // It has no body for size.
+    // These two have no body for size.
+    (ClassDeclaration { ..outline, is_abstract: false }, "methods"),
     (ClassDeclaration { ..sketch, is_abstract: false }, "methods"),
     // These two are circular.
     (ClassDeclaration { ..list, extends: ["Stack"] }, "parents"),
     (ClassDeclaration { ..plain, extends: ["Plain"] }, "parents"),
   )
 
-  expect verdict(with_more_classes(), [InterfaceDeclaration { name: "New" }], [changed])
+  expect verdict_on_edits(classes: [changed])
     == "class {changed.name} differs from the one that's loaded, in its {part}"
 }
 
 test "a class may come back with changes that leave its answers right" {
   changed = each(
+    ClassDeclaration { ..list, implements: ["Sequence", "Sized"] },
     ClassDeclaration { ..list, implements: ["Sized", "Sequence", "Sized"] },
     ClassDeclaration { ..stack, implements: ["Sized"] },
     ClassDeclaration { ..tuple, extends: ["Stack", "Plain", "Key", "Key", "List"] },
@@ -206,7 +237,7 @@ test "a class may come back with changes that leave its answers right" {
     sketch,
   )
 
-  expect verdict(with_more_classes(), [], [changed]) == "accepted"
+  expect verdict(with_longer_script(), [], [changed]) == "accepted"
 }
 
 test "a repeated class that lists a method twice is refused for that" {
@@ -214,48 +245,8 @@ test "a repeated class that lists a method twice is refused for that" {
     == "class List lists the method get twice"
 }
 
-const abstract_stub = ClassDeclaration { name: "Stub", implements: ["Sequence"], is_abstract: true }
-const longer_list = ClassDeclaration { ..list, methods: ["size", "get", "grow"] }
-
-// Loads a script, and then loads it again with one of its declarations in place of the original.
-fn verdict_on_edit(
-  interface: InterfaceDeclaration = sized,
-  class: ClassDeclaration = list,
-) -> Text {
-  var registry = Registry.new()
-  registry.load([sized, sequence], [list, stack, abstract_stub])
-  verdict(
-    registry,
-    [sized, sequence].map(first => if first.name == interface.name { interface } else { first }),
-    [list, stack, abstract_stub].map(first => if first.name == class.name { class } else { first }),
-  )
-}
-
-test "an edited class is refused for the first part that differs" {
-  (class, part) = each(
-    (longer_list, "methods"),
-    (ClassDeclaration { ..list, methods: ["get", "size"] }, "methods"),
-    (ClassDeclaration { ..longer_list, implements: ["Sized"] }, "interfaces"),
-    (ClassDeclaration { ..list, implements: ["Sequence", "Lost"] }, "interfaces"),
-    (ClassDeclaration { ..stack, extends: [] }, "parents"),
-    (ClassDeclaration { ..abstract_stub, is_abstract: false }, "methods"),
-  )
-
-  expect verdict_on_edit(class: class)
-    == "class {class.name} differs from the one that's loaded, in its {part}"
-}
-
-test "an edited interface is refused for the first part that differs" {
-  expect verdict_on_edit(InterfaceDeclaration { ..sequence, extends: [] })
-    == "interface Sequence differs from the one that's loaded, in its parents"
-  required = MethodDeclaration { name: "is_empty" }
-  expect verdict_on_edit(InterfaceDeclaration { ..sized, methods: [size, required] })
-    == "interface Sized differs from the one that's loaded, in its methods"
-}
-
 test "an edit is called declared twice if it's there twice, or if repeats aren't allowed" {
-  var registry = Registry.new()
-  registry.load([sized, sequence], [list, stack, abstract_stub])
+  var registry = with_longer_script()
   twice = each([longer_list, list], [list, longer_list], [longer_list, longer_list])
   expect verdict(registry, [], twice) == "class List is declared twice"
   expect registry.load([], [longer_list]) fails Refusal {
@@ -263,9 +254,6 @@ test "an edit is called declared twice if it's there twice, or if repeats aren't
     name: "List",
     reason: :duplicate,
   }
-
-  expect verdict(registry, [], [ClassDeclaration { ..list, implements: ["Sequence", "Sized"] }])
-    == "accepted"
 }
 
 test "a runtime can tell an edit apart without reading the words" {
@@ -279,7 +267,6 @@ test "a runtime can tell an edit apart without reading the words" {
 
 const list_differs = "class List differs from the one that's loaded, in its methods"
 const new_class = ClassDeclaration { name: "New" }
-const new_interface = InterfaceDeclaration { name: "J" }
 
 test "an edited interface is reported before an edited class" {
   expect verdict(with_script(), [InterfaceDeclaration { ..sequence, extends: [] }], [longer_list])
@@ -288,11 +275,11 @@ test "an edited interface is reported before an edited class" {
 
 test "of an edit and a name that's declared twice, the earlier is reported" {
   script = with_script()
+  j = InterfaceDeclaration { name: "J" }
   expect verdict(script, [], [new_class, new_class, longer_list]) == "class New is declared twice"
   expect verdict(script, [], [longer_list, new_class, new_class]) == list_differs
   expect verdict(script, [], [new_class, longer_list, new_class]) == list_differs
-  expect verdict(script, [new_interface, new_interface], [longer_list])
-    == "interface J is declared twice"
+  expect verdict(script, [j, j], [longer_list]) == "interface J is declared twice"
   expect verdict(script, [], [longer_list, new_class, new_class, list])
     == "class List is declared twice"
   expect verdict(script, [], [list, new_class, new_class, longer_list])
