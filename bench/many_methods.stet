@@ -1,8 +1,8 @@
 // Checks the time and memory of loads whose classes have far more positions than declarations.
 import itables { Body, ClassDeclaration, InterfaceDeclaration, MethodDeclaration, Registry }
 import unix
-import /bench/chains
-import /bench/workloads { Module, names }
+import ./chains
+import ./workloads { Module, names }
 
 const width = 5000
 const class_count = 20_000
