@@ -221,6 +221,7 @@ pub fn Registry.load(
       proof_only(old self),
     )
     proof earlier_loads_are_kept(old self, self)
+    prove @batch == old @batch
     match fault {
       Refusal(refusal) => fail refusal
       NoRoom(no_room) => fail refusal_for_size(classes[no_room.class], @tables.slot_limit)

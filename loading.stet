@@ -127,6 +127,10 @@ inline fn undo_load(
     and numbering.starts_with(earlier.numbering)
   proved require earlier.table_of_layout.is_prefix_of(table_of_layout)
     and tables.can_go_back_to(earlier.tables)
+  claim loaded == earlier.loaded
+    and hierarchy == earlier.hierarchy
+    and numbering == earlier.numbering
+  claim table_of_layout == earlier.table_of_layout and tables == earlier.tables
 
   hierarchy.undo(to.hierarchy, proof_only(earlier.hierarchy))
   numbering.undo(to.numbering, proof_only(earlier.numbering))
