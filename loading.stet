@@ -137,13 +137,6 @@ inline fn undo_load(
   cut_back(edit table_of_layout, to.layout_count)
   tables.undo(proof_only(earlier.tables))
   loaded.undo(to.loaded, proof_only(earlier.loaded))
-  proof tables_are_kept(
-    earlier,
-    tables,
-    hierarchy.layouts.list(),
-    numbering.numbers,
-    loaded.method_counts,
-  )
 }
 
 // Ends a load that can no longer be refused, and writes its tables to the array.

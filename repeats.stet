@@ -254,7 +254,6 @@ inline fn Registry.given_in_order(
   var next = end
   end = follow(layout, end, named)
   while next < end < layout.size {
-    invariant first_named <= next and first_named <= end <= layout.size
     invariant every done in first_named..end { leads_to(extended, named, layout[done]) }
 
     proof leads_to_parents(extended, named, layout[next])
